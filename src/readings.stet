@@ -12,6 +12,12 @@ pub Reading is Ordered
 
 pub fn Reading.day(self) -> time.Date { time.date(@time.moment()) }
 
+pub fn Reading.conflicts_with(self, other: Reading) -> Bool {
+  claim result == (@time == other.time and @sensor == other.sensor and self != other)
+
+  @time == other.time and @sensor == other.sensor and @value != other.value
+}
+
 pub data Malformed { line: Size, problem: Problem }
 
 pub table Problem | message: LogLine {
