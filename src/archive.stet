@@ -1,0 +1,83 @@
+// The folder of tables, and the list that publishes them.
+//
+// A change saves its new tables under names that no list has, and then replaces the list by one
+// rename. So whenever it's cut off, readers see all of it or none.
+import io
+import time
+import ./listing { Entry, Kind, Listing }
+import ./merging
+import ./readings { Reading }
+import ./tables { Table }
+
+const list_name = "list.csv"
+
+pub data Damaged { path: Text, why: Text }
+
+pub Damaged is Shown {
+  fn text(self) -> LogLine { "{@path} is damaged: {@why}" }
+}
+
+// Starts the list in a new archive. One that has tables but has lost its list isn't new.
+pub fn prepare(out: io.Folder) {
+  if not out.exists(list_name) and not out.exists(listing.tables_folder) {
+    publish(out, Listing.empty())
+  }
+
+  _ = read_list(out)
+}
+
+pub fn read_list(out: io.Folder) -> Listing {
+  text = out.read_text(list_name)
+  Listing.decode(text) catch e { fail Damaged { path: out.name_of(list_name), why: "{e}" } }
+}
+
+pub fn publish(out: io.Folder, list: Listing) { out.save(list_name, list.encode()) }
+
+pub fn read_table(out: io.Folder, entry: Entry) -> Table {
+  text = out.read_text(entry.path)
+  if listing.checksum(text) == entry.sha256 and Table.decode(text) is some(table) { return table }
+  fail Damaged { path: out.name_of(entry.path), why: "it isn't the table that the list describes" }
+}
+
+pub fn read_together(out: io.Folder, entries: [Entry]) -> Table {
+  var found = List<Reading>()
+  for entry in entries { found.extend(read_table(out, entry).readings) }
+  Table.of(found)
+}
+
+// When this returns, each of the readings is durably in a listed table. Adding a reading again
+// changes nothing, which is all the recovery that a kill needs. Returns the new entries.
+pub fn add(out: io.Folder, station: Str, arrived: [Reading], max_supplements: Size) -> List<Entry> {
+  claim if succeeds { publish returned _ }
+
+  // No list is published unless all its new tables were saved.
+  claim before publish(_, _) { save_table never failed }
+  claim before save_table(_, _, _, _, _) { publish never called }
+
+  var list = read_list(out), added = List<Entry>()
+  for day, readings in arrived.group_by(reading => reading.day()) {
+    listed = list.of_day(station, day)
+    has_room = listed.count(entry => entry.kind is :supplement) < max_supplements
+    entry = match merging.plan(read_together(out, listed), readings, has_room) {
+      :nothing_new => continue
+      :supplement(late) => save_table(out, station, day, :supplement, late)
+      :whole_day(table) => save_table(out, station, day, :whole, table)
+    }
+
+    list.add(entry)
+    added.push(entry)
+  }
+
+  // This is needed even if nothing was added. An earlier run may have been cut off after its list
+  // became visible, but before it was durable.
+  publish(out, list)
+  added
+}
+
+fn save_table(out: io.Folder, station: Str, day: time.Date, kind: Kind, table: Table) -> Entry {
+  entry = Entry.describing(station, day, kind, table)
+  (folder, _) = entry.path.cut_last('/')
+  out.make_folders(folder)
+  out.save(entry.path, table.encode())
+  entry
+}

@@ -1,0 +1,82 @@
+// The published list, which tells readers which tables to open.
+import codec
+import csv
+import sha256
+import time
+import ./tables { Table }
+
+pub type Kind = whole | supplement
+
+// One line of the list. The path is relative to the list's folder.
+pub data Entry {
+  station: Text,
+  day: time.Date,
+  kind: Kind,
+  rows: Size,
+  conflicts: Size,
+  sha256: Text,
+  path: Text,
+}
+
+Entry is csv.Csv { is_saved = true }
+
+pub const tables_folder = "tables"
+
+pub fn checksum(contents: [u8]) -> Text { codec.hex(sha256.sha256(contents)) }
+
+// A table is named after its contents, so a path from an older list never leads to other rows.
+pub fn Entry.describing(station: Str, day: time.Date, kind: Kind, table: Table) -> Entry {
+  claim result.station == station and result.day == day and result.kind == kind
+
+  sha256 = checksum(table.encode())
+  Entry {
+    station,
+    day,
+    kind,
+    rows: table.readings.size,
+    conflicts: table.rows().count(row => row.is_conflict),
+    path: "{tables_folder}/{station}/{day.year.zero_pad(4)}/{day}.{sha256.first_bytes(16)}.csv",
+    sha256,
+  }
+}
+
+pub fn Entry.is_for(self, station: Str, day: time.Date) -> Bool {
+  @day == day and @station == station
+}
+
+pub type Listing { pub readonly entries: List<Entry> }
+
+pub fn Listing.empty() -> Listing { Listing { entries: [] } }
+
+pub fn Listing.of_day(self, station: Str, day: time.Date) -> List<Entry> {
+  @entries.filter(entry => entry.is_for(station, day))
+}
+
+pub fn Listing.add(edit self, new: Entry) {
+  // A whole table takes the place of its own day's tables, and nothing else leaves the list.
+  claim every entry: Entry {
+    is_replaced = new.kind == :whole and entry.station == new.station and entry.day == new.day
+    @entries.has(entry) == (entry == new or ((old @entries).has(entry) and not is_replaced))
+  }
+
+  if new.kind is :whole {
+    @entries.retain(entry => not entry.is_for(new.station, new.day))
+  }
+
+  at = @entries.partition_point(
+    entry => (entry.station[..], entry.day) <= (new.station[..], new.day)
+  )
+  @entries.insert(at, new)
+}
+
+pub fn Listing.encode(self) -> Text {
+  var writer = csv.Writer.for_programs(',', line_ending: :lf)
+  writer.write_header<Entry>()
+  for entry in @entries {
+    writer.write_record(entry) catch e { panic("an entry fits a row: {e}") }
+  }
+
+  writer.take_text()
+}
+
+pub fn Listing.decode(text: Str) -> Listing { Listing { entries: csv.decode<Entry>(text, ',') } }
