@@ -1,0 +1,100 @@
+// The folder that the towers fill. They take no locks, so anything in it may change between any
+// two calls. Paths are relative to the inbox, and begin with a station's folder.
+import codec
+import file_details
+import io
+import unix
+
+// This differs once a file has been changed or replaced.
+pub data Stamp {
+  // This is the kernel's change time. An uploader can set the modification time, but not this.
+  arrived: Moment,
+  size: Int,
+  inode: Int,
+}
+
+fn Stamp.of(metadata: unix.Metadata) -> Stamp {
+  Stamp { arrived: metadata.changed.moment(), size: metadata.size, inode: metadata.inode }
+}
+
+pub fn station_of(path: Str) -> Str { path.cut('/').0 }
+
+// Uploaders give an unfinished file a hidden name, or another extension.
+pub fn is_original(path: Str) -> Bool {
+  path.ends_with(".csv") and path.contains("/") and not is_hidden(path)
+}
+
+fn is_hidden(path: Str) -> Bool { path.starts_with(".") or path.contains("/.") }
+
+// Returns none unless there's a regular file at this path.
+pub fn stamp(inbox: io.Folder, path: Str) -> Stamp? {
+  metadata = try file_details.metadata_in(inbox, path)
+  if metadata.kind is :file { Stamp.of(metadata) } else { none }
+}
+
+// Visits each original, and returns the failures for the parts that couldn't be searched.
+pub fn each_original(inbox: io.Folder, visit: fn(Str, Stamp)) -> List<io.Error> {
+  var paths = inbox.list_names(), failures = List<io.Error>()
+  while paths.pop() is some(path) {
+    if is_hidden(path) { continue }
+    {
+      metadata = file_details.metadata_in(inbox, path) else continue
+      if metadata.kind is :folder {
+        for name in inbox.list_names(path) { paths.push("{path}/{name}") }
+      } else if metadata.kind is :file and is_original(path) {
+        visit(path, Stamp.of(metadata))
+      }
+    } catch e {
+      if e.reason is :canceled { fail e }
+      if e.reason is not :missing { failures.push(e) }
+    }
+  }
+
+  failures
+}
+
+// Removes an original if it still holds the bytes that were merged, and returns whether it did.
+//
+// A tower could write between a check and a removal, so the file is first moved to a name that no
+// tower knows. That name is an original's too, so after a kill the file is simply read again.
+pub fn remove_if_unchanged(inbox: io.Folder, path: Str, merged: [u8]) -> Bool {
+  claim before io.Folder.remove(_, removed, _) {
+    any io.Folder.rename(_, from, to, _, _) returned _ { from == path and to == removed }
+  }
+
+  claim before io.Folder.remove(_, removed, _) {
+    last io.Folder.read(_, checked, _) returned contents
+      and checked == removed
+      and contents == merged
+  }
+
+  claim before io.Folder.read(_, checked, _) {
+    last io.Folder.is_open_for_writing(_, asked) returned is_open
+      and asked == checked
+      and is_open != true
+  }
+
+  claim before io.Folder.is_open_for_writing(_, _) { io.Folder.rename returned _ }
+
+  held = "{path.cut_last('/').0}/held-{codec.hex(Random.bytes(12))}.csv"
+  inbox.rename(path, held, durable: false) catch io.Error { reason: :missing, .. } { return false }
+  {
+    // Once the last writer has closed it, its contents are final.
+    if inbox.is_open_for_writing(held) != true and inbox.read(held) == merged {
+      // If a power cut undoes this, the file is merged again, which adds nothing.
+      inbox.remove(held, durable: false)
+      return true
+    }
+  } catch e {
+    put_back(inbox, held, path)
+    fail e
+  }
+
+  put_back(inbox, held, path)
+  false
+}
+
+// If a newer file has taken the name, this one keeps the name that it's held under.
+fn put_back(inbox: io.Folder, held: Str, path: Str) {
+  inbox.rename_new(held, path, durable: false) catch io.Error { reason: :exists, .. } {}
+}

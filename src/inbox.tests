@@ -1,0 +1,66 @@
+import clock { FakeRandom }
+import system { FakeDisk }
+
+with Fs, Disk, FileInfo, FileControl = FakeDisk.new(), Random = FakeRandom.new()
+
+fn inbox_with(paths: [Str]) -> io.Folder {
+  for path in paths { Fs.files["in/{path}"] = copy "first\n".bytes }
+  io.Folder.open_to_edit("in")
+}
+
+fn originals(inbox: io.Folder) -> List<Text> {
+  var paths = List<Text>()
+  expect each_original(inbox, (path, _) => paths.push(path)).is_empty()
+  paths.sorted()
+}
+
+test "originals are the visible CSV files below a station's folder, and no link is followed" {
+  inbox = inbox_with([
+    "oak/2027/01/05/a.csv",
+    "oak/b.csv",
+    "oak/.c.csv",
+    "oak/d.csv.part",
+    "oak/.partial/e.csv",
+    "f.csv",
+  ])
+  file_details.make_symlink("b.csv", "in/oak/link.csv")
+  file_details.make_symlink("oak", "in/elm")
+  expect originals(inbox) == ["oak/2027/01/05/a.csv", "oak/b.csv"]
+  expect stamp(inbox, "oak/link.csv") is none
+}
+
+test "a folder that can't be read doesn't hide the others" {
+  inbox = inbox_with(["elm/a.csv", "fig/a.csv", "oak/a.csv"])
+  file_details.chmod("in/fig", 0)
+  var count = 0
+  expect each_original(inbox, (_, _) => count += 1).map(e => e.reason) == [:denied]
+  expect count == 2
+}
+
+test "an unchanged original is removed" {
+  inbox = inbox_with(["oak/a.csv"])
+  expect remove_if_unchanged(inbox, "oak/a.csv", "first\n")
+  expect inbox.list_names("oak").is_empty()
+  expect not remove_if_unchanged(inbox, "oak/a.csv", "first\n")
+}
+
+test "a changed original keeps its name, even if its size is the same" {
+  inbox = inbox_with(["oak/a.csv"])
+  expect not remove_if_unchanged(inbox, "oak/a.csv", each("other\n", "first", ""))
+  expect originals(inbox) == ["oak/a.csv"]
+}
+
+test "an original that's open for writing is kept" {
+  inbox = inbox_with(["oak/a.csv"])
+  writer = inbox.open_to_write("oak/a.csv")
+  expect not remove_if_unchanged(inbox, "oak/a.csv", "first\n")
+  writer.add("second\n")
+  expect inbox.read_text("oak/a.csv") == "first\nsecond\n"
+}
+
+test "an original that can't be checked is put back" {
+  inbox = inbox_with(["oak/a.csv"])
+  file_details.chmod("in/oak/a.csv", 0)
+  expect remove_if_unchanged(inbox, "oak/a.csv", "first\n") fails io.Error { reason: :denied, .. }
+  expect originals(inbox) == ["oak/a.csv"]
+}
