@@ -71,7 +71,7 @@ pub fn add(out: io.Folder, station: Str, arrived: [Reading], max_supplements: Si
   // This is needed even if nothing was added. An earlier run may have been cut off after its list
   // became visible, but before it was durable.
   publish(out, list)
-  added
+  added.sorted_by(entry => entry.day)
 }
 
 fn save_table(out: io.Folder, station: Str, day: time.Date, kind: Kind, table: Table) -> Entry {

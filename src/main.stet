@@ -1,19 +1,33 @@
 // dayfold folds the towers' small files into sorted daily tables.
 import cli
 import io
-import ./readings
+import ./merger { Merger }
 
-// Counts the readings in a tower's file.
-data Options { file: cli.File }
+// Folds small sensor files into sorted daily tables.
+type Command =
+  | merge(inbox: cli.File, out: cli.File, Merging)  // merge the files in INBOX, and exit
 
-Options is cli.Cli { file as "FILE" }
+Command is cli.Cli
+
+data Merging {
+  max_supplements: Size = 4,  // rewrite a day rather than give it more supplements than this
+}
+
+Merging is cli.Cli
+
+fn run(command: Command) -> u8 {
+  match command {
+    :merge(from, out, merging) => {
+      options = merger.Options { max_supplements: merging.max_supplements }
+      var work = Merger.open(from.path(), out.path(), options)
+      work.survey()
+      work.merge_all()
+      if work.has_met_problem { 1 } else { 0 }
+    }
+  }
+}
 
 fn main() -> u8 {
-  options = cli.read<Options>("dayfold") catch e { return cli.report(e) }
-  found = readings.parse(io.read(options.file.path())) catch e {
-    return io.report(1, "dayfold: {e}")
-  }
-
-  Console.print("{found.size}")
-  0
+  command = cli.read<Command>("dayfold") catch e { return cli.report(e) }
+  run(command) catch e { io.report(1, "dayfold: {e}") }
 }

@@ -1,0 +1,73 @@
+// One merge: the readings are published, and only then are their files removed.
+import io
+import time
+import ./archive
+import ./inbox { Stamp }
+import ./listing { Entry }
+import ./readings { Reading }
+
+pub type Original {
+  pub readonly path: Text,
+  pub readonly stamp: Stamp,
+  pub readonly contents: List<u8>,
+  pub readonly readings: List<Reading>,
+}
+
+pub fn Original.read(from: io.Folder, path: Str, stamp: Stamp) -> Original {
+  contents = from.read(path)
+  Original { path, stamp, readings: readings.parse(contents), contents }
+}
+
+pub type Fate =
+  | removed
+  | changed         // it was written to, replaced or taken away after it was read
+  | has_later_days  // it stays until those are merged
+  | stuck(io.Error)
+
+// There's a fate for each original, in order.
+pub data Outcome { added: List<Entry>, fates: List<Fate> }
+
+// Publishes the originals' readings up to the end of the day `through`.
+pub fn fold(
+  from: io.Folder,
+  out: io.Folder,
+  station: Str,
+  through: time.Date,
+  originals: [Original],
+  max_supplements: Size,
+) -> Outcome {
+  // A file is only offered for removal once all the readings that it held have been published.
+  claim before inbox.remove_if_unchanged(_, path, merged) {
+    any archive.add(_, _, published, _) returned _ {
+      any original in originals {
+        original.path == path
+          and original.contents == merged
+          and every reading in original.readings { published.has(reading) }
+      }
+    }
+  }
+
+  arrived = originals.flat_map(original => original.readings).filter(one => one.day() <= through)
+  added = archive.add(out, station, arrived, max_supplements)
+
+  var fates = List<Fate>()
+  for original in originals {
+    fates.push(
+      if original.readings.all(one => one.day() <= through) {
+        remove(from, original)
+      } else {
+        :has_later_days
+      }
+    )
+  }
+
+  Outcome { added, fates }
+}
+
+fn remove(from: io.Folder, original: Original) -> Fate {
+  is_removed = inbox.remove_if_unchanged(from, original.path, original.contents) catch e {
+    return :stuck(e)
+  }
+
+  if is_removed { :removed } else { :changed }
+}

@@ -1,0 +1,38 @@
+// Helpers for the tests that run the real main on a simulated machine, with folders in/ and out/.
+import io
+import server/scenarios { main_host }
+import ./archive
+
+pub fn line(day: Int, minute: Int, value: Str = "20") -> Text {
+  "2027-01-{day.zero_pad(2)}T00:{minute.zero_pad(2)}:00Z,temp,{value}\n"
+}
+
+// Writes a file in place, as a tower does.
+pub fn send(path: Str, contents: Str) {
+  main_host().run_function(() => {
+    {
+      inbox = io.Folder.open_or_create("in")
+      inbox.make_folders(path.cut_last('/').0)
+      file = inbox.open_to_write(path)
+      file.resize(0)
+      file.add(contents)
+      file.sync()
+    } catch e {
+      panic("{e}")
+    }
+  })
+}
+
+pub fn files_in(top: Path) -> List<Text> {
+  main_host().run_function(() => {
+    entries = io.Folder.open_to_read(top).walk(enter: _ => true) catch e { panic("{e}") }
+    entries.filter(entry => entry.stat.kind is :file).map(entry => entry.name)
+  })
+}
+
+pub fn listed() -> List<Text> {
+  main_host().run_function(() => {
+    list = archive.read_list(io.Folder.open_to_read("out")) catch e { panic("{e}") }
+    list.entries.map(entry => "{entry.station} {entry.day} {entry.kind} {entry.rows}")
+  })
+}

@@ -1,0 +1,57 @@
+import server/scenarios { CommandResult, run_command }
+import ./machine { files_in, line, listed, send }
+
+fn with_machine(scene: fn()) { scenarios.run(main, autostart: false, scene) }
+
+test "files become a table for each station and day, and are removed" with scenarios {
+  with_machine(() => {
+    send("oak/2027-01-05/a.csv", line(5, 0))
+    send("oak/2027-01-05/b.csv", line(5, 1) + line(7, 0) + line(6, 0))
+    send("oak/2027-01-05/empty.csv", "")
+    send("oak/misfiled/c.csv", line(7, 1))
+    send("fig/2027/01/05/a.csv", line(5, 0) + line(5, 0, "21"))
+    expect run_command("merge in out") == CommandResult {
+      stdout: """
+        fig 2027-01-05: whole table, 2 rows, 2 flagged
+        oak 2027-01-05: whole table, 2 rows, 0 flagged
+        oak 2027-01-06: whole table, 1 row, 0 flagged
+        oak 2027-01-07: whole table, 2 rows, 0 flagged
+
+        """,
+    }
+
+    expect files_in("in").is_empty()
+  })
+}
+
+test "a malformed file is reported and left, and none of it is published" with scenarios {
+  with_machine(() => {
+    send("oak/a.csv", line(5, 0))
+    send("oak/b.csv", line(5, 1) + "2027-01-05T00:02:00Z,temp,2")
+    result = run_command("merge in out")
+    expect result.exit_code == 1 and result.stderr.contains("is refused: line 2: it has no line")
+    expect files_in("in") == ["oak/b.csv"] and listed() == ["oak 2027-01-05 whole 1"]
+  })
+}
+
+test "a damaged table keeps its day's files, and holds up no other day" with scenarios {
+  with_machine(() => {
+    send("oak/a.csv", line(5, 0))
+    expect run_command("merge in out").exit_code == 0
+    scenarios.write_file("out/tables/{files_in("out/tables")[0]}", "")
+    send("oak/a.csv", line(5, 0))
+    send("oak/b.csv", line(6, 0))
+    result = run_command("merge in out")
+    expect result.exit_code == 1 and result.stderr.contains("is damaged")
+    expect files_in("in") == ["oak/a.csv"]
+  })
+}
+
+test "the folders have to be apart, and the inbox has to exist" with scenarios {
+  with_machine(() => {
+    send("oak/a.csv", line(5, 0))
+    result = run_command(each("merge in in", "merge in in/out", "merge in/oak in", "merge x out"))
+    expect result.exit_code == 1 and result.stderr.starts_with("dayfold: ")
+    expect files_in("in") == ["oak/a.csv"]
+  })
+}

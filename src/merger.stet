@@ -1,0 +1,130 @@
+// Keeps track of the inbox, and merges its batches. A problem with one file or one day is reported,
+// and doesn't hold up the others.
+import io
+import ./archive
+import ./backlog { Backlog, Batch, Known }
+import ./folding { Original }
+import ./inbox
+import ./readings
+
+pub data Options { max_supplements: Size }
+
+pub type Merger {
+  from: io.Folder,
+  out: io.Folder,
+  locks: List<io.Lock>,
+  options: Options,
+  backlog: Backlog = Backlog {},
+  pub readonly has_met_problem: Bool = false,
+}
+
+pub type CannotStart = overlapping | in_use(Text)
+
+pub CannotStart is Shown {
+  fn text(self) -> LogLine {
+    match self {
+      :overlapping => "INBOX and OUT have to be apart, with neither inside the other"
+      :in_use(folder) => "another dayfold is using {folder}"
+    }
+  }
+}
+
+pub fn Merger.open(inbox_path: Path, out_path: Path, options: Options) -> Merger {
+  if io.is_within(inbox_path, out_path) or io.is_within(out_path, inbox_path) {
+    fail CannotStart.overlapping
+  }
+
+  from = io.Folder.open_to_edit(inbox_path)
+  inbox_lock = lock(from)
+  out = io.Folder.open_or_create(out_path)
+  out_lock = lock(out)
+  archive.prepare(out)
+  Merger { from, out, locks: [inbox_lock, out_lock], options }
+}
+
+// The kernel releases the lock however this process ends, so it's never left stale.
+fn lock(folder: io.Folder) -> io.Lock {
+  folder.lock(wait: 0s) catch io.Error { reason: :busy, .. } {
+    fail CannotStart.in_use(folder.name)
+  }
+}
+
+// Looks through the whole inbox, and reads the files that are new or have changed.
+pub fn Merger.survey(edit self) {
+  earlier = replace(edit @backlog, Backlog {})
+  var unread = List<Text>()
+  failures = inbox.each_original(@from, (path, stamp) => {
+    if earlier.files.get(path) is some(known) and known.stamp == stamp {
+      @backlog.files[path] = known
+    } else {
+      unread.push(path)
+    }
+  })
+
+  for failure in failures { @report("{failure}") }
+  for path in unread { @take_in(path) }
+}
+
+fn Merger.take_in(edit self, path: Str) {
+  original = @read(path) else return
+  @backlog.wait_for(path, original.stamp, original.readings)
+}
+
+// Returns none for a file that's gone, unfinished, unreadable or refused.
+fn Merger.read(edit self, path: Str) -> Original? {
+  {
+    stamp = try inbox.stamp(@from, path)
+    if @from.is_open_for_writing(path) == true { return none }
+    Original.read(@from, path, stamp) catch readings.Malformed(why) {
+      // It's remembered, so that it's only reported again if it changes.
+      @backlog.files[path] = Known { stamp, state: :refused }
+      @report("{@from.name_of(path)} is refused: {why}")
+      return none
+    }
+  } catch e {
+    if e.reason is not :missing { @report("{e}") }
+    none
+  }
+}
+
+pub fn Merger.merge_all(edit self) {
+  for batch in @backlog.batches() {
+    @merge(batch) catch e { @report("can't merge {batch.station} {batch.day}: {e}") }
+  }
+}
+
+// The batch's files leave the backlog, so that any which can't be merged or removed wait for the
+// next survey, and aren't tried over and over.
+fn Merger.merge(edit self, batch: Batch) {
+  var originals = List<Original>()
+  for path in batch.paths {
+    _ = @backlog.files.swap_remove(path)
+    originals.push(@read(path) else continue)
+  }
+
+  if originals.is_empty() { return }
+  outcome = folding.fold(@from, @out, batch.station, batch.day, originals, @options.max_supplements)
+  for at, original in originals {
+    match outcome.fates[at] {
+      :removed => {}
+      :changed => Log.line("{@from.name_of(original.path)} changed after it was read, so it stays")
+      :has_later_days => {
+        later = original.readings.filter(reading => reading.day() > batch.day)
+        @backlog.wait_for(original.path, original.stamp, later)
+      }
+      :stuck(e) => @report("can't remove {@from.name_of(original.path)}: {e.reason}")
+    }
+  }
+
+  for entry in outcome.added {
+    rows = entry.rows.with_noun("row", "rows")
+    Console.print(
+      "{entry.station} {entry.day}: {entry.kind} table, {rows}, {entry.conflicts} flagged"
+    )
+  }
+}
+
+fn Merger.report(edit self, problem: LogLine) {
+  Log.line(problem)
+  @has_met_problem = true
+}
