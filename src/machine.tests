@@ -1,6 +1,6 @@
 // Helpers for the tests that run the real main on a simulated machine, with folders in/ and out/.
 import io
-import server/scenarios { main_host }
+import server/scenarios { main_host, run_command }
 import ./archive
 
 pub fn line(day: Int, minute: Int, value: Str = "20") -> Text {
@@ -35,4 +35,11 @@ pub fn listed() -> List<Text> {
     list = archive.read_list(io.Folder.open_to_read("out")) catch e { panic("{e}") }
     list.entries.map(entry => "{entry.station} {entry.day} {entry.kind} {entry.rows}")
   })
+}
+
+// Returns the published rows, without the header.
+pub fn shown(options: Str = "") -> List<Text> {
+  result = run_command("show out {options}".trim())
+  expect result.exit_code == 0
+  result.stdout.lines()[1..].map(row => copy row)
 }

@@ -1,11 +1,14 @@
 // dayfold folds the towers' small files into sorted daily tables.
 import cli
 import io
+import time
 import ./merger { Merger }
+import ./reports
 
 // Folds small sensor files into sorted daily tables.
 type Command =
   | merge(inbox: cli.File, out: cli.File, Merging)  // merge the files in INBOX, and exit
+  | show(out: cli.File, Selection)                  // print the published readings
 
 Command is cli.Cli
 
@@ -13,7 +16,13 @@ data Merging {
   max_supplements: Size = 4,  // rewrite a day rather than give it more supplements than this
 }
 
+data Selection {
+  station: Text?,   // only this station's
+  day: time.Date?,  // only this day's
+}
+
 Merging is cli.Cli
+Selection is cli.Cli { station as "--station NAME", day as "--day YYYY-MM-DD" }
 
 fn run(command: Command) -> u8 {
   match command {
@@ -23,6 +32,11 @@ fn run(command: Command) -> u8 {
       work.survey()
       work.merge_all()
       if work.has_met_problem { 1 } else { 0 }
+    }
+    :show(out, only) => {
+      folder = io.Folder.open_to_read(out.path())
+      io.with_stdout(add => reports.show(folder, only.station, only.day, add))
+      0
     }
   }
 }

@@ -1,5 +1,5 @@
 import server/scenarios { CommandResult, run_command }
-import ./machine { files_in, line, listed, send }
+import ./machine { files_in, line, listed, send, shown }
 
 fn with_machine(scene: fn()) { scenarios.run(main, autostart: false, scene) }
 
@@ -53,5 +53,66 @@ test "the folders have to be apart, and the inbox has to exist" with scenarios {
     result = run_command(each("merge in in", "merge in in/out", "merge in/oak in", "merge x out"))
     expect result.exit_code == 1 and result.stderr.starts_with("dayfold: ")
     expect files_in("in") == ["oak/a.csv"]
+  })
+}
+
+test "show puts a day's supplements in order, and can pick a station or a day" with scenarios {
+  with_machine(() => {
+    send("oak/a.csv", line(5, 1) + line(6, 0))
+    send("fig/a.csv", line(5, 0) + line(5, 0, "21"))
+    expect run_command("merge in out").exit_code == 0
+    send("oak/a.csv", line(5, 0))
+    expect run_command("merge in out").stdout.contains("supplement")
+    rows = [
+      "fig,2027-01-05T00:00:00Z,temp,20,conflict",
+      "fig,2027-01-05T00:00:00Z,temp,21,conflict",
+      "oak,2027-01-05T00:00:00Z,temp,20,",
+      "oak,2027-01-05T00:01:00Z,temp,20,",
+      "oak,2027-01-06T00:00:00Z,temp,20,",
+    ]
+    expect shown().join("\n") == rows.join("\n")
+    expect shown("--station oak --day 2027-01-05").join("\n") == rows[2..4].join("\n")
+  })
+}
+
+type Few = Int where 0 <= it <= 2
+data Sent { station: Few, day: Few, minute: Few, value: Few }
+type Step = upload(name: Few, rows: Rows) | merge
+type Rows = List<Sent> where it.size <= 4
+type Steps = List<Step> where it.size <= 12
+
+// Works out what a reader should see, from the spec's words.
+fn model(accepted: [Sent]) -> List<Text> {
+  rows = Set.of(accepted).map(one => {
+    has_rival = accepted.any(other => other != one and Sent { ..other, value: one.value } == one)
+    flag = if has_rival { "conflict" } else { "" }
+    "s{one.station},2027-01-0{one.day + 1}T00:0{one.minute}:00Z,temp,{one.value},{flag}"
+  })
+
+  rows.sorted()
+}
+
+test "the published rows match a simple model" (steps: Steps) with scenarios {
+  with_machine(() => {
+    send("s0/empty.csv", "")
+    var accepted = List<Sent>(), waiting = Map<Few, List<Sent>>()
+    for step in steps + [Step.merge] {
+      match step {
+        :upload(name, rows) => {
+          waiting[name] = rows
+          for station in 0..=2 {
+            own = rows.filter(one => one.station == station)
+            text = own.map(one => line(one.day + 1, one.minute, "{one.value}")).join("")
+            send("s{station}/{name}.csv", text)
+          }
+        }
+        :merge => {
+          expect run_command("merge in out --max-supplements 1").exit_code == 0
+          for _, rows in waiting { accepted.extend(rows) }
+          waiting.clear()
+          expect shown() == model(accepted) and files_in("in").is_empty()
+        }
+      }
+    }
   })
 }

@@ -1,0 +1,27 @@
+// What the commands that only read print. Like any other reader, they take no lock.
+import csv
+import io
+import time
+import ./archive
+import ./tables
+
+// Passes on the rows of the listed tables as CSV, a day at a time. Repeats aren't dropped, so this
+// shows just what a reader of the list gets.
+pub fn show(out: io.Folder, station: Text?, day: time.Date?, add: fn([u8]) fails io.Error) {
+  wanted = archive.read_list(out).entries.filter(entry => {
+    (station is none or station == entry.station) and (day is none or day == entry.day)
+  })
+
+  add("station,{tables.columns}\n")
+  var writer = csv.Writer.for_programs(',', line_ending: :lf)
+  for entries in wanted.chunks_by(entry => (entry.day, entry.station)) {
+    rows = entries.flat_map(entry => archive.read_table(out, entry).rows())
+    for row in rows.sorted_by(row => row.reading) {
+      writer.write_cell(entries[0].station)
+      for cell in row.cells() { writer.write_cell(cell) }
+      writer.end_row()
+    }
+
+    add(writer.take_text())
+  }
+}
