@@ -3,13 +3,16 @@
 // A change saves its new tables under names that no list has, and then replaces the list by one
 // rename. So whenever it's cut off, readers see all of it or none.
 import io
+import json
 import time
+import ./lateness { History }
 import ./listing { Entry, Kind, Listing }
 import ./merging
 import ./readings { Reading }
 import ./tables { Table }
 
 const list_name = "list.csv"
+const history_name = "lateness.json"
 
 pub data Damaged { path: Text, why: Text }
 
@@ -80,4 +83,18 @@ fn save_table(out: io.Folder, station: Str, day: time.Date, kind: Kind, table: T
   out.make_folders(folder)
   out.save(entry.path, table.encode())
   entry
+}
+
+pub fn read_history(out: io.Folder) -> History {
+  text = out.read_text(history_name) catch io.Error { reason: :missing, .. } {
+    return History.empty()
+  }
+
+  json.decode_saved<History>(text) catch e {
+    fail Damaged { path: out.name_of(history_name), why: "{e}" }
+  }
+}
+
+pub fn save_history(out: io.Folder, history: History) {
+  out.save(history_name, "{json.encode(history)}\n")
 }

@@ -3,6 +3,7 @@
 import time
 import ./inbox { Stamp }
 import ./readings { Reading }
+import ./schedule { Arrivals }
 
 // A file that spans several days is merged with its first and with its last. Waiting for each day
 // between would read a long file over and over.
@@ -24,7 +25,7 @@ pub fn Backlog.wait_for(edit self, path: Str, stamp: Stamp, readings: [Reading])
 }
 
 // The files that wait for one day of one station.
-pub data Batch { station: Text, day: time.Date, paths: List<Text> }
+pub data Batch { station: Text, day: time.Date, paths: List<Text>, arrivals: Arrivals }
 
 // Returns the batches, oldest day first.
 pub fn Backlog.batches(self) -> List<Batch> {
@@ -32,9 +33,15 @@ pub fn Backlog.batches(self) -> List<Batch> {
   for path, known in @files {
     :waiting(first, last) = known.state else continue
     station = inbox.station_of(path)
+    arrived = known.stamp.arrived
     for day in Set.of([first, last]) {
-      edit batch = by_day.get_or_insert_by((day, station), () => Batch { station, day, paths: [] })
+      edit batch = by_day.get_or_insert_by((day, station), () => {
+        Batch { station, day, paths: [], arrivals: Arrivals { first: arrived, last: arrived } }
+      })
+
       batch.paths.push(path)
+      batch.arrivals.first = min(batch.arrivals.first, arrived)
+      batch.arrivals.last = max(batch.arrivals.last, arrived)
     }
   }
 

@@ -4,15 +4,19 @@ import io
 import time
 import ./merger { Merger }
 import ./reports
+import ./schedule { Policy, Wait }
 
 // Folds small sensor files into sorted daily tables.
 type Command =
-  | merge(inbox: cli.File, out: cli.File, Merging)  // merge the files in INBOX, and exit
+  | merge(inbox: cli.File, out: cli.File, Merging)  // merge the days that are due, and exit
   | show(out: cli.File, Selection)                  // print the published readings
 
 Command is cli.Cli
 
 data Merging {
+  now: Bool,                  // merge every finished file, whether or not its day is due
+  settle: Wait = 10m,         // how long a day has to get no new file before it's merged
+  max_wait: Wait = 72h,       // the most lateness to wait for after a day's end
   max_supplements: Size = 4,  // rewrite a day rather than give it more supplements than this
 }
 
@@ -27,10 +31,11 @@ Selection is cli.Cli { station as "--station NAME", day as "--day YYYY-MM-DD" }
 fn run(command: Command) -> u8 {
   match command {
     :merge(from, out, merging) => {
-      options = merger.Options { max_supplements: merging.max_supplements }
+      policy = Policy { settle: merging.settle, max_wait: merging.max_wait }
+      options = merger.Options { policy, max_supplements: merging.max_supplements }
       var work = Merger.open(from.path(), out.path(), options)
       work.survey()
-      work.merge_all()
+      if merging.now { work.merge_all() } else { work.merge_due() }
       if work.has_met_problem { 1 } else { 0 }
     }
     :show(out, only) => {

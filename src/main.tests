@@ -10,7 +10,7 @@ test "files become a table for each station and day, and are removed" with scena
     send("oak/2027-01-05/empty.csv", "")
     send("oak/misfiled/c.csv", line(7, 1))
     send("fig/2027/01/05/a.csv", line(5, 0) + line(5, 0, "21"))
-    expect run_command("merge in out") == CommandResult {
+    expect run_command("merge in out --now") == CommandResult {
       stdout: """
         fig 2027-01-05: whole table, 2 rows, 2 flagged
         oak 2027-01-05: whole table, 2 rows, 0 flagged
@@ -28,7 +28,7 @@ test "a malformed file is reported and left, and none of it is published" with s
   with_machine(() => {
     send("oak/a.csv", line(5, 0))
     send("oak/b.csv", line(5, 1) + "2027-01-05T00:02:00Z,temp,2")
-    result = run_command("merge in out")
+    result = run_command("merge in out --now")
     expect result.exit_code == 1 and result.stderr.contains("is refused: line 2: it has no line")
     expect files_in("in") == ["oak/b.csv"] and listed() == ["oak 2027-01-05 whole 1"]
   })
@@ -37,11 +37,11 @@ test "a malformed file is reported and left, and none of it is published" with s
 test "a damaged table keeps its day's files, and holds up no other day" with scenarios {
   with_machine(() => {
     send("oak/a.csv", line(5, 0))
-    expect run_command("merge in out").exit_code == 0
+    expect run_command("merge in out --now").exit_code == 0
     scenarios.write_file("out/tables/{files_in("out/tables")[0]}", "")
     send("oak/a.csv", line(5, 0))
     send("oak/b.csv", line(6, 0))
-    result = run_command("merge in out")
+    result = run_command("merge in out --now")
     expect result.exit_code == 1 and result.stderr.contains("is damaged")
     expect files_in("in") == ["oak/a.csv"]
   })
@@ -60,9 +60,9 @@ test "show puts a day's supplements in order, and can pick a station or a day" w
   with_machine(() => {
     send("oak/a.csv", line(5, 1) + line(6, 0))
     send("fig/a.csv", line(5, 0) + line(5, 0, "21"))
-    expect run_command("merge in out").exit_code == 0
+    expect run_command("merge in out --now").exit_code == 0
     send("oak/a.csv", line(5, 0))
-    expect run_command("merge in out").stdout.contains("supplement")
+    expect run_command("merge in out --now").stdout.contains("supplement")
     rows = [
       "fig,2027-01-05T00:00:00Z,temp,20,conflict",
       "fig,2027-01-05T00:00:00Z,temp,21,conflict",
@@ -107,12 +107,77 @@ test "the published rows match a simple model" (steps: Steps) with scenarios {
           }
         }
         :merge => {
-          expect run_command("merge in out --max-supplements 1").exit_code == 0
+          expect run_command("merge in out --now --max-supplements 1").exit_code == 0
           for _, rows in waiting { accepted.extend(rows) }
           waiting.clear()
           expect shown() == model(accepted) and files_in("in").is_empty()
         }
       }
     }
+  })
+}
+
+// Lets time pass until this long after the next midnight, and returns the day that has then ended.
+fn wait_past_midnight(by: Duration) -> time.Date {
+  today = time.date(Clock.now())
+  scenarios.wait(today.start_of_day() + 24h + by - Clock.now())
+  today
+}
+
+// Returns the stations that get a table from a merge after this pause.
+fn merged_after(pause: Duration) -> Text {
+  scenarios.wait(pause)
+  result = run_command("merge in out")
+  expect result.exit_code == 0
+  result.stdout.lines().map(merged => merged.cut(' ').0).join(" ")
+}
+
+test "each station's day is merged after the lateness that it has shown" with scenarios {
+  with_machine(() => {
+    for _ in 0..3 {
+      day = wait_past_midnight(1h)
+      send("prompt/{day}.csv", "{day}T12:00:00Z,temp,20\n")
+      scenarios.wait(10h)
+      send("slow/{day}.csv", "{day}T12:00:00Z,temp,20\n")
+      scenarios.wait(11m)
+      expect run_command("merge in out").exit_code == 0 and files_in("in").is_empty()
+    }
+
+    today = time.date(Clock.now())
+    for station in ["new", "prompt", "slow"] {
+      send("{station}/a.csv", "{today}T09:00:00Z,temp,20\n")
+    }
+
+    _ = wait_past_midnight(1h + 5m)
+    expect merged_after(0s) == ""
+    expect merged_after(10m) == "prompt"
+    expect merged_after(4h + 50m) == ""
+    expect merged_after(10m) == "new"
+    expect merged_after(4h + 50m) == ""
+    expect merged_after(10m) == "slow"
+  })
+}
+
+test "a file that spans midnight stays until both its days are published" with scenarios {
+  with_machine(() => {
+    day = wait_past_midnight(1m)
+    today = time.date(Clock.now())
+    send("oak/a.csv", "{day}T23:59:30Z,temp,20\n{today}T00:00:30Z,temp,21\n")
+    scenarios.wait(7h)
+    for _ in 0..2 { expect run_command("merge in out").exit_code == 0 }
+    expect listed() == ["oak {day} whole 1"] and files_in("in") == ["oak/a.csv"]
+    scenarios.wait(24h)
+    expect run_command("merge in out").exit_code == 0
+    expect listed() == ["oak {day} whole 1", "oak {today} whole 1"] and files_in("in").is_empty()
+  })
+}
+
+test "another user's file counts as finished once it has settled" with scenarios {
+  with_machine(() => {
+    send("oak/a.csv", line(5, 0))
+    scenarios.main_host().edit_disk(disk => disk.user = 1000)
+    expect run_command("merge in out --now") == CommandResult {}
+    scenarios.wait(10m)
+    expect run_command("merge in out --now").exit_code == 0 and files_in("in").is_empty()
   })
 }

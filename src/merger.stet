@@ -4,16 +4,19 @@ import io
 import ./archive
 import ./backlog { Backlog, Batch, Known }
 import ./folding { Original }
-import ./inbox
+import ./inbox { Stamp }
+import ./lateness { History }
 import ./readings
+import ./schedule { Policy }
 
-pub data Options { max_supplements: Size }
+pub data Options { policy: Policy, max_supplements: Size }
 
 pub type Merger {
   from: io.Folder,
   out: io.Folder,
   locks: List<io.Lock>,
   options: Options,
+  history: History,
   backlog: Backlog = Backlog {},
   pub readonly has_met_problem: Bool = false,
 }
@@ -39,7 +42,7 @@ pub fn Merger.open(inbox_path: Path, out_path: Path, options: Options) -> Merger
   out = io.Folder.open_or_create(out_path)
   out_lock = lock(out)
   archive.prepare(out)
-  Merger { from, out, locks: [inbox_lock, out_lock], options }
+  Merger { from, out, locks: [inbox_lock, out_lock], options, history: archive.read_history(out) }
 }
 
 // The kernel releases the lock however this process ends, so it's never left stale.
@@ -74,7 +77,7 @@ fn Merger.take_in(edit self, path: Str) {
 fn Merger.read(edit self, path: Str) -> Original? {
   {
     stamp = try inbox.stamp(@from, path)
-    if @from.is_open_for_writing(path) == true { return none }
+    if not @is_finished(path, stamp) { return none }
     Original.read(@from, path, stamp) catch readings.Malformed(why) {
       // It's remembered, so that it's only reported again if it changes.
       @backlog.files[path] = Known { stamp, state: :refused }
@@ -87,9 +90,32 @@ fn Merger.read(edit self, path: Str) -> Original? {
   }
 }
 
-pub fn Merger.merge_all(edit self) {
-  for batch in @backlog.batches() {
+// The kernel won't say who is writing another user's file, or one on a network disk.
+fn Merger.is_finished(self, path: Str, stamp: Stamp) -> Bool {
+  match @from.is_open_for_writing(path) {
+    some(is_open) => not is_open
+    none => schedule.age(stamp.arrived, Clock.now()) >= @options.policy.settle
+  }
+}
+
+pub fn Merger.merge_all(edit self) { @merge_each(@backlog.batches()) }
+
+pub fn Merger.merge_due(edit self) {
+  now = Clock.now()
+  @merge_each(@backlog.batches().filter(batch => {
+    usual = @history.usual(batch.station) else lateness.first_guess
+    @options.policy.is_due(batch.day, batch.arrivals, usual, now)
+  }))
+}
+
+fn Merger.merge_each(edit self, batches: [Batch]) {
+  earlier = @history
+  for batch in batches {
     @merge(batch) catch e { @report("can't merge {batch.station} {batch.day}: {e}") }
+  }
+
+  if @history != earlier {
+    archive.save_history(@out, @history) catch e { @report("{e}") }
   }
 }
 
@@ -104,7 +130,12 @@ fn Merger.merge(edit self, batch: Batch) {
 
   if originals.is_empty() { return }
   outcome = folding.fold(@from, @out, batch.station, batch.day, originals, @options.max_supplements)
+  now = Clock.now()
   for at, original in originals {
+    if not original.readings.is_empty() {
+      @history.learn(batch.station, batch.day, original.stamp.arrived, now)
+    }
+
     match outcome.fates[at] {
       :removed => {}
       :changed => Log.line("{@from.name_of(original.path)} changed after it was read, so it stays")

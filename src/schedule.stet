@@ -1,0 +1,42 @@
+// When a day's waiting files are worth merging.
+import time
+import ./lateness
+
+pub type Wait = Duration where 0s <= it <= 8760h
+
+pub data Policy {
+  settle: Wait,    // how long nothing has to arrive, so that a burst of files makes one table
+  max_wait: Wait,  // the most lateness that's waited for
+}
+
+pub data Arrivals { first: Moment, last: Moment }
+
+// A file's time can be in the future, if the clock has been put back since. Such a file counts as
+// old, or it would wait until the clock caught up.
+pub fn age(arrived: Moment, now: Moment) -> Duration { max(now - arrived, arrived - now) }
+
+pub fn Policy.is_due(
+  self,
+  day: time.Date,
+  arrivals: Arrivals,
+  usual: Duration,
+  now: Moment,
+) -> Bool {
+  // No file waits forever, whatever its day, and however many more keep arriving.
+  claim if now - arrivals.first >= 24h + @max_wait + @settle { result }
+
+  // An ordinary day isn't merged while its files are still expected.
+  claim if day.start_of_day() <= arrivals.first <= now and usual <= @max_wait {
+    if now < day.start_of_day() + 24h + usual { not result }
+  }
+
+  // Once they're no longer expected, and have stopped arriving, it is.
+  claim if now >= day.start_of_day() + 24h + usual + @settle and now - arrivals.last >= @settle {
+    result
+  }
+
+  is_complete = now >= lateness.end_of(day) + min(usual, @max_wait) + @settle
+  is_quiet = age(arrivals.last, now) >= @settle
+  is_overdue = age(arrivals.first, now) >= 24h + @max_wait + @settle
+  (is_complete and is_quiet) or is_overdue
+}

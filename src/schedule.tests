@@ -1,0 +1,24 @@
+// Times are counted from the start of the day whose files are waiting.
+fn is_due(first: Duration, last: Duration, usual: Duration, now: Duration) -> Bool {
+  day = time.Date { year: 2027, month: 1, day: 5 }
+  start = day.start_of_day()
+  arrivals = Arrivals { first: start + first, last: start + last }
+  Policy { settle: 10m, max_wait: 72h }.is_due(day, arrivals, usual, start + now)
+}
+
+test "a day waits for its station's usual lateness, up to a limit" {
+  expect not is_due(0s, 24h, 2h, 26h + 9m) and is_due(0s, 24h, 2h, 26h + 10m)
+  expect not is_due(9h, 24h, 500h, 96h + 9m) and is_due(9h, 24h, 500h, 96h + 10m)
+}
+
+test "stragglers wait only until they stop arriving" {
+  expect not is_due(500h, 501h, 2h, 501h + 9m) and is_due(500h, 501h, 2h, 501h + 10m)
+}
+
+test "files from a clock that's stuck, or years ahead, are merged in the end" {
+  first = each(500h, -90_000h)
+  expect not is_due(first, first + 96h, 2h, first + 96h + 9m)
+  expect is_due(first, first + 96h + 10m, 2h, first + 96h + 10m)
+}
+
+test "files don't wait for a clock that was put back" { expect is_due(90_000h, 90_000h, 2h, 30h) }
