@@ -2,8 +2,10 @@
 //
 // A change saves its new tables under names that no list has, and then replaces the list by one
 // rename. So whenever it's cut off, readers see all of it or none.
+import file_details
 import io
 import json
+import system
 import time
 import ./lateness { History }
 import ./listing { Entry, Kind, Listing }
@@ -67,6 +69,7 @@ pub fn add(out: io.Folder, station: Str, arrived: [Reading], max_supplements: Si
       :whole_day(table) => save_table(out, station, day, :whole, table)
     }
 
+    if entry.kind is :whole { mark_replaced(out, listed) }
     list.add(entry)
     added.push(entry)
   }
@@ -83,6 +86,12 @@ fn save_table(out: io.Folder, station: Str, day: time.Date, kind: Kind, table: T
   out.make_folders(folder)
   out.save(entry.path, table.encode())
   entry
+}
+
+// A replaced table stays for readers who have an older list. Its modification time says since when.
+fn mark_replaced(out: io.Folder, entries: [Entry]) {
+  now = system.FileTime.of(Clock.now())
+  for entry in entries { file_details.set_metadata(out, entry.path, modified: now) }
 }
 
 pub fn read_history(out: io.Folder) -> History {

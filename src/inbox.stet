@@ -32,25 +32,38 @@ pub fn stamp(inbox: io.Folder, path: Str) -> Stamp? {
   if metadata.kind is :file { Stamp.of(metadata) } else { none }
 }
 
-// Visits each original, and returns the failures for the parts that couldn't be searched.
-pub fn each_original(inbox: io.Folder, visit: fn(Str, Stamp)) -> List<io.Error> {
-  var paths = inbox.list_names(), failures = List<io.Error>()
+// A tower makes these as it needs them. It may rely on any other folder being there.
+fn is_dated_folder(path: Str) -> Bool {
+  path.cut_last('/').1 is some(name) and name.bytes.all(c => c is '0'..='9' | '-' | '_' | '.')
+}
+
+pub data Search {
+  empty_dated_folders: List<(Text, Moment)> = [],  // each with the time since when
+  failures: List<io.Error> = [],                   // for the parts that couldn't be searched
+}
+
+pub fn each_original(inbox: io.Folder, visit: fn(Str, Stamp)) -> Search {
+  var paths = inbox.list_names(), search = Search {}
   while paths.pop() is some(path) {
     if is_hidden(path) { continue }
     {
       metadata = file_details.metadata_in(inbox, path) else continue
       if metadata.kind is :folder {
-        for name in inbox.list_names(path) { paths.push("{path}/{name}") }
+        names = inbox.list_names(path)
+        for name in names { paths.push("{path}/{name}") }
+        if names.is_empty() and is_dated_folder(path) {
+          search.empty_dated_folders.push((path, metadata.changed.moment()))
+        }
       } else if metadata.kind is :file and is_original(path) {
         visit(path, Stamp.of(metadata))
       }
     } catch e {
       if e.reason is :canceled { fail e }
-      if e.reason is not :missing { failures.push(e) }
+      if e.reason is not :missing { search.failures.push(e) }
     }
   }
 
-  failures
+  search
 }
 
 // Removes an original if it still holds the bytes that were merged, and returns whether it did.

@@ -1,5 +1,6 @@
 // Helpers for the tests that run the real main on a simulated machine, with folders in/ and out/.
 import io
+import system
 import server/scenarios { main_host, run_command }
 import ./archive
 
@@ -23,10 +24,10 @@ pub fn send(path: Str, contents: Str) {
   })
 }
 
-pub fn files_in(top: Path) -> List<Text> {
+pub fn files_in(top: Path, kind: system.FileKind = :file) -> List<Text> {
   main_host().run_function(() => {
     entries = io.Folder.open_to_read(top).walk(enter: _ => true) catch e { panic("{e}") }
-    entries.filter(entry => entry.stat.kind is :file).map(entry => entry.name)
+    entries.filter(entry => entry.stat.kind == kind).map(entry => entry.name)
   })
 }
 

@@ -17,6 +17,7 @@ data Merging {
   now: Bool,                  // merge every finished file, whether or not its day is due
   settle: Wait = 10m,         // how long a day has to get no new file before it's merged
   max_wait: Wait = 72h,       // the most lateness to wait for after a day's end
+  linger: Wait = 24h,         // how long to keep a replaced table, or an empty dated folder
   max_supplements: Size = 4,  // rewrite a day rather than give it more supplements than this
 }
 
@@ -32,10 +33,16 @@ fn run(command: Command) -> u8 {
   match command {
     :merge(from, out, merging) => {
       policy = Policy { settle: merging.settle, max_wait: merging.max_wait }
-      options = merger.Options { policy, max_supplements: merging.max_supplements }
+      options = merger.Options {
+        policy,
+        max_supplements: merging.max_supplements,
+        linger: merging.linger,
+      }
+
       var work = Merger.open(from.path(), out.path(), options)
       work.survey()
       if merging.now { work.merge_all() } else { work.merge_due() }
+      work.sweep()
       if work.has_met_problem { 1 } else { 0 }
     }
     :show(out, only) => {

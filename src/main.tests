@@ -2,6 +2,7 @@ import server/scenarios { CommandResult, run_command }
 import ./machine { files_in, line, listed, send, shown }
 
 fn with_machine(scene: fn()) { scenarios.run(main, autostart: false, scene) }
+fn merge_now() -> CommandResult { run_command("merge in out --now") }
 
 test "files become a table for each station and day, and are removed" with scenarios {
   with_machine(() => {
@@ -10,7 +11,7 @@ test "files become a table for each station and day, and are removed" with scena
     send("oak/2027-01-05/empty.csv", "")
     send("oak/misfiled/c.csv", line(7, 1))
     send("fig/2027/01/05/a.csv", line(5, 0) + line(5, 0, "21"))
-    expect run_command("merge in out --now") == CommandResult {
+    expect merge_now() == CommandResult {
       stdout: """
         fig 2027-01-05: whole table, 2 rows, 2 flagged
         oak 2027-01-05: whole table, 2 rows, 0 flagged
@@ -28,7 +29,7 @@ test "a malformed file is reported and left, and none of it is published" with s
   with_machine(() => {
     send("oak/a.csv", line(5, 0))
     send("oak/b.csv", line(5, 1) + "2027-01-05T00:02:00Z,temp,2")
-    result = run_command("merge in out --now")
+    result = merge_now()
     expect result.exit_code == 1 and result.stderr.contains("is refused: line 2: it has no line")
     expect files_in("in") == ["oak/b.csv"] and listed() == ["oak 2027-01-05 whole 1"]
   })
@@ -37,11 +38,11 @@ test "a malformed file is reported and left, and none of it is published" with s
 test "a damaged table keeps its day's files, and holds up no other day" with scenarios {
   with_machine(() => {
     send("oak/a.csv", line(5, 0))
-    expect run_command("merge in out --now").exit_code == 0
+    expect merge_now().exit_code == 0
     scenarios.write_file("out/tables/{files_in("out/tables")[0]}", "")
     send("oak/a.csv", line(5, 0))
     send("oak/b.csv", line(6, 0))
-    result = run_command("merge in out --now")
+    result = merge_now()
     expect result.exit_code == 1 and result.stderr.contains("is damaged")
     expect files_in("in") == ["oak/a.csv"]
   })
@@ -60,9 +61,9 @@ test "show puts a day's supplements in order, and can pick a station or a day" w
   with_machine(() => {
     send("oak/a.csv", line(5, 1) + line(6, 0))
     send("fig/a.csv", line(5, 0) + line(5, 0, "21"))
-    expect run_command("merge in out --now").exit_code == 0
+    expect merge_now().exit_code == 0
     send("oak/a.csv", line(5, 0))
-    expect run_command("merge in out --now").stdout.contains("supplement")
+    expect merge_now().stdout.contains("supplement")
     rows = [
       "fig,2027-01-05T00:00:00Z,temp,20,conflict",
       "fig,2027-01-05T00:00:00Z,temp,21,conflict",
@@ -176,8 +177,56 @@ test "another user's file counts as finished once it has settled" with scenarios
   with_machine(() => {
     send("oak/a.csv", line(5, 0))
     scenarios.main_host().edit_disk(disk => disk.user = 1000)
-    expect run_command("merge in out --now") == CommandResult {}
+    expect merge_now() == CommandResult {}
     scenarios.wait(10m)
-    expect run_command("merge in out --now").exit_code == 0 and files_in("in").is_empty()
+    expect merge_now().exit_code == 0 and files_in("in").is_empty()
+  })
+}
+
+test "a replaced table stays for a day, for readers who have the old list" with scenarios {
+  with_machine(() => {
+    send("oak/a.csv", line(5, 0))
+    expect merge_now().exit_code == 0
+    [first] = files_in("out/tables") else panic("there's one table")
+    own_copy = "oak/2027/2027-01-05.mine.csv"
+    scenarios.write_file("out/tables/{own_copy}", scenarios.read_file("out/tables/{first}") else "")
+    scenarios.wait(100h)
+
+    send("oak/a.csv", line(5, 0, "21"))
+    expect merge_now().exit_code == 0
+    scenarios.wait(23h)
+    expect merge_now().exit_code == 0 and files_in("out/tables").has(first)
+    scenarios.wait(1h)
+    expect merge_now().exit_code == 0 and not files_in("out/tables").has(first)
+    expect files_in("out/tables").has(own_copy) and shown().size == 2
+  })
+}
+
+test "putting back an old list doesn't lose the newer tables" with scenarios {
+  with_machine(() => {
+    send("oak/a.csv", line(5, 0))
+    expect merge_now().exit_code == 0
+    backup = scenarios.read_file("out/list.csv") else panic("there's a list")
+    send("oak/a.csv", line(5, 1) + line(6, 0))
+    expect merge_now().exit_code == 0
+
+    scenarios.write_file("out/list.csv", backup)
+    result = run_command("merge in out --linger 0s")
+    expect result.exit_code == 1 and result.stderr.count("no listed table has") == 2
+    expect files_in("out/tables").size == 3
+  })
+}
+
+test "a dated folder goes once it has been empty for a day, and other folders stay" with scenarios {
+  with_machine(() => {
+    for folder in ["oak/2027-01-05", "oak/incoming", "17"] { send("{folder}/a.csv", line(5, 0)) }
+    expect merge_now().exit_code == 0
+    for (pause, left) in [
+      (23h, "17 oak oak/2027-01-05 oak/incoming"),
+      (1h, "17 oak oak/incoming"),
+    ] {
+      scenarios.wait(pause)
+      expect merge_now().exit_code == 0 and files_in("in", :folder).join(" ") == left
+    }
   })
 }

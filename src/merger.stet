@@ -8,8 +8,9 @@ import ./inbox { Stamp }
 import ./lateness { History }
 import ./readings
 import ./schedule { Policy }
+import ./sweeping
 
-pub data Options { policy: Policy, max_supplements: Size }
+pub data Options { policy: Policy, max_supplements: Size, linger: Duration }
 
 pub type Merger {
   from: io.Folder,
@@ -52,11 +53,12 @@ fn lock(folder: io.Folder) -> io.Lock {
   }
 }
 
-// Looks through the whole inbox, and reads the files that are new or have changed.
+// Looks through the whole inbox, and reads the files that are new or have changed. It also
+// removes the dated folders that have stayed empty, since they take up file slots too.
 pub fn Merger.survey(edit self) {
   earlier = replace(edit @backlog, Backlog {})
   var unread = List<Text>()
-  failures = inbox.each_original(@from, (path, stamp) => {
+  search = inbox.each_original(@from, (path, stamp) => {
     if earlier.files.get(path) is some(known) and known.stamp == stamp {
       @backlog.files[path] = known
     } else {
@@ -64,8 +66,12 @@ pub fn Merger.survey(edit self) {
     }
   })
 
-  for failure in failures { @report("{failure}") }
+  for failure in search.failures { @report("{failure}") }
   for path in unread { @take_in(path) }
+  for (folder, since) in search.empty_dated_folders {
+    if Clock.now() - since < @options.linger { continue }
+    _ = @from.remove_folder_if_empty(folder, durable: false) catch e { @report("{e}") }
+  }
 }
 
 fn Merger.take_in(edit self, path: Str) {
@@ -153,6 +159,11 @@ fn Merger.merge(edit self, batch: Batch) {
       "{entry.station} {entry.day}: {entry.kind} table, {rows}, {entry.conflicts} flagged"
     )
   }
+}
+
+pub fn Merger.sweep(edit self) {
+  problems = sweeping.sweep(@out, @options.linger, Clock.now()) catch e { return @report("{e}") }
+  for problem in problems { @report(problem) }
 }
 
 fn Merger.report(edit self, problem: LogLine) {
