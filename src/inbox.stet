@@ -19,6 +19,8 @@ fn Stamp.of(metadata: unix.Metadata) -> Stamp {
 
 pub fn station_of(path: Str) -> Str { path.cut('/').0 }
 
+fn folder_of(path: Str) -> Str { path.cut_last('/').0 }
+
 // Uploaders give an unfinished file a hidden name, or another extension.
 pub fn is_original(path: Str) -> Bool {
   path.ends_with(".csv") and path.contains("/") and not is_hidden(path)
@@ -89,12 +91,12 @@ pub fn remove_if_unchanged(inbox: io.Folder, path: Str, merged: [u8]) -> Bool {
 
   claim before io.Folder.is_open_for_writing(_, _) { io.Folder.rename returned _ }
 
-  held = "{path.cut_last('/').0}/held-{codec.hex(Random.bytes(12))}.csv"
+  held = "{folder_of(path)}/held-{codec.hex(Random.bytes(12))}.csv"
   inbox.rename(path, held, durable: false) catch io.Error { reason: :missing, .. } { return false }
   {
     // Once the last writer has closed it, its contents are final.
     if inbox.is_open_for_writing(held) != true and inbox.read(held) == merged {
-      // If a power cut undoes this, the file is merged again, which adds nothing.
+      // If a power cut comes before `sync_folders`, the file is merged again, which adds nothing.
       inbox.remove(held, durable: false)
       return true
     }
@@ -105,6 +107,11 @@ pub fn remove_if_unchanged(inbox: io.Folder, path: Str, merged: [u8]) -> Bool {
 
   put_back(inbox, held, path)
   false
+}
+
+// Makes the removal of these files durable, with one sync for each folder.
+pub fn sync_folders(inbox: io.Folder, paths: [Text]) {
+  for folder in Set.of(paths.map(path => copy folder_of(path))) { inbox.sync(folder) }
 }
 
 // If a newer file has taken the name, this one keeps the name that it's held under.

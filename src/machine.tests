@@ -44,3 +44,11 @@ pub fn shown(options: Str = "") -> List<Text> {
   expect result.exit_code == 0
   result.stdout.lines()[1..].map(row => copy row)
 }
+
+// Returns the lines of all the files that are still in the inbox.
+pub fn waiting_lines() -> List<Text> {
+  files_in("in").flat_map(path => {
+    text = scenarios.read_file("in/{path}") else panic("it was just listed")
+    text.lines().map(one => "{one}\n")
+  })
+}

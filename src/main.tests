@@ -1,5 +1,7 @@
+import io
+import sim
 import server/scenarios { CommandResult, run_command }
-import ./machine { files_in, line, listed, send, shown }
+import ./machine { files_in, line, listed, send, shown, waiting_lines }
 
 fn with_machine(scene: fn()) { scenarios.run(main, autostart: false, scene) }
 fn merge_now() -> CommandResult { run_command("merge in out --now") }
@@ -228,5 +230,109 @@ test "a dated folder goes once it has been empty for a day, and other folders st
       scenarios.wait(pause)
       expect merge_now().exit_code == 0 and files_in("in", :folder).join(" ") == left
     }
+  })
+}
+
+// Publishes two days, and then sends a repeat, a straggler, a conflict and a new day.
+fn publish_and_send_more() {
+  send("oak/a.csv", line(5, 0) + line(6, 0))
+  expect merge_now().exit_code == 0
+  send("oak/b.csv", line(5, 0) + line(5, 1))
+  send("oak/c.csv", line(6, 0, "21") + line(7, 0))
+}
+
+const rows_at_end: List<Text> = [
+  "oak,2027-01-05T00:00:00Z,temp,20,",
+  "oak,2027-01-05T00:01:00Z,temp,20,",
+  "oak,2027-01-06T00:00:00Z,temp,20,conflict",
+  "oak,2027-01-06T00:00:00Z,temp,21,conflict",
+  "oak,2027-01-07T00:00:00Z,temp,20,",
+]
+
+// Turns a row that's shown back into the line that was sent.
+fn as_sent(row: Str) -> Text { "{row.trim_prefix("oak,").cut_last(',').0}\n" }
+
+test "whatever fails in a merge, no reading is lost or listed twice" with scenarios {
+  set_time_limit(300s)
+  with_machine(() => {
+    publish_and_send_more()
+    _ = simulate(() => run_command("merge in out --now --linger 0s"))
+
+    published = shown().map(as_sent)
+    expect Set.of(published).size == published.size
+    expect published.has(line(5, 0)) and published.has(line(6, 0))
+    for row in rows_at_end { expect (published + waiting_lines()).has(as_sent(row)) }
+
+    expect run_command("merge in out --now --linger 0s").exit_code == 0
+    scenarios.power_loss()
+    expect shown() == rows_at_end
+
+    // The power cut may have brought back what a killed run removed, but they add nothing.
+    expect run_command("merge in out --now --linger 0s") == CommandResult {}
+    expect files_in("in").is_empty() and files_in("out/tables").size == listed().size
+    expect shown() == rows_at_end
+  })
+}
+
+// A file that can't be read is left for later, so it's a file, and not a day, that's all or
+// nothing.
+test "a file's merge is all or nothing, even if its recovery is cut off too" with scenarios {
+  set_time_limit(300s)
+  with_machine(() => {
+    send("oak/a.csv", line(5, 0))
+    expect merge_now().exit_code == 0
+    send("oak/b.csv", line(5, 0, "21") + line(5, 1))
+    scenarios.check_all_or_nothing("merge in out --now", reads: ["show out"])
+  })
+}
+
+// What a tower may do to oak/a.csv in the middle of a merge.
+type Meddling = append | overwrite | rename_over
+
+fn meddle(how: Meddling, contents: Str) {
+  scenarios.main_host().run_function(() => {
+    match how {
+      :append => io.open_to_write("in/oak/a.csv").add(contents)
+      :overwrite => io.open_to_write("in/oak/a.csv").write_at(0, contents)
+      :rename_over => io.save("in/oak/a.csv", contents)
+    } catch e {
+      panic("{e}")
+    }
+  })
+}
+
+test "whenever a tower changes a file, what it wrote is published" with scenarios {
+  set_time_limit(300s)
+  with_machine(() => {
+    send("oak/a.csv", line(5, 0))
+    (how, operation) = (each(Meddling.all), each(1..=150))
+    (first, meddled) =
+      sim.pause_at_file_operation(operation, 1m, merge_now, _ => meddle(how, line(5, 1)))
+    if operation == 150 { expect meddled is none }  // So no operation was left out.
+
+    expect first.exit_code == 0 and merge_now().exit_code == 0 and files_in("in").is_empty()
+    published = shown().map(as_sent)
+    if meddled is none {
+      expect published == [line(5, 0)]
+    } else {
+      expect published == [line(5, 0), line(5, 1)] or (how != :append and published == [line(5, 1)])
+    }
+  })
+}
+
+test "a merge runs beside a reader, and not beside another merge" with scenarios {
+  set_time_limit(300s)
+  with_machine(() => {
+    send("oak/a.csv", line(5, 0))
+    expect merge_now().exit_code == 0
+    send("oak/b.csv", line(5, 0, "21"))
+    (first, second) = each(
+      ("merge in out --now", "show out"),
+      ("show out", "merge in out --now"),
+      ("merge in out --now", "merge in out --now"),
+    )
+    scenarios.check_concurrent(first, second, reads: ["show out"], busy: [
+      "another dayfold is using",
+    ])
   })
 }

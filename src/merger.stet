@@ -153,6 +153,7 @@ fn Merger.merge(edit self, batch: Batch) {
     }
   }
 
+  inbox.sync_folders(@from, batch.paths) catch e { @report("{e}") }
   for entry in outcome.added {
     rows = entry.rows.with_noun("row", "rows")
     Console.print(

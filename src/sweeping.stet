@@ -38,7 +38,7 @@ pub fn sweep(out: io.Folder, linger: Duration, now: Moment) -> List<LogLine> {
     path = "{listing.tables_folder}/{file.name}"
     {
       if file_trees.is_unfinished(name) {
-        out.remove(path, durable: false)
+        out.remove(path)
       } else if time.Date.parse(name.cut('.').0) is some(day) {
         remove_if_covered(out, list, station, day, path)
       }
@@ -65,7 +65,7 @@ fn remove_if_covered(out: io.Folder, list: Listing, station: Str, day: time.Date
     fail NotCovered { path: out.name_of(path) }
   }
 
-  out.remove(path, durable: false)
+  out.remove(path)
 }
 
 // Returns none for a file that this program didn't write, such as someone's copy of a table.
