@@ -185,6 +185,20 @@ test "another user's file counts as finished once it has settled" with scenarios
   })
 }
 
+test "a burst of stragglers makes one table, whoever owns the files" with scenarios {
+  with_machine(() => {
+    reader = each(0, 1000)
+    for minute in 0..5 {
+      scenarios.main_host().edit_disk(disk => disk.user = 0)
+      send("oak/{minute}.csv", line(5, minute))
+      scenarios.main_host().edit_disk(disk => disk.user = reader)
+      expect merged_after(6m) == ""
+    }
+
+    expect merged_after(4m) == "oak" and listed() == ["oak 2027-01-05 whole 5"]
+  })
+}
+
 test "a replaced table stays for a day, for readers who have the old list" with scenarios {
   with_machine(() => {
     send("oak/a.csv", line(5, 0))

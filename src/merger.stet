@@ -79,12 +79,13 @@ fn Merger.take_in(edit self, path: Str) {
   @backlog.wait_for(path, original.stamp, original.readings)
 }
 
-// Returns none for a file that's gone, unfinished, unreadable or refused.
+// Returns none for a file that's gone, unreadable or malformed.
 fn Merger.read(edit self, path: Str) -> Original? {
   {
     stamp = try inbox.stamp(@from, path)
-    if not @is_finished(path, stamp) { return none }
     Original.read(@from, path, stamp) catch readings.Malformed(why) {
+      if not @is_finished(path, stamp) { return none }
+
       // It's remembered, so that it's only reported again if it changes.
       @backlog.files[path] = Known { stamp, state: :refused }
       @report("{@from.name_of(path)} is refused: {why}")
@@ -131,7 +132,12 @@ fn Merger.merge(edit self, batch: Batch) {
   var originals = List<Original>()
   for path in batch.paths {
     _ = @backlog.files.swap_remove(path)
-    originals.push(@read(path) else continue)
+    original = @read(path) else continue
+    {
+      if @is_finished(path, original.stamp) { originals.push(original) }
+    } catch e {
+      if e.reason is not :missing { @report("{e}") }
+    }
   }
 
   if originals.is_empty() { return }
