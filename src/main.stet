@@ -5,20 +5,29 @@ import time
 import ./merger { Merger }
 import ./reports
 import ./schedule { Policy, Wait }
+import ./watcher { Interval }
 
 // Folds small sensor files into sorted daily tables.
 type Command =
-  | merge(inbox: cli.File, out: cli.File, Merging)  // merge the days that are due, and exit
-  | show(out: cli.File, Selection)                  // print the published readings
+  | watch(inbox: cli.File, out: cli.File, Watching, Tuning)  // keep merging days as they come due
+  | merge(inbox: cli.File, out: cli.File, Merging, Tuning)  // merge the days that are due, and exit
+  | show(out: cli.File, Selection)  // print the published readings
 
 Command is cli.Cli
 
-data Merging {
-  now: Bool,                  // merge every finished file, whether or not its day is due
+data Tuning {
   settle: Wait = 10m,         // how long a day has to get no new file before it's merged
   max_wait: Wait = 72h,       // the most lateness to wait for after a day's end
   linger: Wait = 24h,         // how long to keep a replaced table, or an empty dated folder
   max_supplements: Size = 4,  // rewrite a day rather than give it more supplements than this
+}
+
+data Watching {
+  rescan: Interval = 10m,  // how often to look through the whole inbox
+}
+
+data Merging {
+  now: Bool,  // merge every finished file, whether or not its day is due
 }
 
 data Selection {
@@ -26,20 +35,31 @@ data Selection {
   day: time.Date?,  // only this day's
 }
 
+Tuning is cli.Cli
+Watching is cli.Cli
 Merging is cli.Cli
 Selection is cli.Cli { station as "--station NAME", day as "--day YYYY-MM-DD" }
 
+fn Tuning.options(self) -> merger.Options {
+  merger.Options {
+    policy: Policy { settle: @settle, max_wait: @max_wait },
+    max_supplements: @max_supplements,
+    linger: @linger,
+  }
+}
+
 fn run(command: Command) -> u8 {
   match command {
-    :merge(from, out, merging) => {
-      policy = Policy { settle: merging.settle, max_wait: merging.max_wait }
-      options = merger.Options {
-        policy,
-        max_supplements: merging.max_supplements,
-        linger: merging.linger,
-      }
+    :watch(from, out, watching, tuning) => {
+      var work = Merger.open(from.path(), out.path(), tuning.options())
 
-      var work = Merger.open(from.path(), out.path(), options)
+      // This is how often it asks which days are due.
+      tick = min(max(tuning.settle, 1s), min(watching.rescan, 1m))
+      watcher.run(edit work, from.path(), tick, watching.rescan)
+      0
+    }
+    :merge(from, out, merging, tuning) => {
+      var work = Merger.open(from.path(), out.path(), tuning.options())
       work.survey()
       if merging.now { work.merge_all() } else { work.merge_due() }
       work.sweep()

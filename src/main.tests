@@ -1,6 +1,6 @@
 import io
 import sim
-import server/scenarios { CommandResult, run_command }
+import server/scenarios { CommandResult, run_command, start_command }
 import ./machine { files_in, line, listed, send, shown, waiting_lines }
 
 fn with_machine(scene: fn()) { scenarios.run(main, autostart: false, scene) }
@@ -348,5 +348,76 @@ test "a merge runs beside a reader, and not beside another merge" with scenarios
     scenarios.check_concurrent(first, second, reads: ["show out"], busy: [
       "another dayfold is using",
     ])
+  })
+}
+
+test "the watcher merges a day when it's due, and absorbs stragglers weeks later" with scenarios {
+  set_time_limit(120s)
+  with_machine(() => {
+    day = time.date(Clock.now())
+    for hour in 0..6 {
+      send("oak/{day}/{hour}.csv", "{day}T0{hour}:00:00Z,temp,20\n")
+    }
+
+    process = start_command("watch in out --max-supplements 2 --rescan 24h")
+    _ = wait_past_midnight(6h + 9m)
+    expect listed().is_empty()
+    scenarios.wait(3m)
+    expect listed() == ["oak {day} whole 6"] and files_in("in").is_empty()
+
+    scenarios.wait(340h)
+    for (hour, tables) in [(6, 2), (7, 3), (8, 1)] {
+      send("oak/{day}/{hour}.csv", "{day}T0{hour}:00:00Z,temp,20\n")
+      scenarios.wait(12m)
+      expect listed().size == tables and shown().size == hour + 1 and files_in("in").is_empty()
+    }
+
+    scenarios.wait(49h)
+    expect files_in("out/tables").size == 1 and files_in("in", :folder) == ["oak"]
+    expect process.exit_code() is none and process.stderr() == ""
+  })
+}
+
+test "the watcher reports a bad file once, and takes it when it's mended" with scenarios {
+  with_machine(() => {
+    send("oak/a.csv", "nonsense\n")
+    process = start_command("watch in out")
+    scenarios.wait(1h)
+    expect process.stderr().count("is refused") == 1
+    send("oak/a.csv", line(5, 0))
+    scenarios.wait(12m)
+    expect listed() == ["oak 2027-01-05 whole 1"]
+  })
+}
+
+test "the watcher gets by without inotify, and outlasts a full disk" with scenarios {
+  with_machine(() => {
+    send("oak/a.csv", line(5, 0))
+    scenarios.main_host().edit_disk(disk => disk.max_watches = 0)
+    process = start_command("watch in out")
+    scenarios.wait(1m)
+    send("fig/a.csv", line(5, 0))
+    scenarios.main_host().edit_disk(disk => disk.free_bytes = 0)
+    scenarios.wait(1h)
+    expect files_in("in").size == 2 and process.stderr().contains("can't merge")
+    scenarios.main_host().edit_disk(disk => disk.free_bytes = 1_000_000)
+    scenarios.wait(12m)
+    expect files_in("in").is_empty() and shown().size == 2
+  })
+}
+
+test "the watcher keeps other runs out of both folders, and stops if the inbox goes"
+    with scenarios {
+  with_machine(() => {
+    send("oak/a.csv", line(5, 0))
+    process = start_command("watch in out")
+    scenarios.wait(1m)
+    for folders in ["in elsewhere", "elsewhere out"] {
+      scenarios.write_file("elsewhere/.keep", "")
+      expect run_command("merge {folders}").stderr.contains("another dayfold is using")
+    }
+
+    scenarios.main_host().run_function(() => io.rename("in", "moved") catch e { panic("{e}") })
+    expect process.wait_for_exit(1m) == 1 and process.stderr().contains("removed or moved")
   })
 }

@@ -64,7 +64,9 @@ pub fn Merger.survey(edit self) {
     } else {
       unread.push(path)
     }
-  })
+  }) catch e {
+    return @report("{e}")
+  }
 
   for failure in search.failures { @report("{failure}") }
   for path in unread { @take_in(path) }
@@ -72,6 +74,15 @@ pub fn Merger.survey(edit self) {
     if Clock.now() - since < @options.linger { continue }
     _ = @from.remove_folder_if_empty(folder, durable: false) catch e { @report("{e}") }
   }
+}
+
+// Brings the backlog up to date for one path, whatever has happened there.
+pub fn Merger.notice(edit self, path: Str) {
+  if not inbox.is_original(path) { return }
+  stamp = inbox.stamp(@from, path) catch e { return @report("{e}") }
+  if stamp == @backlog.files.get(path)?.stamp { return }
+  _ = @backlog.files.swap_remove(path)
+  @take_in(path)
 }
 
 fn Merger.take_in(edit self, path: Str) {
