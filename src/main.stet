@@ -5,6 +5,7 @@ import time
 import ./merger { Merger }
 import ./reports
 import ./schedule { Policy, Wait }
+import ./slots { Percent }
 import ./watcher { Interval }
 
 // Folds small sensor files into sorted daily tables.
@@ -16,10 +17,11 @@ type Command =
 Command is cli.Cli
 
 data Tuning {
-  settle: Wait = 10m,         // how long a day has to get no new file before it's merged
-  max_wait: Wait = 72h,       // the most lateness to wait for after a day's end
-  linger: Wait = 24h,         // how long to keep a replaced table, or an empty dated folder
-  max_supplements: Size = 4,  // rewrite a day rather than give it more supplements than this
+  settle: Wait = 10m,           // how long a day has to get no new file before it's merged
+  max_wait: Wait = 72h,         // the most lateness to wait for after a day's end
+  linger: Wait = 24h,           // how long to keep a replaced table, or an empty dated folder
+  max_supplements: Size = 4,    // rewrite a day rather than give it more supplements than this
+  min_free_slots: Percent = 5,  // merge early when fewer file slots than this are free
 }
 
 data Watching {
@@ -35,7 +37,7 @@ data Selection {
   day: time.Date?,  // only this day's
 }
 
-Tuning is cli.Cli
+Tuning is cli.Cli { min_free_slots as "--min-free-slots PERCENT" }
 Watching is cli.Cli
 Merging is cli.Cli
 Selection is cli.Cli { station as "--station NAME", day as "--day YYYY-MM-DD" }
@@ -45,6 +47,7 @@ fn Tuning.options(self) -> merger.Options {
     policy: Policy { settle: @settle, max_wait: @max_wait },
     max_supplements: @max_supplements,
     linger: @linger,
+    min_free_slots: @min_free_slots,
   }
 }
 
@@ -55,7 +58,7 @@ fn run(command: Command) -> u8 {
 
       // This is how often it asks which days are due.
       tick = min(max(tuning.settle, 1s), min(watching.rescan, 1m))
-      watcher.run(edit work, from.path(), tick, watching.rescan)
+      watcher.run(edit work, tick, watching.rescan)
       0
     }
     :merge(from, out, merging, tuning) => {

@@ -8,11 +8,18 @@ import ./inbox { Stamp }
 import ./lateness { History }
 import ./readings
 import ./schedule { Policy }
+import ./slots
 import ./sweeping
 
-pub data Options { policy: Policy, max_supplements: Size, linger: Duration }
+pub data Options {
+  policy: Policy,
+  max_supplements: Size,
+  linger: Duration,
+  min_free_slots: slots.Percent,
+}
 
 pub type Merger {
+  pub readonly inbox_path: Path,
   from: io.Folder,
   out: io.Folder,
   locks: List<io.Lock>,
@@ -43,7 +50,15 @@ pub fn Merger.open(inbox_path: Path, out_path: Path, options: Options) -> Merger
   out = io.Folder.open_or_create(out_path)
   out_lock = lock(out)
   archive.prepare(out)
-  Merger { from, out, locks: [inbox_lock, out_lock], options, history: archive.read_history(out) }
+  slots.reserve(out)
+  Merger {
+    inbox_path,
+    from,
+    out,
+    locks: [inbox_lock, out_lock],
+    options,
+    history: archive.read_history(out),
+  }
 }
 
 // The kernel releases the lock however this process ends, so it's never left stale.
@@ -120,20 +135,35 @@ pub fn Merger.merge_all(edit self) { @merge_each(@backlog.batches()) }
 
 pub fn Merger.merge_due(edit self) {
   now = Clock.now()
+  is_short = slots.is_short_at(@inbox_path, @options.min_free_slots) catch e {
+    @report("can't count the free file slots: {e}")
+    false
+  }
+
   @merge_each(@backlog.batches().filter(batch => {
     usual = @history.usual(batch.station) else lateness.first_guess
     @options.policy.is_due(batch.day, batch.arrivals, usual, now)
+      or (is_short and batch.paths.size >= slots.worth_merging_early)
   }))
 }
 
 fn Merger.merge_each(edit self, batches: [Batch]) {
+  if batches.is_empty() { return }
   earlier = @history
   for batch in batches {
-    @merge(batch) catch e { @report("can't merge {batch.station} {batch.day}: {e}") }
+    @merge_with_spares(batch) catch e { @report("can't merge {batch.station} {batch.day}: {e}") }
   }
 
+  slots.reserve(@out) catch e { @report("{e}") }
   if @history != earlier {
     archive.save_history(@out, @history) catch e { @report("{e}") }
+  }
+}
+
+fn Merger.merge_with_spares(edit self, batch: Batch) {
+  @merge(batch) catch io.Error { reason: :full, .. } {
+    slots.release(@out)
+    @merge(batch)
   }
 }
 

@@ -15,13 +15,13 @@ pub InboxGone is Shown {
 
 pub type Interval = Duration where 1s <= it <= 24h
 
-pub fn run(edit work: Merger, inbox: Path, tick: Interval, rescan: Interval) {
+pub fn run(edit work: Merger, tick: Interval, rescan: Interval) {
   var watch: TreeWatch? = none, next_survey = Clock.monotonic()
   while not tasks.is_canceled() {
     is_survey_due = Clock.monotonic() >= next_survey
     if is_survey_due {
       // The watch starts first, so that no file arrives unseen between the two.
-      if watch is none { watch = start_watch(inbox) }
+      if watch is none { watch = start_watch(work.inbox_path) }
       work.survey()
       next_survey = Clock.monotonic() + rescan
     }

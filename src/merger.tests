@@ -1,0 +1,44 @@
+import clock { FakeRandom }
+import system { FakeDisk }
+import time
+import unix { DiskSpace, FileInfo }
+
+with Fs, Disk, FileInfo, FileControl = FakeDisk.new(), Random = FakeRandom.new()
+
+fn send_today(station: Str, count: Int) {
+  for minute in 0..count {
+    row = "{time.date(Clock.now())}T00:{minute.zero_pad(2)}:00Z,temp,20\n"
+    Fs.files["in/{station}/{minute}.csv"] = copy row.bytes
+  }
+}
+
+fn surveyed() -> Merger {
+  policy = Policy { settle: 10m, max_wait: 72h }
+  var work =
+    Merger.open("in", "out", Options { policy, max_supplements: 4, linger: 24h, min_free_slots: 5 })
+  work.survey()
+  work
+}
+
+test "while file slots are short, a day is merged early if that frees enough of them" {
+  send_today("oak", 60)
+  send_today("fig", 59)
+  var work = surveyed()
+  (files, files_free, left) = each((1000, 50, 60), (0, 0, 60), (1000, 49, 0))
+  space = DiskSpace { total: 1, free: 1, available: 1, files, files_free }
+  FileInfo.disk_space.answer_next(:ok(space))
+  work.merge_due()
+  expect io.list_names("in/oak").size == left and io.list_names("in/fig").size == 59
+}
+
+// The fake disk only counts bytes, so here those stand in for slots.
+test "a full disk is merged in the room that the spare files held" {
+  send_today("oak", 3)
+  var work = surveyed()
+  spares = io.list_names("out/.spare")
+  for name in spares { io.save("out/.spare/{name}", " ".repeat(1000)) }
+  Fs.free_bytes = 0
+  work.merge_all()
+  expect not work.has_met_problem and io.list_names("in/oak").is_empty()
+  expect io.list_names("out/.spare") == spares
+}
