@@ -13,6 +13,7 @@ type Command =
   | watch(inbox: cli.File, out: cli.File, Watching, Tuning)  // keep merging days as they come due
   | merge(inbox: cli.File, out: cli.File, Merging, Tuning)  // merge the days that are due, and exit
   | show(out: cli.File, Selection)  // print the published readings
+  | status(out: cli.File)  // print a summary of each station
 
 Command is cli.Cli
 
@@ -67,6 +68,10 @@ fn run(command: Command) -> u8 {
       if merging.now { work.merge_all() } else { work.merge_due() }
       work.sweep()
       if work.has_met_problem { 1 } else { 0 }
+    }
+    :status(out) => {
+      io.write_stdout(reports.status(io.Folder.open_to_read(out.path())))
+      0
     }
     :show(out, only) => {
       folder = io.Folder.open_to_read(out.path())

@@ -161,6 +161,23 @@ test "each station's day is merged after the lateness that it has shown" with sc
   })
 }
 
+test "status sums up each station, with the lateness that it has learned" with scenarios {
+  with_machine(() => {
+    for _ in 0..3 {
+      day = wait_past_midnight(89m + 30s)
+      send("oak/a.csv", "{day}T12:00:00Z,temp,20\n")
+      send("fig/a.csv", line(5, 0) + line(5, 0, "21") + line(5, day.day))
+      expect merge_now().exit_code == 0
+    }
+
+    expect run_command("status out").stdout.lines() == [
+      "station,days,last_day,supplements,rows,conflicts,usual_minutes_late",
+      "fig,1,2027-01-05,2,5,2,",
+      "oak,3,2027-03-03,0,3,0,90",
+    ]
+  })
+}
+
 test "a file that spans midnight stays until both its days are published" with scenarios {
   with_machine(() => {
     day = wait_past_midnight(1m)

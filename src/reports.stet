@@ -25,3 +25,22 @@ pub fn show(out: io.Folder, station: Text?, day: time.Date?, add: fn([u8]) fails
     add(writer.take_text())
   }
 }
+
+// Returns a line of CSV for each station.
+pub fn status(out: io.Folder) -> Text {
+  history = archive.read_history(out)
+  var writer = csv.Writer.for_programs(',', line_ending: :lf)
+  for station, entries in archive.read_list(out).entries.group_by(entry => entry.station) {
+    writer.write_row([
+      station,
+      "{entries.count(entry => entry.kind is :whole)}",
+      "{entries[entries.size - 1].day}",
+      "{entries.count(entry => entry.kind is :supplement)}",
+      "{entries.sum(entry => entry.rows)}",
+      "{entries.sum(entry => entry.conflicts)}",
+      if history.usual(station) is some(late) { "{late.seconds().ceil_div(60)}" } else { "" },
+    ])
+  }
+
+  "station,days,last_day,supplements,rows,conflicts,usual_minutes_late\n{writer.take_text()}"
+}
