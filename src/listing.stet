@@ -2,6 +2,7 @@
 import codec
 import csv
 import sha256
+import system
 import time
 import ./tables { Table }
 
@@ -21,6 +22,9 @@ pub data Entry {
 Entry is csv.Csv { is_saved = true }
 
 pub const tables_folder = "tables"
+
+// The list is UTF-8, so it can't give a reader the path of a folder whose name isn't.
+pub fn can_name(station: Str) -> Bool { system.raw_name_bytes(station) == station.bytes }
 
 pub fn checksum(contents: [u8]) -> Text { codec.hex(sha256.sha256(contents)) }
 

@@ -1,5 +1,6 @@
 import io
 import sim
+import system
 import server/scenarios { CommandResult, run_command, start_command }
 import ./machine { files_in, line, listed, send, shown, waiting_lines }
 
@@ -34,6 +35,17 @@ test "a malformed file is reported and left, and none of it is published" with s
     result = merge_now()
     expect result.exit_code == 1 and result.stderr.contains("is refused: line 2: it has no line")
     expect files_in("in") == ["oak/b.csv"] and listed() == ["oak 2027-01-05 whole 1"]
+  })
+}
+
+test "a station's name can't break the list or the log" with scenarios {
+  with_machine(() => {
+    latin1 = system.decode_file_name(['c', 'a', 'f', 0xe9])
+    for station in [latin1, "café", "two\nlines"] { send("{station}/a.csv", line(5, 0)) }
+    result = merge_now()
+    expect result.stdout.lines().size == 2 and result.stderr.contains("name isn't UTF-8")
+    expect listed() == ["café 2027-01-05 whole 1", "two\nlines 2027-01-05 whole 1"]
+    expect files_in("in") == ["{latin1}/a.csv"]
   })
 }
 

@@ -1,11 +1,13 @@
 // Keeps track of the inbox, and merges its batches. A problem with one file or one day is reported,
 // and doesn't hold up the others.
 import io
+import system
 import ./archive
 import ./backlog { Backlog, Batch, Known }
 import ./folding { Original }
 import ./inbox { Stamp }
 import ./lateness { History }
+import ./listing
 import ./readings
 import ./schedule { Policy }
 import ./slots
@@ -105,22 +107,29 @@ fn Merger.take_in(edit self, path: Str) {
   @backlog.wait_for(path, original.stamp, original.readings)
 }
 
-// Returns none for a file that's gone, unreadable or malformed.
+// Returns none for a file that's gone, unreadable or refused.
 fn Merger.read(edit self, path: Str) -> Original? {
   {
     stamp = try inbox.stamp(@from, path)
-    Original.read(@from, path, stamp) catch readings.Malformed(why) {
-      if not @is_finished(path, stamp) { return none }
+    if not listing.can_name(inbox.station_of(path)) {
+      @refuse(path, stamp, "its station's name isn't UTF-8")
+      return none
+    }
 
-      // It's remembered, so that it's only reported again if it changes.
-      @backlog.files[path] = Known { stamp, state: :refused }
-      @report("{@from.name_of(path)} is refused: {why}")
+    Original.read(@from, path, stamp) catch readings.Malformed(why) {
+      if @is_finished(path, stamp) { @refuse(path, stamp, "{why}") }
       return none
     }
   } catch e {
     if e.reason is not :missing { @report("{e}") }
     none
   }
+}
+
+// The file is remembered, so that it's only reported again if it changes.
+fn Merger.refuse(edit self, path: Str, stamp: Stamp, why: LogLine) {
+  @backlog.files[path] = Known { stamp, state: :refused }
+  @report("{@from.name_of(path)} is refused: {why}")
 }
 
 // The kernel won't say who is writing another user's file, or one on a network disk.
@@ -203,9 +212,8 @@ fn Merger.merge(edit self, batch: Batch) {
   inbox.sync_folders(@from, batch.paths) catch e { @report("{e}") }
   for entry in outcome.added {
     rows = entry.rows.with_noun("row", "rows")
-    Console.print(
-      "{entry.station} {entry.day}: {entry.kind} table, {rows}, {entry.conflicts} flagged"
-    )
+    news = "{entry.station} {entry.day}: {entry.kind} table, {rows}, {entry.conflicts} flagged"
+    Console.line(system.unquoted_line(news))
   }
 }
 
