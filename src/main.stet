@@ -2,11 +2,34 @@
 import cli
 import io
 import time
+import ./archive
+import ./folding
+import ./inbox
 import ./merger { Merger }
 import ./reports
 import ./schedule { Policy, Wait }
 import ./slots { Percent }
+import ./sweeping
 import ./watcher { Interval }
+
+// There's no way around the claims of the functions that remove and publish.
+claim never uses inbox.remove_if_unchanged except [folding.fold]
+
+claim never uses files except [
+  files.read,
+  io.Folder.open_to_edit,
+  io.Folder.open_or_create,
+  io.Folder.lock,
+  io.Folder.sync,
+  io.Folder.remove_folder_if_empty,
+  archive.prepare,
+  archive.add,
+  archive.save_history,
+  inbox.remove_if_unchanged,
+  slots.reserve,
+  slots.release,
+  sweeping.sweep,
+]
 
 // Folds small sensor files into sorted daily tables.
 type Command =
