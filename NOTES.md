@@ -6,11 +6,25 @@ SPEC.md is a brief, so these were decided without the owner.
 - **What do the towers send?** Assumed: `INBOX/STATION/…/NAME.csv`, with rows of `time,sensor,value`. A file in any other form is reported and left alone.
 - **Whose day is it?** A reading belongs to the UTC day of its own time, whatever its folder is called.
 - **What is one reading?** A station, an instant, a sensor and a value. The same four sent twice are one reading. Values are compared as text, so `21.5` and `21.50` conflict.
+- **Who owns the towers' files?** If it's another user, or the disk is a network one, Linux can't say whether a file is open. It's then taken as finished after `--settle`, since the alternative is never to free a slot.
 
 ## Rules that must always hold
 1. The published list covers each accepted reading exactly once, even after a kill or a power cut during a merge.
 2. No file is removed until every reading in it is in a listed table.
 3. An original that changed after being read is never removed as merged.
 4. Conflicting readings for one instant are both kept, and both flagged.
-5. A table is sorted and never changes, and a reader who has just read the list can still open the tables that it names.
+5. A table is sorted and never changes, and a reader who has just read the list can still open the tables that it names, for `--linger`.
 6. No finished file waits forever, however late its station is or however wrong its clock.
+
+## Other rules
+- A file arrives at its kernel change time, so a backlog that's copied in looks late, and its stations wait longer until newer days outweigh it.
+- A station with fewer than three merged days is taken to be 6 hours late. `OUT/lateness.json` can be deleted to learn afresh. If it's damaged, the program doesn't start.
+- A file that spans several days stays until its last day is merged, and the days between its first and its last are published then.
+- A file that keeps growing waits until it pauses, unless other files make its day due. One with no readings is removed with the day on which it arrived.
+- A kill may leave an original renamed to `held-….csv`. It's merged like any other.
+- Times are kept to the nanosecond, and a leap second counts as the next second.
+- The files of a station whose name isn't UTF-8 are refused.
+- An empty folder is removed only if it's below a station's and its name has just digits, `-`, `_` and `.`.
+- If a listed table is missing or damaged, its day's new files stay in the inbox, and other days go on. If the list is missing or damaged, nothing is merged.
+- An unlisted table with readings that no listed one has is kept and reported. Other people's files in `OUT` are left alone.
+- Only one `watch` or `merge` at a time may use an inbox or an output folder, and neither folder may be inside the other.
