@@ -36,7 +36,13 @@ pub fn read_list(out: io.Folder) -> Listing {
   Listing.decode(text) catch e { fail Damaged { path: out.name_of(list_name), why: "{e}" } }
 }
 
-pub fn publish(out: io.Folder, list: Listing) { out.save(list_name, list.encode()) }
+pub fn publish(out: io.Folder, list: Listing) {
+  claim if succeeds {
+    any io.Folder.save(_, path, _, _, durable) returned _ { path == list_name and durable }
+  }
+
+  out.save(list_name, list.encode())
+}
 
 pub fn read_table(out: io.Folder, entry: Entry) -> Table {
   text = out.read_text(entry.path)
@@ -81,6 +87,10 @@ pub fn add(out: io.Folder, station: Str, arrived: [Reading], max_supplements: Si
 }
 
 fn save_table(out: io.Folder, station: Str, day: time.Date, kind: Kind, table: Table) -> Entry {
+  claim if succeeds {
+    any io.Folder.save(_, path, _, _, durable) returned _ { path == result.path and durable }
+  }
+
   entry = Entry.describing(station, day, kind, table)
   (folder, _) = entry.path.cut_last('/')
   out.make_folders(folder)
