@@ -108,6 +108,7 @@ fn model(accepted: [Sent]) -> List<Text> {
 }
 
 test "the published rows match a simple model" (steps: Steps) with scenarios {
+  set_time_limit(120s)
   with_machine(() => {
     send("s0/empty.csv", "")
     var accepted = List<Sent>(), waiting = Map<Few, List<Sent>>()
