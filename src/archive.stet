@@ -101,7 +101,10 @@ fn save_table(out: io.Folder, station: Str, day: time.Date, kind: Kind, table: T
 // A replaced table stays for readers who have an older list. Its modification time says since when.
 fn mark_replaced(out: io.Folder, entries: [Entry]) {
   now = system.FileTime.of(Clock.now())
-  for entry in entries { file_details.set_metadata(out, entry.path, modified: now) }
+  for entry in entries {
+    file_details.set_metadata(out, entry.path, modified: now)
+    out.sync(entry.path)
+  }
 }
 
 pub fn read_history(out: io.Folder) -> History {
