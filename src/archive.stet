@@ -65,7 +65,7 @@ pub fn add(out: io.Folder, station: Str, arrived: [Reading], max_supplements: Si
   claim before publish(_, _) { save_table never failed }
   claim before save_table(_, _, _, _, _) { publish never called }
 
-  var list = read_list(out), added = List<Entry>()
+  var list = read_list(out), added = List<Entry>(), replaced = List<Entry>()
   for day, readings in arrived.group_by(reading => reading.day()) {
     listed = list.of_day(station, day)
     has_room = listed.count(entry => entry.kind is :supplement) < max_supplements
@@ -75,14 +75,19 @@ pub fn add(out: io.Folder, station: Str, arrived: [Reading], max_supplements: Si
       :whole_day(table) => save_table(out, station, day, :whole, table)
     }
 
-    if entry.kind is :whole { mark_replaced(out, listed) }
+    if entry.kind is :whole { replaced.extend(listed) }
     list.add(entry)
     added.push(entry)
   }
 
+  mark_replaced(out, replaced)
+
   // This is needed even if nothing was added. An earlier run may have been cut off after its list
   // became visible, but before it was durable.
   publish(out, list)
+
+  // Readers got the old list until now, however long that took. The first mark is for a kill here.
+  mark_replaced(out, replaced)
   added.sorted_by(entry => entry.day)
 }
 

@@ -3,6 +3,7 @@ import io
 import system
 import server/scenarios { main_host, run_command }
 import ./archive
+import ./listing { Entry }
 
 pub fn line(day: Int, minute: Int, value: Str = "20") -> Text {
   "2027-01-{day.zero_pad(2)}T00:{minute.zero_pad(2)}:00Z,temp,{value}\n"
@@ -31,11 +32,15 @@ pub fn files_in(top: Path, kind: system.FileKind = :file) -> List<Text> {
   })
 }
 
-pub fn listed() -> List<Text> {
+pub fn entries() -> List<Entry> {
   main_host().run_function(() => {
     list = archive.read_list(io.Folder.open_to_read("out")) catch e { panic("{e}") }
-    list.entries.map(entry => "{entry.station} {entry.day} {entry.kind} {entry.rows}")
+    list.entries
   })
+}
+
+pub fn listed() -> List<Text> {
+  entries().map(entry => "{entry.station} {entry.day} {entry.kind} {entry.rows}")
 }
 
 // Returns the published rows, without the header.

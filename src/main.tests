@@ -364,6 +364,29 @@ test "whenever a tower changes a file, what it wrote is published" with scenario
   })
 }
 
+test "however long a merge stalls, a reader's tables outlast it" with scenarios {
+  set_time_limit(300s)
+  with_machine(() => {
+    send("oak/a.csv", line(5, 0))
+    expect merge_now().exit_code == 0
+    send("oak/b.csv", line(5, 0, "21"))
+    operation = each(1..=250)
+    (result, seen) = sim.pause_at_file_operation(
+      operation,
+      10m,
+      () => run_command("merge in out --now --linger 2s"),
+      _ => {
+        scenarios.wait(3s)
+        machine.entries()
+      },
+    )
+    if operation == 250 { expect seen is none }  // So no operation was left out.
+
+    expect result.exit_code == 0
+    for entry in seen else [] { expect scenarios.read_file("out/{entry.path}") is not none }
+  })
+}
+
 test "a merge runs beside a reader, and not beside another merge" with scenarios {
   set_time_limit(300s)
   with_machine(() => {
