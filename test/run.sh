@@ -44,5 +44,11 @@ eventually has_row oak,2020-01-05T14:32:00Z,temp,21.7,
 has_row oak,2020-01-05T14:31:00Z,temp,21.6,
 eventually inbox_is_empty
 
+# A file that's uploaded under a hidden name is noticed when it's renamed.
+echo 2020-01-05T14:33:00Z,temp,21.8 > $day/.1433.csv
+mv $day/.1433.csv $day/1433.csv
+eventually has_row oak,2020-01-05T14:33:00Z,temp,21.8,
+eventually inbox_is_empty
+
 # A reader needs nothing but the list.
 (cd out && tail -n +2 list.csv | awk -F, '{ print $6 "  " $7 }' | sha256sum --check --quiet)
