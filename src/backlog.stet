@@ -27,23 +27,69 @@ pub fn Backlog.wait_for(edit self, path: Str, stamp: Stamp, readings: [Reading])
 // The files that wait for one day of one station.
 pub data Batch { station: Text, day: time.Date, paths: List<Text>, arrivals: Arrivals }
 
+// The batch has this file, and its arrivals span the file's.
+spec fn Batch.covers(self, path: Text, day: time.Date, arrived: Moment) -> Bool {
+  @day == day and @paths.has(path) and @arrivals.first <= arrived <= @arrivals.last
+}
+
 // Returns the batches, oldest day first.
 pub fn Backlog.batches(self) -> List<Batch> {
-  var by_day = Map<(time.Date, Text), Batch>()
-  for path, known in @files {
-    :waiting(first, last) = known.state else continue
-    station = inbox.station_of(path)
-    arrived = known.stamp.arrived
-    for day in Set.of([first, last]) {
-      edit batch = by_day.get_or_insert_by((day, station), () => {
-        Batch { station, day, paths: [], arrivals: Arrivals { first: arrived, last: arrived } }
-      })
-
-      batch.paths.push(path)
-      batch.arrivals.first = min(batch.arrivals.first, arrived)
-      batch.arrivals.last = max(batch.arrivals.last, arrived)
+  // No waiting file is left out, and newer files never make its batch look younger than it is.
+  claim every path, known in @files {
+    if known.state is :waiting(first, last) {
+      (any batch in result { batch.covers(path, first, known.stamp.arrived) })
+        and any batch in result { batch.covers(path, last, known.stamp.arrived) }
     }
   }
 
+  claim every batch in result {
+    every path in batch.paths { inbox.station_of(path) == batch.station }
+  }
+
+  var by_day = Map<(time.Date, Text), Batch>()
+  for path, known in @files {
+    invariant is_filed_right(by_day)
+    invariant every done, had in @files {
+      if not _rest.has(done) and had.state is :waiting(first, last) {
+        is_filed(by_day, done, first, had.stamp.arrived)
+          and is_filed(by_day, done, last, had.stamp.arrived)
+      }
+    }
+
+    :waiting(first, last) = known.state else continue
+    file(edit by_day, path, first, known.stamp.arrived)
+    if last != first { file(edit by_day, path, last, known.stamp.arrived) }
+  }
+
   by_day.values().sorted_by(batch => (batch.day, batch.station[..]))
+}
+
+type ByDay = Map<(time.Date, Text), Batch>
+
+fn file(edit by_day: ByDay, path: Text, day: time.Date, arrived: Moment) {
+  proved require is_filed_right(by_day)
+  claim is_filed_right(by_day) and is_filed(by_day, path, day, arrived)
+  claim every other: Text, on: time.Date, at: Moment {
+    if is_filed(old by_day, other, on, at) { is_filed(by_day, other, on, at) }
+  }
+
+  station = inbox.station_of(path)
+  edit batch = by_day.get_or_insert_by((day, station), () => {
+    Batch { station, day, paths: [], arrivals: Arrivals { first: arrived, last: arrived } }
+  })
+
+  batch.paths.push(path)
+  batch.arrivals.first = min(batch.arrivals.first, arrived)
+  batch.arrivals.last = max(batch.arrivals.last, arrived)
+}
+
+spec fn is_filed(by_day: ByDay, path: Text, day: time.Date, arrived: Moment) -> Bool {
+  by_day.get((day, inbox.station_of(path))) is some(batch) and batch.covers(path, day, arrived)
+}
+
+spec fn is_filed_right(by_day: ByDay) -> Bool {
+  every key, batch in by_day {
+    key == (batch.day, batch.station)
+      and every path in batch.paths { inbox.station_of(path) == batch.station }
+  }
 }

@@ -229,6 +229,20 @@ test "a burst of stragglers makes one table, whoever owns the files" with scenar
   })
 }
 
+test "a day whose files never stop arriving is merged once its first is overdue" with scenarios {
+  with_machine(() => {
+    // The tower's clock is stuck on one day. The limit is 24 + 3 + 6 hours.
+    for sent in 1..=7 {
+      send("oak/{sent}.csv", line(5, sent))
+      scenarios.wait(5h)
+      expect files_in("in").size == sent
+      expect run_command("merge in out --max-wait 3h --settle 6h").exit_code == 0
+    }
+
+    expect listed() == ["oak 2027-01-05 whole 7"] and files_in("in").is_empty()
+  })
+}
+
 test "a replaced table stays for a day, for readers who have the old list" with scenarios {
   with_machine(() => {
     send("oak/a.csv", line(5, 0))
