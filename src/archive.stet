@@ -7,6 +7,7 @@ import io
 import json
 import system
 import time
+import ./coverage { Stored }
 import ./lateness { History }
 import ./listing { Entry, Kind, Listing }
 import ./merging
@@ -50,9 +51,36 @@ pub fn read_table(out: io.Folder, entry: Entry) -> Table {
   fail Damaged { path: out.name_of(entry.path), why: "it isn't the table that the list describes" }
 }
 
+// Every table that has been read or saved is the one that `stored` has at its path. A proof can't
+// see the disk, so the claims here are about whichever `stored` agrees with it.
+pub spec fn agrees_with(stored: Stored) -> Bool {
+  (every read_table(_, entry) returned table { stored.get(entry.path) == table })
+    and every save_table(_, _, _, _, table) returned entry { stored.get(entry.path) == table }
+}
+
 pub fn read_together(out: io.Folder, entries: [Entry]) -> Table {
+  claim every stored: Stored {
+    if succeeds and agrees_with(stored) {
+      every reading: Reading {
+        result.readings.has(reading)
+          == any entry in entries { coverage.holds(stored, entry, reading) }
+      }
+    }
+  }
+
   var found = List<Reading>()
-  for entry in entries { found.extend(read_table(out, entry).readings) }
+  for at, entry in entries {
+    invariant every stored: Stored {
+      if agrees_with(stored) {
+        every reading: Reading {
+          found.has(reading) == any done in entries[..at] { coverage.holds(stored, done, reading) }
+        }
+      }
+    }
+
+    found.extend(read_table(out, entry).readings)
+  }
+
   Table.of(found)
 }
 
@@ -61,22 +89,36 @@ pub fn read_together(out: io.Folder, entries: [Entry]) -> Table {
 pub fn add(out: io.Folder, station: Str, arrived: [Reading], max_supplements: Size) -> List<Entry> {
   claim if succeeds { publish returned _ }
 
+  // The new list covers the old one's readings and the new ones, each exactly once, and no others.
+  claim before publish(_, now) {
+    last read_list returned earlier and every stored: Stored {
+      if agrees_with(stored) and coverage.is_exact(stored, earlier) {
+        coverage.is_exact(stored, now) and coverage.gains(stored, earlier, now, station, arrived)
+      }
+    }
+  }
+
   // No list is published unless all its new tables were saved.
   claim before publish(_, _) { save_table never failed }
   claim before save_table(_, _, _, _, _) { publish never called }
 
   var list = read_list(out), added = List<Entry>(), replaced = List<Entry>()
-  for day, readings in arrived.group_by(reading => reading.day()) {
-    listed = list.of_day(station, day)
-    has_room = listed.count(entry => entry.kind is :supplement) < max_supplements
-    entry = match merging.plan(read_together(out, listed), readings, has_room) {
-      :nothing_new => continue
-      :supplement(late) => save_table(out, station, day, :supplement, late)
-      :whole_day(table) => save_table(out, station, day, :whole, table)
+  spec was = list
+  by_day = arrived.group_by(reading => reading.day())
+  for day, readings in by_day {
+    invariant every stored: Stored {
+      if agrees_with(stored) and coverage.is_exact(stored, was) {
+        coverage.is_exact(stored, list) and every whose: Text, reading: Reading {
+          coverage.covers(stored, list, whose, reading)
+            == (coverage.covers(stored, was, whose, reading)
+              or (whose == station and arrived.has(reading) and not _rest.has(reading.day())))
+        }
+      }
     }
 
+    listed = list.of_day(station, day)
+    entry = add_day(out, edit list, station, day, readings, max_supplements) else continue
     if entry.kind is :whole { replaced.extend(listed) }
-    list.add(entry)
     added.push(entry)
   }
 
@@ -91,7 +133,56 @@ pub fn add(out: io.Folder, station: Str, arrived: [Reading], max_supplements: Si
   added.sorted_by(entry => entry.day)
 }
 
+// Saves the table that one day's readings call for, if any, and puts it in the list.
+fn add_day(
+  out: io.Folder,
+  edit list: Listing,
+  station: Str,
+  day: time.Date,
+  arrived: [Reading],
+  max_supplements: Size,
+) -> Entry? {
+  proved require every reading in arrived { reading.day() == day }
+  claim every stored: Stored {
+    if succeeds and agrees_with(stored) { coverage.gains(stored, old list, list, station, arrived) }
+  }
+
+  claim every stored: Stored {
+    if succeeds and agrees_with(stored) and coverage.is_exact(stored, old list) {
+      coverage.is_exact(stored, list)
+    }
+  }
+
+  listed = list.of_day(station, day)
+  has_room = listed.count(entry => entry.kind is :supplement) < max_supplements
+  entry = match merging.plan(read_together(out, listed), arrived, has_room) {
+    :nothing_new => return none
+    :supplement(late) => save_table(out, station, day, :supplement, late)
+    :whole_day(table) => save_table(out, station, day, :whole, table)
+  }
+
+  list.add(entry)
+  prove every stored: Stored {
+    if agrees_with(stored) and coverage.is_exact(stored, old list) {
+      coverage.is_exact(stored, list)
+    }
+  } by {
+    prove stored.get(entry.path) is some(saved)
+      and if entry.kind == :supplement {
+        saved.readings.size > 0 and coverage.holds(stored, entry, saved.readings[0])
+      }
+
+    coverage.stays_exact(stored, old list, list, entry)
+  }
+
+  entry
+}
+
 fn save_table(out: io.Folder, station: Str, day: time.Date, kind: Kind, table: Table) -> Entry {
+  claim if succeeds {
+    result.station == station and result.day == day and result.kind == kind
+  }
+
   claim if succeeds {
     any io.Folder.save(_, path, _, _, durable) returned _ { path == result.path and durable }
   }

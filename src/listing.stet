@@ -52,16 +52,32 @@ pub type Listing { pub readonly entries: List<Entry> }
 
 pub fn Listing.empty() -> Listing { Listing { entries: [] } }
 
+pub spec fn Listing.has_no_repeats(self) -> Bool {
+  every entry: Entry { @entries.count(other => other == entry) <= 1 }
+}
+
 pub fn Listing.of_day(self, station: Str, day: time.Date) -> List<Entry> {
+  claim every entry: Entry {
+    result.has(entry) == (@entries.has(entry) and entry.station == station and entry.day == day)
+  }
+
   @entries.filter(entry => entry.is_for(station, day))
 }
 
-pub fn Listing.add(edit self, new: Entry) {
-  // A whole table takes the place of its own day's tables, and nothing else leaves the list.
-  claim every entry: Entry {
+// A whole table takes the place of its own day's tables, and nothing else leaves the list. No line
+// gets into it twice.
+pub spec fn Listing.is_after_adding(self, was: Listing, new: Entry) -> Bool {
+  (every entry: Entry {
     is_replaced = new.kind == :whole and entry.station == new.station and entry.day == new.day
-    @entries.has(entry) == (entry == new or ((old @entries).has(entry) and not is_replaced))
-  }
+    @entries.has(entry) == (entry == new or (was.entries.has(entry) and not is_replaced))
+  })
+    and if was.has_no_repeats() and (new.kind == :whole or not was.entries.has(new)) {
+      @has_no_repeats()
+    }
+}
+
+pub fn Listing.add(edit self, new: Entry) {
+  claim @is_after_adding(old self, new)
 
   if new.kind is :whole {
     @entries.retain(entry => not entry.is_for(new.station, new.day))

@@ -33,7 +33,7 @@ pub fn plan(published: Table, arrived: [Reading], has_room_for_supplement: Bool)
     }
   }
 
-  claim if result is :supplement(_) { has_room_for_supplement }
+  claim if result is :supplement(late) { has_room_for_supplement and late.readings.size > 0 }
 
   known = Set.of(published.readings)
   late = Table.of(arrived.filter(reading => not known.has(reading)))
