@@ -25,7 +25,13 @@ pub fn Backlog.wait_for(edit self, path: Str, stamp: Stamp, readings: [Reading])
 }
 
 // The files that wait for one day of one station.
-pub data Batch { station: Text, day: time.Date, paths: List<Text>, arrivals: Arrivals }
+pub type Batch {
+  pub readonly station: Text,
+  pub readonly day: time.Date,
+  pub readonly paths: List<Text>,
+  pub readonly arrivals: Arrivals,
+}
+  claim every path in @paths { inbox.station_of(path) == @station }
 
 // The batch has this file, and its arrivals span the file's.
 spec fn Batch.covers(self, path: Text, day: time.Date, arrived: Moment) -> Bool {
@@ -40,10 +46,6 @@ pub fn Backlog.batches(self) -> List<Batch> {
       (any batch in result { batch.covers(path, first, known.stamp.arrived) })
         and any batch in result { batch.covers(path, last, known.stamp.arrived) }
     }
-  }
-
-  claim every batch in result {
-    every path in batch.paths { inbox.station_of(path) == batch.station }
   }
 
   var by_day = Map<(time.Date, Text), Batch>()
@@ -88,8 +90,5 @@ spec fn is_filed(by_day: ByDay, path: Text, day: time.Date, arrived: Moment) -> 
 }
 
 spec fn is_filed_right(by_day: ByDay) -> Bool {
-  every key, batch in by_day {
-    key == (batch.day, batch.station)
-      and every path in batch.paths { inbox.station_of(path) == batch.station }
-  }
+  every key, batch in by_day { key == (batch.day, batch.station) }
 }

@@ -12,8 +12,16 @@ pub type Original {
   pub readonly contents: List<u8>,
   pub readonly readings: List<Reading>,
 }
+  // The readings that get published are those of the very bytes that are checked before a removal.
+  claim readings.parse(@contents) == @readings
 
 pub fn Original.read(from: io.Folder, path: Str, stamp: Stamp) -> Original {
+  claim if succeeds {
+    result.path == path and any io.Folder.read(_, name, _) returned bytes {
+      name == path and bytes == result.contents
+    }
+  }
+
   contents = from.read(path)
   Original { path, stamp, readings: readings.parse(contents), contents }
 }
@@ -36,13 +44,26 @@ pub fn fold(
   originals: [Original],
   max_supplements: Size,
 ) -> Outcome {
-  // A file is only offered for removal once all the readings that it held have been published.
+  proved require every original in originals { inbox.station_of(original.path) == station }
+
+  // A file is only offered for removal once all the readings in it have been published, as its own
+  // station's.
   claim before inbox.remove_if_unchanged(_, path, merged) {
-    any archive.add(_, _, published, _) returned _ {
+    any archive.add(_, whose, published, _) returned _ {
       any original in originals {
         original.path == path
+          and whose == inbox.station_of(path)
           and original.contents == merged
           and every reading in original.readings { published.has(reading) }
+      }
+    }
+  }
+
+  // Nothing is published for a station unless one of its own files had it.
+  claim before archive.add(_, whose, published, _) {
+    every reading in published {
+      any original in originals {
+        whose == inbox.station_of(original.path) and original.readings.has(reading)
       }
     }
   }

@@ -17,7 +17,12 @@ fn Stamp.of(metadata: unix.Metadata) -> Stamp {
   Stamp { arrived: metadata.changed.moment(), size: metadata.size, inode: metadata.inode }
 }
 
-pub fn station_of(path: Str) -> Str { path.cut('/').0 }
+pub fn station_of(path: Str) -> Str {
+  claim path.starts_with(result) and not result.has('/')
+  claim result.size == path.size or path[result.size] == '/'
+
+  path.cut('/').0
+}
 
 fn folder_of(path: Str) -> Str { path.cut_last('/').0 }
 

@@ -109,6 +109,8 @@ fn Merger.take_in(edit self, path: Str) {
 
 // Returns none for a file that's gone, unreadable or refused.
 fn Merger.read(edit self, path: Str) -> Original? {
+  claim if result is some(original) { original.path == path }
+
   {
     stamp = try inbox.stamp(@from, path)
     if not listing.can_name(inbox.station_of(path)) {
@@ -181,6 +183,8 @@ fn Merger.merge_with_spares(edit self, batch: Batch) {
 fn Merger.merge(edit self, batch: Batch) {
   var originals = List<Original>()
   for path in batch.paths {
+    invariant every had in originals { inbox.station_of(had.path) == batch.station }
+
     _ = @backlog.files.swap_remove(path)
     original = @read(path) else continue
     {
