@@ -25,6 +25,14 @@ pub Damaged is Shown {
 
 // Starts the list in a new archive. One that has tables but has lost its list isn't new.
 pub fn prepare(out: io.Folder) {
+  claim before publish(_, _) {
+    io.Folder.exists(_, list_name) returned false
+      and io.Folder.exists(_, listing.tables_folder) returned false
+  }
+
+  claim before publish(_, list) { list.entries.is_empty() }
+  claim never uses files except [files.read, publish]
+
   if not out.exists(list_name) and not out.exists(listing.tables_folder) {
     publish(out, Listing.empty())
   }
@@ -33,19 +41,33 @@ pub fn prepare(out: io.Folder) {
 }
 
 pub fn read_list(out: io.Folder) -> Listing {
+  claim if succeeds {
+    any io.Folder.read_text(_, path, _) returned text {
+      path == list_name and Listing.decode(text) returns list and list == result
+    }
+  }
+
   text = out.read_text(list_name)
   Listing.decode(text) catch e { fail Damaged { path: out.name_of(list_name), why: "{e}" } }
 }
 
 pub fn publish(out: io.Folder, list: Listing) {
   claim if succeeds {
-    any io.Folder.save(_, path, _, _, durable) returned _ { path == list_name and durable }
+    any io.Folder.save(_, path, bytes, _, durable) returned _ {
+      path == list_name and bytes == list.encode().bytes and durable
+    }
   }
 
   out.save(list_name, list.encode())
 }
 
 pub fn read_table(out: io.Folder, entry: Entry) -> Table {
+  claim if succeeds {
+    any io.Folder.read_text(_, path, _) returned text {
+      path == entry.path and listing.checksum(text) == entry.sha256 and Table.decode(text) == result
+    }
+  }
+
   text = out.read_text(entry.path)
   if listing.checksum(text) == entry.sha256 and Table.decode(text) is some(table) { return table }
   fail Damaged { path: out.name_of(entry.path), why: "it isn't the table that the list describes" }
@@ -102,10 +124,21 @@ pub fn add(out: io.Folder, station: Str, arrived: [Reading], max_supplements: Si
   claim before publish(_, _) { save_table never failed }
   claim before save_table(_, _, _, _, _) { publish never called }
 
+  // A table that leaves the list has first been marked, so that the sweep lets it linger.
+  claim before publish(_, now) {
+    last read_list returned earlier and any mark_replaced(_, marked) returned _ {
+      every entry in earlier.entries { now.entries.has(entry) or marked.has(entry) }
+    }
+  }
+
+  claim never uses files except [files.read, save_table, mark_replaced, publish]
+
   var list = read_list(out), added = List<Entry>(), replaced = List<Entry>()
   spec was = list
   by_day = arrived.group_by(reading => reading.day())
   for day, readings in by_day {
+    invariant save_table never failed
+    invariant every had in was.entries { list.entries.has(had) or replaced.has(had) }
     invariant every stored: Stored {
       if agrees_with(stored) and coverage.is_exact(stored, was) {
         coverage.is_exact(stored, list) and every whose: Text, reading: Reading {
@@ -143,6 +176,7 @@ fn add_day(
   max_supplements: Size,
 ) -> Entry? {
   proved require every reading in arrived { reading.day() == day }
+  claim if succeeds { save_table never failed }
   claim every stored: Stored {
     if succeeds and agrees_with(stored) { coverage.gains(stored, old list, list, station, arrived) }
   }
@@ -150,6 +184,13 @@ fn add_day(
   claim every stored: Stored {
     if succeeds and agrees_with(stored) and coverage.is_exact(stored, old list) {
       coverage.is_exact(stored, list)
+    }
+  }
+
+  claim if succeeds {
+    every had in (old list).entries {
+      list.entries.has(had)
+        or (result is some(new) and new.kind == :whole and had.is_for(station, day))
     }
   }
 
@@ -184,7 +225,9 @@ fn save_table(out: io.Folder, station: Str, day: time.Date, kind: Kind, table: T
   }
 
   claim if succeeds {
-    any io.Folder.save(_, path, _, _, durable) returned _ { path == result.path and durable }
+    any io.Folder.save(_, path, bytes, _, durable) returned _ {
+      path == result.path and bytes == table.encode().bytes and durable
+    }
   }
 
   entry = Entry.describing(station, day, kind, table)

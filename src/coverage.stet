@@ -73,6 +73,8 @@ pub spec fn fits(stored: Stored, list: Listing, new: Entry) -> Bool {
     }
 }
 
+pub proof fn starts_exact(stored: Stored) { claim is_exact(stored, Listing.empty()) }
+
 pub proof fn stays_exact(stored: Stored, was: Listing, now: Listing, new: Entry) {
   require is_exact(stored, was), fits(stored, was, new), now.is_after_adding(was, new)
   claim is_exact(stored, now)

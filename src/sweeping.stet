@@ -6,6 +6,7 @@ import file_trees
 import io
 import time
 import ./archive
+import ./coverage { Stored }
 import ./listing { Entry, Listing }
 import ./tables { Table }
 
@@ -19,6 +20,23 @@ pub NotCovered is Shown {
 
 // Removes what has been unlisted for `linger`, and returns the problems that it met.
 pub fn sweep(out: io.Folder, linger: Duration, now: Moment) -> List<LogLine> {
+  // Nothing is removed until a list that doesn't name it is durable, and the list isn't changed.
+  claim before io.Folder.remove(_, removed, _) {
+    any archive.publish(_, durable) returned _ {
+      every entry in durable.entries { entry.path != removed }
+    }
+  }
+
+  claim before archive.publish(_, again) {
+    last archive.read_list returned current and again == current
+  }
+
+  claim before remove_if_covered(_, judged_by, _, _, _) {
+    any archive.publish(_, durable) returned _ { judged_by == durable }
+  }
+
+  claim never uses files except [files.read, archive.publish, io.Folder.remove]
+
   if not out.exists(listing.tables_folder) { return [] }
   list = archive.read_list(out)
   listed = Set.of(list.entries.map(entry => entry.path))
@@ -57,6 +75,15 @@ fn remove_if_covered(out: io.Folder, list: Listing, station: Str, day: time.Date
       and checked == path
       and last archive.read_together returned published
       and every reading in table.readings { published.readings.has(reading) }
+  }
+
+  // Each of its readings is in a table that this list has for the same station.
+  claim before io.Folder.remove(_, _, _) {
+    last read_own_table returned some(table) and every stored: Stored {
+      if archive.agrees_with(stored) {
+        every reading in table.readings { coverage.covers(stored, list, station, reading) }
+      }
+    }
   }
 
   table = read_own_table(out, station, day, path) else return
