@@ -30,8 +30,15 @@ pub type Batch {
   pub readonly day: time.Date,
   pub readonly paths: List<Text>,
   pub readonly arrivals: Arrivals,
+  carried_over: Set<Text> = Set(),  // the paths that have readings of earlier days too
 }
   claim every path in @paths { inbox.station_of(path) == @station }
+
+// Returns none if that would be the same batch.
+pub fn Batch.without_earlier_days(self) -> Batch? {
+  if @carried_over.is_empty() { return none }
+  Batch { ..self, paths: @paths.filter(path => not @carried_over.has(path)), carried_over: Set() }
+}
 
 // The batch has this file, and its arrivals span the file's.
 spec fn Batch.covers(self, path: Text, day: time.Date, arrived: Moment) -> Bool {
@@ -59,8 +66,10 @@ pub fn Backlog.batches(self) -> List<Batch> {
     }
 
     :waiting(first, last) = known.state else continue
-    file(edit by_day, path, first, known.stamp.arrived)
-    if last != first { file(edit by_day, path, last, known.stamp.arrived) }
+    file(edit by_day, path, first, known.stamp.arrived, is_carried_over: false)
+    if last != first {
+      file(edit by_day, path, last, known.stamp.arrived, is_carried_over: true)
+    }
   }
 
   by_day.values().sorted_by(batch => (batch.day, batch.station[..]))
@@ -68,7 +77,7 @@ pub fn Backlog.batches(self) -> List<Batch> {
 
 type ByDay = Map<(time.Date, Text), Batch>
 
-fn file(edit by_day: ByDay, path: Text, day: time.Date, arrived: Moment) {
+fn file(edit by_day: ByDay, path: Text, day: time.Date, arrived: Moment, is_carried_over: Bool) {
   proved require is_filed_right(by_day)
   claim is_filed_right(by_day) and is_filed(by_day, path, day, arrived)
   claim every other: Text, on: time.Date, at: Moment {
@@ -81,6 +90,7 @@ fn file(edit by_day: ByDay, path: Text, day: time.Date, arrived: Moment) {
   })
 
   batch.paths.push(path)
+  if is_carried_over { batch.carried_over.add(path) }
   batch.arrivals.first = min(batch.arrivals.first, arrived)
   batch.arrivals.last = max(batch.arrivals.last, arrived)
 }

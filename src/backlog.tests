@@ -26,11 +26,13 @@ test "the batches match a plain model, in whatever order files were found" (uplo
       own = files.filter(((_, upload)) => upload.station == station and upload.waits_for(number))
       if own.is_empty() { continue }
       times = own.map(((_, upload)) => upload.arrived()).sorted()
+      spanning = own.filter(((_, upload)) => upload.days.any(other => other < number))
       expected.push(Batch {
         station: "s{station}",
         day: day(number),
         paths: own.map(((path, _)) => path),
         arrivals: Arrivals { first: times[0], last: times[times.size - 1] },
+        carried_over: Set.of(spanning.map(((path, _)) => path)),
       })
     }
   }

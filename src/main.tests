@@ -62,6 +62,20 @@ test "a damaged table keeps its day's files, and holds up no other day" with sce
   })
 }
 
+test "a file that spans a damaged day doesn't hold up the next day's other files" with scenarios {
+  with_machine(() => {
+    send("oak/a.csv", line(5, 0))
+    expect merge_now().exit_code == 0
+    table = "out/{machine.entries()[0].path}"
+    if each(true, false) { scenarios.write_file(table, "") } else { scenarios.remove_file(table) }
+    send("oak/a.csv", line(each(4, 5), 2) + line(5, 1) + line(6, 0))
+    send("oak/b.csv", line(6, 1))
+    expect merge_now().exit_code == 1
+    expect files_in("in") == ["oak/a.csv"]
+    expect shown("--day 2027-01-06") == ["oak,2027-01-06T00:01:00Z,temp,20,"]
+  })
+}
+
 test "the folders have to be apart, and the inbox has to exist" with scenarios {
   with_machine(() => {
     send("oak/a.csv", line(5, 0))

@@ -162,13 +162,23 @@ fn Merger.merge_each(edit self, batches: [Batch]) {
   if batches.is_empty() { return }
   earlier = @history
   for batch in batches {
-    @merge_with_spares(batch) catch e { @report("can't merge {batch.station} {batch.day}: {e}") }
+    // The fault may be in an earlier day's table, which most of the files don't need.
+    if not @try_merge(batch) and batch.without_earlier_days() is some(rest) { _ = @try_merge(rest) }
   }
 
   slots.reserve(@out) catch e { @report("{e}") }
   if @history != earlier {
     archive.save_history(@out, @history) catch e { @report("{e}") }
   }
+}
+
+fn Merger.try_merge(edit self, batch: Batch) -> Bool {
+  @merge_with_spares(batch) catch e {
+    @report("can't merge {batch.station} {batch.day}: {e}")
+    return false
+  }
+
+  true
 }
 
 fn Merger.merge_with_spares(edit self, batch: Batch) {
