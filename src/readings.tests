@@ -40,3 +40,26 @@ test "damage to a file never causes a panic" (position: u8, byte: u8) {
   contents[Int(position) % contents.size] = byte
   _ = parse(contents) catch _ { [] }
 }
+
+test "every row is a reading, with its cells as they were written" (
+  cells: List<(Int, Sensor, Text)>,
+) {
+  sent = cells.map(((nanos, sensor, value)) => {
+    Reading { time: time.Timestamp.from_nanos(nanos), sensor, value }
+  })
+
+  lines = sent.map(one => "{one.time},{quoted(one.sensor)},{quoted(one.value)}\n")
+  expect parse(lines.join("")) == sent
+}
+
+fn quoted(cell: Str) -> Text { "\"{cell.replace("\"", "\"\"")}\"" }
+
+test "a value that looks like a gap or a header is still a reading" {
+  value = each("", "NaN", "null", "-9999", " 1 ", "#", "value")
+  expect parse("2027-01-05T14:30:00Z,sensor,{value}\n").map(one => one.value) == [value]
+}
+
+test "a time whose UTC year couldn't be read back from a table is refused" {
+  instant = each("0000-01-01T00:00:00+01:00", "9999-12-31T23:59:59-04:00", "9999-12-31T23:59:60Z")
+  expect parse("{instant},temp,1\n") fails Malformed { line: 1, problem: :bad_time }
+}

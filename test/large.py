@@ -1,0 +1,36 @@
+#!/usr/bin/env python3
+"""Rewrites a long table and a long list, and checks every row with another CSV reader."""
+import csv, datetime, os, subprocess
+
+os.makedirs("in/oak")
+
+
+def merge(rows):
+    with open("in/oak/a.csv", "w", newline="") as file:
+        csv.writer(file).writerows(rows)
+    command = [os.environ["PROGRAM"], "merge", "in", "out", "--now", "--linger", "0s"]
+    subprocess.run(command, check=True, stdout=subprocess.DEVNULL)
+    assert not os.listdir("in/oak"), "the original is left"
+
+
+def row(sensor, value, **since):
+    instant = datetime.datetime(2020, 1, 1) + datetime.timedelta(**since)
+    return [f"{instant.isoformat()}Z", sensor, value]
+
+
+sent = [row(sensor, str(n), seconds=n) for sensor in ["temp", "rain"] for n in range(86400)]
+sent += [row("note", 'wet,\n"very"', days=n) for n in range(1100)]
+rival = row("temp", "other", seconds=86399)
+merge(sent)
+merge([rival])
+
+published = []
+with open("out/list.csv", newline="") as listing:
+    for entry in csv.DictReader(listing):
+        with open("out/" + entry["path"], newline="") as table:
+            rows = list(csv.reader(table))[1:]
+        assert len(rows) == int(entry["rows"]), "a table's size isn't the listed one"
+        published += rows
+
+expected = sorted(one + ["conflict" if one[:2] == rival[:2] else ""] for one in sent + [rival])
+assert published == expected, "the published rows aren't those that were sent"
