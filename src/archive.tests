@@ -59,3 +59,15 @@ test "a list that's lost or damaged isn't started again" {
   out.remove("list.csv")
   expect prepare(out) fails io.Error { reason: :missing, .. }
 }
+
+test "a day with many supplements keeps each reading once, through a repeat and a rewrite" {
+  out = new_archive()
+  sent = List.filled_by(9, minute => at(5, minute))
+  for one in sent { _ = add(out, "oak", [one], 8) }
+  expect listed(out).size == 9 and add(out, "oak", sent, 8).is_empty()
+
+  last = each(at(5, 9), at(5, 8, "21"))
+  _ = add(out, "oak", [last], 8)
+  expect listed(out) == ["oak 5 whole 10"]
+  expect read_table(out, read_list(out).entries[0]).readings == sent + [last]
+}

@@ -64,3 +64,11 @@ test "an original that can't be checked is put back" {
   expect remove_if_unchanged(inbox, "oak/a.csv", "first\n") fails io.Error { reason: :denied, .. }
   expect originals(inbox) == ["oak/a.csv"]
 }
+
+test "putting an original back doesn't replace a newer file of its name" {
+  inbox = inbox_with(["oak/held-1.csv"])
+  inbox.save("oak/a.csv", "newer\n")
+  put_back(inbox, "oak/held-1.csv", "oak/a.csv")
+  expect inbox.read_text("oak/a.csv") == "newer\n"
+    and inbox.read_text("oak/held-1.csv") == "first\n"
+}

@@ -229,6 +229,15 @@ test "another user's file counts as finished once it has settled" with scenarios
   })
 }
 
+test "another user's file doesn't wait for a clock that was put back" with scenarios {
+  with_machine(() => {
+    send("oak/a.csv", line(5, 0))
+    scenarios.main_host().edit_disk(disk => disk.user = 1000)
+    scenarios.move_clock(-500h)
+    expect merged_after(0s) == "oak"
+  })
+}
+
 test "a burst of stragglers makes one table, whoever owns the files" with scenarios {
   with_machine(() => {
     reader = each(0, 1000)

@@ -1,5 +1,6 @@
 import clock { FakeRandom }
 import system { FakeDisk }
+import tasks
 import time
 import unix { DiskSpace, FileInfo }
 
@@ -41,4 +42,44 @@ test "a full disk is merged in the room that the spare files held" {
   work.merge_all()
   expect not work.has_met_problem and io.list_names("in/oak").is_empty()
   expect io.list_names("out/.spare") == spares
+}
+
+test "a file that's still open is neither published nor refused" {
+  io.make_folders("in/oak")
+  upload = io.open_to_write("in/oak/a.csv")
+  upload.add("2027-01-05T00:00:00Z,temp,2{each("", "0\n")}")
+  var work = surveyed()
+  work.merge_all()
+  expect not work.has_met_problem and archive.read_list(work.out).entries.is_empty()
+  upload.sync()
+}
+
+test "a survey reads a refused file again once it's been mended in place" {
+  Fs.files["in/oak/a.csv"] = copy "2027-01-05T00:00:00Z,temp,2".bytes
+  var work = surveyed()
+  expect work.has_met_problem
+  io.open_to_write("in/oak/a.csv").add("0\n")
+  work.survey()
+  work.merge_all()
+  expect io.list_names("in/oak").is_empty()
+}
+
+test "a file that spans two days needs no survey to be merged with the second" {
+  rows = "2027-01-05T00:00:00Z,temp,20\n{time.date(Clock.now())}T00:00:00Z,temp,20\n"
+  Fs.files["in/oak/a.csv"] = copy rows.bytes
+  var work = surveyed()
+  for (pause, left) in [(1h, 1), (30h, 0)] {
+    _ = tasks.sleep(pause)
+    work.merge_due()
+    expect io.list_names("in/oak").size == left
+    expect archive.read_list(work.out).entries.size == 2 - left
+  }
+}
+
+test "a damaged record of lateness stops a start, until it's deleted" {
+  send_today("oak", 1)
+  Fs.files["out/lateness.json"] = copy "nonsense".bytes
+  expect surveyed() fails archive.Damaged { .. }
+  io.remove("out/lateness.json")
+  expect not surveyed().has_met_problem
 }
