@@ -239,11 +239,22 @@ fn save_table(out: io.Folder, station: Str, day: time.Date, kind: Kind, table: T
 
 // A replaced table stays for readers who have an older list. Its modification time says since when.
 fn mark_replaced(out: io.Folder, entries: [Entry]) {
+  claim if succeeds {
+    every entry in entries { was_marked(entry) }
+  }
+
   now = system.FileTime.of(Clock.now())
-  for entry in entries {
+  for at, entry in entries {
+    invariant every done in entries[..at] { was_marked(done) }
+
     file_details.set_metadata(out, entry.path, modified: now)
     out.sync(entry.path)
   }
+}
+
+spec fn was_marked(entry: Entry) -> Bool {
+  file_details.set_metadata(path: entry.path) returned _
+    and io.Folder.sync(_, entry.path) returned _
 }
 
 pub fn read_history(out: io.Folder) -> History {
