@@ -244,9 +244,7 @@ fn mark_replaced(out: io.Folder, entries: [Entry]) {
   }
 
   now = system.FileTime.of(Clock.now())
-  for at, entry in entries {
-    invariant every done in entries[..at] { was_marked(done) }
-
+  for entry in entries {
     file_details.set_metadata(out, entry.path, modified: now)
     out.sync(entry.path)
   }

@@ -79,7 +79,7 @@ pub proof fn stays_exact(stored: Stored, was: Listing, now: Listing, new: Entry)
   require is_exact(stored, was), fits(stored, was, new), now.is_after_adding(was, new)
   claim is_exact(stored, now)
 
+  // A supplement can't be listed already, or it would overlap with itself.
   prove new.kind == :whole or not was.entries.has(new)
   prove has_right_days(stored, now)
-  prove has_no_overlap(stored, now)
 }

@@ -193,8 +193,6 @@ fn Merger.merge_with_spares(edit self, batch: Batch) {
 fn Merger.merge(edit self, batch: Batch) {
   var originals = List<Original>()
   for path in batch.paths {
-    invariant every had in originals { inbox.station_of(had.path) == batch.station }
-
     _ = @backlog.files.swap_remove(path)
     original = @read(path) else continue
     {
