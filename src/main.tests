@@ -511,3 +511,35 @@ test "the watcher keeps other runs out of both folders, and stops if the inbox g
     expect process.wait_for_exit(1m) == 1 and process.stderr().contains("removed or moved")
   })
 }
+
+// Does what someone who moves a folder to a new disk does, and keeps the old one as NAME.old.
+fn replace_with_copy(name: Str) {
+  scenarios.main_host().run_function(() => {
+    {
+      here = io.Folder.open_to_edit(".")
+      here.rename(name, "{name}.old")
+      here.make_folders(name)
+      for entry in here.walk("{name}.old", enter: _ => true) {
+        if entry.stat.kind is :folder {
+          here.make_folders("{name}/{entry.name}")
+        } else {
+          here.copy_file("{name}.old/{entry.name}", "{name}/{entry.name}")
+        }
+      }
+    } catch e {
+      panic("{e}")
+    }
+  })
+}
+
+test "the watcher stops if OUT is replaced, and leaves the files for the new one" with scenarios {
+  with_machine(() => {
+    send("oak/a.csv", line(5, 0))
+    process = start_command("watch in out")
+    scenarios.wait(1m)
+    replace_with_copy("out")
+    scenarios.wait(1h)
+    expect files_in("in") == ["oak/a.csv"]
+    expect process.exit_code() == 1 and process.stderr().contains("removed or moved")
+  })
+}

@@ -52,3 +52,21 @@ eventually inbox_is_empty
 
 # A reader needs nothing but the list.
 (cd out && tail -n +2 list.csv | awk -F, '{ print $6 "  " $7 }' | sha256sum --check --quiet)
+
+# Linux sends no event when an empty inbox that's held open is made anew, or a link is repointed.
+stops_after() {
+  rm -rf first second link tables
+  mkdir first second
+  ln -s first link
+  timeout 30 "$PROGRAM" watch "$1" tables --settle 1s > log 2>&1 &
+  stopping=$!
+  eventually test -e tables/.spare/15
+  sleep 0.5
+  eval "$2"
+  code=0
+  wait $stopping || code=$?
+  [ $code = 1 ] && grep -q 'removed or moved' log || fail "the watcher didn't stop after: $2"
+}
+
+stops_after first 'rmdir first && mkdir first'
+stops_after link 'ln -sfn second link'
