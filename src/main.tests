@@ -543,3 +543,20 @@ test "the watcher stops if OUT is replaced, and leaves the files for the new one
     expect process.exit_code() == 1 and process.stderr().contains("removed or moved")
   })
 }
+
+test "whenever a folder is replaced, each reading is in the new inbox or the new list"
+    with scenarios {
+  set_time_limit(300s)
+  with_machine(() => {
+    send("oak/a.csv", line(5, 0))
+    expect merge_now().exit_code == 0
+    send("oak/b.csv", line(5, 1))
+    (folder, operation) = (each("in", "out"), each(1..=200))
+    (_, replaced) =
+      sim.pause_at_file_operation(operation, 1m, merge_now, _ => replace_with_copy(folder))
+    if operation == 200 { expect replaced is none }  // So no operation was left out.
+
+    expect merge_now().exit_code == 0 and files_in("in").is_empty()
+    expect shown().map(as_sent) == [line(5, 0), line(5, 1)]
+  })
+}
