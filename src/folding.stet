@@ -2,6 +2,7 @@
 import io
 import time
 import ./archive
+import ./folders
 import ./inbox { Stamp }
 import ./listing { Entry }
 import ./readings { Reading }
@@ -39,6 +40,7 @@ pub data Outcome { added: List<Entry>, fates: List<Fate> }
 pub fn fold(
   from: io.Folder,
   out: io.Folder,
+  out_path: Path,
   station: Str,
   through: time.Date,
   originals: [Original],
@@ -59,6 +61,10 @@ pub fn fold(
     }
   }
 
+  // And once it's been seen, after that, that they went where readers look.
+  claim before inbox.remove_if_unchanged(_, _, _) { folders.check_in_place returned _ }
+  claim before folders.check_in_place(_, _) { archive.add returned _ }
+
   // Nothing is published for a station unless one of its own files had it.
   claim before archive.add(_, whose, published, _) {
     every reading in published {
@@ -70,6 +76,7 @@ pub fn fold(
 
   arrived = originals.flat_map(original => original.readings).filter(one => one.day() <= through)
   added = archive.add(out, station, arrived, max_supplements)
+  folders.check_in_place(out, out_path)
 
   var fates = List<Fate>()
   for original in originals {

@@ -4,6 +4,7 @@ import io
 import system
 import ./archive
 import ./backlog { Backlog, Batch, Known }
+import ./folders
 import ./folding { Original }
 import ./inbox { Stamp }
 import ./lateness { History }
@@ -22,6 +23,7 @@ pub data Options {
 
 pub type Merger {
   pub readonly inbox_path: Path,
+  out_path: Path,
   from: io.Folder,
   out: io.Folder,
   locks: List<io.Lock>,
@@ -55,6 +57,7 @@ pub fn Merger.open(inbox_path: Path, out_path: Path, options: Options) -> Merger
   slots.reserve(out)
   Merger {
     inbox_path,
+    out_path,
     from,
     out,
     locks: [inbox_lock, out_lock],
@@ -67,6 +70,16 @@ pub fn Merger.open(inbox_path: Path, out_path: Path, options: Options) -> Merger
 fn lock(folder: io.Folder) -> io.Lock {
   folder.lock(wait: 0s) catch io.Error { reason: :busy, .. } {
     fail CannotStart.in_use(folder.name)
+  }
+}
+
+// Fails if either folder has gone. A disk that merely doesn't answer may come back.
+pub fn Merger.check_folders(edit self) {
+  {
+    folders.check_in_place(@from, @inbox_path)
+    folders.check_in_place(@out, @out_path)
+  } catch io.Error(e) {
+    @report("{e}")
   }
 }
 
@@ -174,6 +187,7 @@ fn Merger.merge_each(edit self, batches: [Batch]) {
 
 fn Merger.try_merge(edit self, batch: Batch) -> Bool {
   @merge_with_spares(batch) catch e {
+    if e is folders.Gone(gone) { fail gone }
     @report("can't merge {batch.station} {batch.day}: {e}")
     return false
   }
@@ -203,7 +217,9 @@ fn Merger.merge(edit self, batch: Batch) {
   }
 
   if originals.is_empty() { return }
-  outcome = folding.fold(@from, @out, batch.station, batch.day, originals, @options.max_supplements)
+  outcome = folding.fold(
+    @from, @out, @out_path, batch.station, batch.day, originals, @options.max_supplements,
+  )
   now = Clock.now()
   for at, original in originals {
     if not original.readings.is_empty() {

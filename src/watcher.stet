@@ -5,19 +5,15 @@
 import file_watch { TreeWatch }
 import system
 import tasks
+import ./folders { Gone }
 import ./merger { Merger }
-
-pub data InboxGone {}
-
-pub InboxGone is Shown {
-  fn text(self) -> LogLine { "the inbox was removed or moved" }
-}
 
 pub type Interval = Duration where 1s <= it <= 24h
 
 pub fn run(edit work: Merger, tick: Interval, rescan: Interval) {
   var watch: TreeWatch? = none, next_survey = Clock.monotonic()
   while not tasks.is_canceled() {
+    work.check_folders()
     is_survey_due = Clock.monotonic() >= next_survey
     if is_survey_due {
       // The watch starts first, so that no file arrives unseen between the two.
@@ -40,7 +36,7 @@ pub fn run(edit work: Merger, tick: Interval, rescan: Interval) {
 
 fn start_watch(inbox: Path) -> TreeWatch? {
   file_watch.watch_tree(inbox, []) catch e {
-    if e.reason is :missing { fail InboxGone {} }
+    if e.reason is :missing { fail Gone { name: "the inbox" } }
     Log.line("can't watch the inbox, so files are only found by rescanning it: {e}")
     none
   }
@@ -59,7 +55,7 @@ fn follow(edit work: Merger, edit tree: TreeWatch, time: Duration) -> Bool {
 
     for change in next else break {
       match change.kind {
-        :watch_ended => fail InboxGone {}
+        :watch_ended => fail Gone { name: "the inbox" }
         :events_lost => is_complete = false
         :written | :unreadable => {}  // A close follows the one, and a survey reports the other.
         :created | :closed_after_write | :metadata_changed | :moved_here | :moved_away | :removed =>
