@@ -2,14 +2,14 @@
 """Rewrites a long table and a long list, and checks every row with another CSV reader."""
 import csv, datetime, os, subprocess
 
+MERGE = [os.environ["PROGRAM"], "merge", "in", "out", "--now", "--linger", "0s"]
 os.makedirs("in/oak")
 
 
 def merge(rows):
     with open("in/oak/a.csv", "w", newline="") as file:
         csv.writer(file).writerows(rows)
-    command = [os.environ["PROGRAM"], "merge", "in", "out", "--now", "--linger", "0s"]
-    subprocess.run(command, check=True, stdout=subprocess.DEVNULL)
+    subprocess.run(MERGE, check=True, stdout=subprocess.DEVNULL)
     assert not os.listdir("in/oak"), "the original is left"
 
 
@@ -34,3 +34,14 @@ with open("out/list.csv", newline="") as listing:
 
 expected = sorted(one + ["conflict" if one[:2] == rival[:2] else ""] for one in sent + [rival])
 assert published == expected, "the published rows aren't those that were sent"
+
+# A stray file that's larger than memory stops nothing. It's sparse, so it takes no room.
+for stray, refusals in [("in/oak/stray.csv", 1), ("out/tables/oak/2020/2020-01-01.tar", 0)]:
+    with open(stray, "w") as file:
+        file.truncate(200 << 30)
+    with open("in/oak/a.csv", "w") as file:
+        file.write("2019-01-01T00:00:00Z,temp,20\n")
+    result = subprocess.run(MERGE, capture_output=True, text=True)
+    os.remove(stray)
+    assert result.returncode == result.stderr.count("is refused") == refusals, result
+    assert not os.listdir("in/oak"), "the original is left"
