@@ -94,6 +94,9 @@ pub fn remove_if_unchanged(inbox: io.Folder, path: Str, merged: [u8]) -> Bool {
       and is_open != true
   }
 
+  // Whatever has taken its name since, no more is read than was merged.
+  claim before io.Folder.read(_, _, max_bytes) { max_bytes <= merged.size }
+
   claim before io.Folder.is_open_for_writing(_, _) { io.Folder.rename returned _ }
 
   held = "{folder_of(path)}/held-{codec.hex(Random.bytes(12))}.csv"

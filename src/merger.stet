@@ -124,6 +124,9 @@ fn Merger.take_in(edit self, path: Str) {
 fn Merger.read(edit self, path: Str) -> Original? {
   claim if result is some(original) { original.path == path }
 
+  // Anyone may leave a file of any size in the inbox.
+  claim before io.Folder.read(_, _, max_bytes) { max_bytes < system.no_limit }
+
   {
     stamp = try inbox.stamp(@from, path)
     if not listing.can_name(inbox.station_of(path)) {
