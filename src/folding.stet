@@ -16,14 +16,14 @@ pub type Original {
   // The readings that get published are those of the very bytes that are checked before a removal.
   claim readings.parse(@contents) == @readings
 
-pub fn Original.read(from: io.Folder, path: Str, stamp: Stamp) -> Original {
+pub fn Original.read(from: io.Folder, path: Str, stamp: Stamp, max_bytes: Int) -> Original {
   claim if succeeds {
     result.path == path and any io.Folder.read(_, name, _) returned bytes {
       name == path and bytes == result.contents
     }
   }
 
-  contents = from.read(path)
+  contents = from.read(path, max_bytes)
   Original { path, stamp, readings: readings.parse(contents), contents }
 }
 

@@ -103,7 +103,7 @@ pub fn remove_if_unchanged(inbox: io.Folder, path: Str, merged: [u8]) -> Bool {
   inbox.rename(path, held, durable: false) catch io.Error { reason: :missing, .. } { return false }
   {
     // Once the last writer has closed it, its contents are final.
-    if inbox.is_open_for_writing(held) != true and inbox.read(held) == merged {
+    if inbox.is_open_for_writing(held) != true and holds_just(inbox, held, merged) {
       // If a power cut comes before `sync_folders`, the file is merged again, which adds nothing.
       inbox.remove(held, durable: false)
       return true
@@ -115,6 +115,10 @@ pub fn remove_if_unchanged(inbox: io.Folder, path: Str, merged: [u8]) -> Bool {
 
   put_back(inbox, held, path)
   false
+}
+
+fn holds_just(inbox: io.Folder, path: Str, contents: [u8]) -> Bool {
+  (inbox.read(path, contents.size) == contents) catch io.Error { reason: :too_large, .. } { false }
 }
 
 // Makes the removal of these files durable, with one sync for each folder.

@@ -44,6 +44,12 @@ pub fn Entry.describing(station: Str, day: time.Date, kind: Kind, table: Table) 
   }
 }
 
+// Returns none for a name that no table could have.
+pub fn day_of_table(name: Str) -> time.Date? {
+  [day, sum, "csv"] = name.split('.').list() else return none
+  if sum.size == 16 { time.Date.parse(day) } else { none }
+}
+
 pub fn Entry.is_for(self, station: Str, day: time.Date) -> Bool {
   @day == day and @station == station
 }

@@ -5,7 +5,7 @@ import time
 import ./archive
 import ./folding
 import ./inbox
-import ./merger { Merger }
+import ./merger { Megabytes, Merger }
 import ./reports
 import ./schedule { Policy, Wait }
 import ./slots { Percent }
@@ -41,11 +41,12 @@ type Command =
 Command is cli.Cli
 
 data Tuning {
-  settle: Wait = 10m,           // how long a day has to get no new file before it's merged
-  max_wait: Wait = 72h,         // the most lateness to wait for after a day's end
-  linger: Wait = 24h,           // how long to keep a replaced table, or an empty dated folder
-  max_supplements: Size = 4,    // rewrite a day rather than give it more supplements than this
-  min_free_slots: Percent = 5,  // merge early when fewer file slots than this are free
+  settle: Wait = 10m,            // how long a day has to get no new file before it's merged
+  max_wait: Wait = 72h,          // the most lateness to wait for after a day's end
+  linger: Wait = 24h,            // how long to keep a replaced table, or an empty dated folder
+  max_supplements: Size = 4,     // rewrite a day rather than give it more supplements than this
+  min_free_slots: Percent = 5,   // merge early when fewer file slots than this are free
+  max_file_mb: Megabytes = 100,  // refuse a file of more megabytes than this
 }
 
 data Watching {
@@ -72,6 +73,7 @@ fn Tuning.options(self) -> merger.Options {
     max_supplements: @max_supplements,
     linger: @linger,
     min_free_slots: @min_free_slots,
+    max_file_mb: @max_file_mb,
   }
 }
 

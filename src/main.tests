@@ -38,6 +38,18 @@ test "a malformed file is reported and left, and none of it is published" with s
   })
 }
 
+test "a file is merged up to --max-file-mb, and refused beyond it" with scenarios {
+  with_machine(() => {
+    padding = "9".repeat(1_000_000 - line(5, 0, "").size)
+    send("oak/a.csv", line(5, 0, padding))
+    send("oak/b.csv", line(6, 0, "{padding}9"))
+    result = run_command("merge in out --now --max-file-mb 1")
+    expect result.exit_code == 1 and result.stderr.contains("larger than --max-file-mb")
+    expect files_in("in") == ["oak/b.csv"] and listed() == ["oak 2027-01-05 whole 1"]
+    expect merge_now().exit_code == 0 and files_in("in").is_empty()
+  })
+}
+
 test "a station's name can't break the list or the log" with scenarios {
   with_machine(() => {
     latin1 = system.decode_file_name(['c', 'a', 'f', 0xe9])
@@ -271,7 +283,7 @@ test "a replaced table stays for a day, for readers who have the old list" with 
     send("oak/a.csv", line(5, 0))
     expect merge_now().exit_code == 0
     [first] = files_in("out/tables") else panic("there's one table")
-    own_copy = "oak/2027/2027-01-05.mine.csv"
+    own_copy = each("oak/2027/2027-01-05.mine.csv", "oak/2027/2027-01-05.0123456789abcdef.csv")
     scenarios.write_file("out/tables/{own_copy}", scenarios.read_file("out/tables/{first}") else "")
     scenarios.wait(100h)
 

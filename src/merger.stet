@@ -14,11 +14,14 @@ import ./schedule { Policy }
 import ./slots
 import ./sweeping
 
+pub type Megabytes = Int where 1 <= it <= 1_000_000
+
 pub data Options {
   policy: Policy,
   max_supplements: Size,
   linger: Duration,
   min_free_slots: slots.Percent,
+  max_file_mb: Megabytes,
 }
 
 pub type Merger {
@@ -134,7 +137,13 @@ fn Merger.read(edit self, path: Str) -> Original? {
       return none
     }
 
-    Original.read(@from, path, stamp) catch readings.Malformed(why) {
+    max_bytes = @options.max_file_mb * 1_000_000
+    if stamp.size > max_bytes {
+      @refuse(path, stamp, "it's larger than --max-file-mb")
+      return none
+    }
+
+    Original.read(@from, path, stamp, max_bytes) catch readings.Malformed(why) {
       if @is_finished(path, stamp) { @refuse(path, stamp, "{why}") }
       return none
     }

@@ -15,8 +15,14 @@ fn send_today(station: Str, count: Int) {
 
 fn surveyed() -> Merger {
   policy = Policy { settle: 10m, max_wait: 72h }
-  var work =
-    Merger.open("in", "out", Options { policy, max_supplements: 4, linger: 24h, min_free_slots: 5 })
+  var work = Merger.open("in", "out", Options {
+    policy,
+    max_supplements: 4,
+    linger: 24h,
+    min_free_slots: 5,
+    max_file_mb: 1,
+  })
+
   work.survey()
   work
 }

@@ -57,7 +57,7 @@ pub fn sweep(out: io.Folder, linger: Duration, now: Moment) -> List<LogLine> {
     {
       if file_trees.is_unfinished(name) {
         out.remove(path)
-      } else if time.Date.parse(name.cut('.').0) is some(day) {
+      } else if listing.day_of_table(name) is some(day) {
         remove_if_covered(out, list, station, day, path)
       }
     } catch e {

@@ -14,7 +14,14 @@ const row = "2027-01-05T00:00:00Z,temp,20\n"
 fn while_watching(scene: concurrent fn() fails io.Error) {
   io.make_folders("in/oak")
   policy = Policy { settle: 10m, max_wait: 72h }
-  options = merger.Options { policy, max_supplements: 4, linger: 24h, min_free_slots: 5 }
+  options = merger.Options {
+    policy,
+    max_supplements: 4,
+    linger: 24h,
+    min_free_slots: 5,
+    max_file_mb: 1,
+  }
+
   var work = Merger.open("in", "out", options)
   _ = tasks.race(
     () => run(edit work, 1m, 24h) catch e { panic("{e}") },
