@@ -1,6 +1,7 @@
 import io
 import sim
 import system
+import tasks
 import server/scenarios { CommandResult, run_command, start_command }
 import ./machine { files_in, line, listed, send, shown, waiting_lines }
 
@@ -410,6 +411,39 @@ test "whenever a tower changes a file, what it wrote is published" with scenario
     } else {
       expect published == [line(5, 0), line(5, 1)] or (how != :append and published == [line(5, 1)])
     }
+  })
+}
+
+// Keeps oak/a.csv open for three seconds, and then writes it and closes it.
+fn upload_slowly(contents: Str) {
+  scenarios.main_host().run_function(() => {
+    {
+      file = io.open_to_write("in/oak/a.csv")
+      _ = tasks.sleep(3s)
+      file.write_at(0, contents)
+    } catch e {
+      panic("{e}")
+    }
+  })
+}
+
+test "whenever an upload ends, what it had half written isn't published or refused" with scenarios {
+  set_time_limit(300s)
+  with_machine(() => {
+    // The tower is writing 19.5 over 21.5, or filling in a file whose size it has set.
+    send("oak/a.csv", each(line(5, 0, "11.5"), line(5, 0, "1") + "\u{0}\u{0}\u{0}"))
+    operation = each(1..=150)
+    (_, (first, paused)) = tasks.all(
+      () => upload_slowly(line(5, 0, "19.5")),
+      () => {
+        _ = tasks.sleep(1s)
+        sim.pause_at_file_operation(operation, 1m, merge_now, _ => tasks.sleep(3s))
+      },
+    )
+    if operation == 150 { expect paused is none }  // So no operation was left out.
+
+    expect first.exit_code == 0 and merge_now().exit_code == 0
+    expect shown().map(as_sent) == [line(5, 0, "19.5")]
   })
 }
 
