@@ -161,6 +161,18 @@ fn Merger.refuse(edit self, path: Str, stamp: Stamp, why: LogLine) {
 
 // The kernel won't say who is writing another user's file, or one on a network disk.
 fn Merger.is_finished(self, path: Str, stamp: Stamp) -> Bool {
+  // No writer was reported, and after that the file was still the one that had been read.
+  claim if succeeds and result {
+    (last io.Folder.is_open_for_writing(_, asked) returned is_open
+        and asked == path
+        and is_open != true)
+      and last inbox.stamp(_, checked) returned found
+      and checked == path
+      and found == stamp
+  }
+
+  claim before inbox.stamp(_, _) { io.Folder.is_open_for_writing returned _ }
+
   match @from.is_open_for_writing(path) {
     some(is_open) => not is_open
     none => schedule.age(stamp.arrived, Clock.now()) >= @options.policy.settle
@@ -217,8 +229,15 @@ fn Merger.merge_with_spares(edit self, batch: Batch) {
 // The batch's files leave the backlog, so that any which can't be merged or removed wait for the
 // next survey, and aren't tried over and over.
 fn Merger.merge(edit self, batch: Batch) {
+  // Nothing is published from a file that may be half written.
+  claim before folding.fold(_, _, _, _, _, published, _) {
+    every original in published { was_finished(original) }
+  }
+
   var originals = List<Original>()
   for path in batch.paths {
+    invariant every original in originals { was_finished(original) }
+
     _ = @backlog.files.swap_remove(path)
     original = @read(path) else continue
     {
@@ -255,6 +274,10 @@ fn Merger.merge(edit self, batch: Batch) {
     news = "{entry.station} {entry.day}: {entry.kind} table, {rows}, {entry.conflicts} flagged"
     Console.line(system.unquoted_line(news))
   }
+}
+
+spec fn was_finished(original: Original) -> Bool {
+  Merger.is_finished(_, original.path, original.stamp) returned true
 }
 
 pub fn Merger.sweep(edit self) {
