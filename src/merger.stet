@@ -159,7 +159,8 @@ fn Merger.refuse(edit self, path: Str, stamp: Stamp, why: LogLine) {
   @report("{@from.name_of(path)} is refused: {why}")
 }
 
-// The kernel won't say who is writing another user's file, or one on a network disk.
+// Whether what was read since `stamp` was taken is a finished upload. The kernel won't say who is
+// writing another user's file, or one on a network disk.
 fn Merger.is_finished(self, path: Str, stamp: Stamp) -> Bool {
   // No writer was reported, and after that the file was still the one that had been read.
   claim if succeeds and result {
@@ -173,10 +174,12 @@ fn Merger.is_finished(self, path: Str, stamp: Stamp) -> Bool {
 
   claim before inbox.stamp(_, _) { io.Folder.is_open_for_writing returned _ }
 
-  match @from.is_open_for_writing(path) {
+  is_closed = match @from.is_open_for_writing(path) {
     some(is_open) => not is_open
     none => schedule.age(stamp.arrived, Clock.now()) >= @options.policy.settle
   }
+
+  is_closed and inbox.stamp(@from, path) == stamp
 }
 
 pub fn Merger.merge_all(edit self) { @merge_each(@backlog.batches()) }
