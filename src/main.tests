@@ -89,6 +89,19 @@ test "a file that spans a damaged day doesn't hold up the next day's other files
   })
 }
 
+test "a file that spans a damaged day doesn't hold up one that spans sound days" with scenarios {
+  with_machine(() => {
+    send("oak/a.csv", line(5, 0))
+    expect merge_now().exit_code == 0
+    scenarios.write_file("out/{machine.entries()[0].path}", "")
+    send("oak/a.csv", line(5, 1) + line(7, 0))
+    send("oak/b.csv", line(6, 1) + line(7, 1))
+    expect merge_now().exit_code == 1
+    expect files_in("in") == ["oak/a.csv"]
+    expect shown("--day 2027-01-07") == ["oak,2027-01-07T00:01:00Z,temp,20,"]
+  })
+}
+
 test "the folders have to be apart, and the inbox has to exist" with scenarios {
   with_machine(() => {
     send("oak/a.csv", line(5, 0))
