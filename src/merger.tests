@@ -3,6 +3,7 @@ import system { FakeDisk }
 import tasks
 import time
 import unix { DiskSpace, FileInfo }
+import ./machine
 
 with Fs, Disk, FileInfo, FileControl = FakeDisk.new(), Random = FakeRandom.new()
 
@@ -88,4 +89,30 @@ test "a damaged record of lateness stops a start, until it's deleted" {
   expect surveyed() fails archive.Damaged { .. }
   io.remove("out/lateness.json")
   expect not surveyed().has_met_problem
+}
+
+type Day = Int where 1 <= it <= 4
+type Days = List<Day> where 1 <= it.size <= 3
+type Files = List<Days> where it.size <= 6
+
+test "a file stays only if one of its own days is damaged" (files: Files, damaged: Days) {
+  for day in 1..=4 {
+    Fs.files["in/oak/{day}.csv"] = copy machine.line(day, 59).bytes
+  }
+
+  var work = surveyed()
+  work.merge_all()
+  for entry in archive.read_list(work.out).entries {
+    if damaged.any(day => day == entry.day.day) { work.out.save(entry.path, "") }
+  }
+
+  var staying = List<Text>()
+  for at, days in files {
+    Fs.files["in/oak/{at}.csv"] = days.map(day => machine.line(day, at)).join("").into_bytes()
+    if days.any(day => damaged.has(day)) { staying.push("{at}.csv") }
+  }
+
+  work.survey()
+  work.merge_all()
+  expect io.list_names("in/oak") == staying
 }
