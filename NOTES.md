@@ -25,7 +25,7 @@ SPEC.md is a brief, so these were decided without the owner.
 - Times are kept to the nanosecond, and a leap second counts as the next second.
 - The files of a station whose name isn't UTF-8 are refused.
 - An empty folder is removed only if it's below a station's and its name has just digits, `-`, `_` and `.`.
-- If a listed table is missing or damaged, its day's new files stay in the inbox, and other days go on. Files that span several days, and end on the same one, stay or go together. If the list is missing or damaged, nothing is merged.
+- If a listed table is missing or damaged, its day's new files stay in the inbox, and other days go on. If the list is missing or damaged, nothing is merged.
 - An unlisted table with readings that no listed one has is kept and reported. Other people's files in `OUT` are left alone.
 - If OUT is moved or replaced, `watch` and `merge` remove no more originals and exit with 1. `watch` exits for INBOX too. Stop the watcher before you copy OUT, since the copy lacks what's merged after it was made.
 - Only one `watch` or `merge` at a time may use an inbox or an output folder, and neither folder may be inside the other.

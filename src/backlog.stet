@@ -34,9 +34,21 @@ pub type Batch {
 }
   claim every path in @paths { inbox.station_of(path) == @station }
 
-// Returns none if that would be the same batch.
-pub fn Batch.without_earlier_days(self) -> Batch? {
-  if @carried_over.is_empty() { return none }
+// Parts that can be merged even if an earlier day's table stops the whole: the files that don't
+// need one, and then each of the others alone. There are none if they'd be the same batch.
+pub fn Batch.parts(self) -> List<Batch> {
+  if @carried_over.is_empty() or @paths.size == 1 { return [] }
+  var parts: List<Batch> = [@without_earlier_days()]
+  for path in @paths {
+    if @carried_over.has(path) {
+      parts.push(Batch { station: @station, day: @day, paths: [path], arrivals: @arrivals })
+    }
+  }
+
+  parts
+}
+
+fn Batch.without_earlier_days(self) -> Batch {
   Batch { ..self, paths: @paths.filter(path => not @carried_over.has(path)), carried_over: Set() }
 }
 

@@ -202,8 +202,8 @@ fn Merger.merge_each(edit self, batches: [Batch]) {
   if batches.is_empty() { return }
   earlier = @history
   for batch in batches {
-    // The fault may be in an earlier day's table, which most of the files don't need.
-    if not @try_merge(batch) and batch.without_earlier_days() is some(rest) { _ = @try_merge(rest) }
+    if @try_merge(batch) { continue }
+    for piece in batch.parts() { _ = @try_merge(piece) }
   }
 
   slots.reserve(@out) catch e { @report("{e}") }
