@@ -51,6 +51,31 @@ test "a full disk is merged in the room that the spare files held" {
   expect io.list_names("out/.spare") == spares
 }
 
+// A row is so long that each table, and each day of a file, takes about one stand-in slot.
+const slot = 10_000
+
+fn send_days(path: Str, days: [Int]) {
+  rows = days.map(day => machine.line(day, 0, "9".repeat(slot)))
+  Fs.files["in/{path}"] = rows.join("").into_bytes()
+}
+
+fn merge_with_no_free_slots(is_now: Bool) {
+  var work = surveyed()
+  for name in io.list_names("out/.spare") { io.save("out/.spare/{name}", " ".repeat(slot)) }
+  _ = tasks.sleep(1h)
+  Fs.free_bytes = 0
+  space = DiskSpace { total: 1, free: 1, available: 1, files: 1000, files_free: 0 }
+  FileInfo.disk_space.answer_next(:ok(space))
+  if is_now { work.merge_all() } else { work.merge_due() }
+}
+
+test "a file of more days than there are spare slots doesn't use them up" {
+  send_days("oak/outage.csv", List.filled_by(20, at => at + 1))
+  for number in 0..60 { send_days("oak/{number}.csv", [21]) }
+  merge_with_no_free_slots(each(true, false))
+  expect io.list_names("in/oak").size == 0
+}
+
 test "a file that's still open is neither published nor refused" {
   io.make_folders("in/oak")
   upload = io.open_to_write("in/oak/a.csv")
