@@ -76,6 +76,20 @@ test "a file of more days than there are spare slots doesn't use them up" {
   expect io.list_names("in/oak").size == 0
 }
 
+type LastDay = Int where 29 <= it <= 31
+type DayCount = Int where 1 <= it <= 29
+type Spans = List<(LastDay, DayCount)> where it.size <= 4
+
+test "one full day frees the slots for all else that waits" (spans: Spans, full: LastDay) {
+  for at, (last, count) in spans {
+    send_days("oak/span-{at}.csv", List.filled_by(count, back => last - back))
+  }
+
+  for number in 0..60 { send_days("oak/{number}.csv", [full]) }
+  merge_with_no_free_slots(false)
+  expect io.list_names("in/oak").size == 0
+}
+
 test "a file that's still open is neither published nor refused" {
   io.make_folders("in/oak")
   upload = io.open_to_write("in/oak/a.csv")
