@@ -48,8 +48,25 @@ pub fn Batch.parts(self) -> List<Batch> {
   parts
 }
 
+fn Batch.with_earlier_days(self) -> Batch {
+  Batch { ..self, paths: @paths.filter(path => @carried_over.has(path)) }
+}
+
 fn Batch.without_earlier_days(self) -> Batch {
   Batch { ..self, paths: @paths.filter(path => not @carried_over.has(path)), carried_over: Set() }
+}
+
+// An order for when file slots are short. A day takes one table however many files it frees, so
+// the fullest go first. A file with earlier days may need a table for each, so those go last.
+pub fn fullest_first(batches: [Batch]) -> List<Batch> {
+  claim every batch in batches {
+    every path in batch.paths {
+      any piece in result { piece.day == batch.day and piece.paths.has(path) }
+    }
+  }
+
+  one_day = batches.map(batch => batch.without_earlier_days())
+  one_day.sorted_by(batch => -batch.paths.size) + batches.map(batch => batch.with_earlier_days())
 }
 
 // The batch has this file, and its arrivals span the file's.

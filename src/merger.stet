@@ -182,24 +182,33 @@ fn Merger.is_finished(self, path: Str, stamp: Stamp) -> Bool {
   is_closed and inbox.stamp(@from, path) == stamp
 }
 
-pub fn Merger.merge_all(edit self) { @merge_each(@backlog.batches()) }
+pub fn Merger.merge_all(edit self) {
+  is_short = @is_short_of_slots()
+  @merge_each(@backlog.batches(), is_short)
+}
 
 pub fn Merger.merge_due(edit self) {
   now = Clock.now()
-  is_short = slots.is_short_at(@inbox_path, @options.min_free_slots) catch e {
-    @report("can't count the free file slots: {e}")
-    false
-  }
-
-  @merge_each(@backlog.batches().filter(batch => {
+  is_short = @is_short_of_slots()
+  due = @backlog.batches().filter(batch => {
     usual = @history.usual(batch.station) else lateness.first_guess
     @options.policy.is_due(batch.day, batch.arrivals, usual, now)
       or (is_short and batch.paths.size >= slots.worth_merging_early)
-  }))
+  })
+
+  @merge_each(due, is_short)
 }
 
-fn Merger.merge_each(edit self, batches: [Batch]) {
+fn Merger.is_short_of_slots(edit self) -> Bool {
+  slots.is_short_at(@inbox_path, @options.min_free_slots) catch e {
+    @report("can't count the free file slots: {e}")
+    false
+  }
+}
+
+fn Merger.merge_each(edit self, take batches: List<Batch>, is_short: Bool) {
   if batches.is_empty() { return }
+  if is_short { batches = backlog.fullest_first(batches) }
   earlier = @history
   for batch in batches {
     if @try_merge(batch) { continue }
