@@ -72,3 +72,22 @@ test "putting an original back doesn't replace a newer file of its name" {
   expect inbox.read_text("oak/a.csv") == "newer\n"
     and inbox.read_text("oak/held-1.csv") == "first\n"
 }
+
+test "a file that's still held, as after a kill, isn't overwritten by the next to be held" {
+  inbox = inbox_with(["oak/a.csv", "oak/b.csv"])
+  Fs.failing_changes = [1]  // It is moved aside, and then isn't put back.
+  expect remove_if_unchanged(inbox, "oak/a.csv", "other\n") fails io.Error { .. }
+  [_, held] = originals(inbox) else panic("both files are there")
+  expect held.starts_with("oak/held-")
+
+  expect remove_if_unchanged(inbox, "oak/b.csv", "first\n")
+  expect originals(inbox) == [held]
+}
+
+test "an uploader can't make its file look older by setting its time" {
+  inbox = inbox_with(["oak/a.csv"])
+  inbox.open_to_write("oak/a.csv").add("second\n")
+  written = stamp(inbox, "oak/a.csv") else panic("it's there")
+  file_details.set_metadata(inbox, "oak/a.csv", modified: system.FileTime.of(Moment.from_ms(0)))
+  expect stamp(inbox, "oak/a.csv") is some(now) and now.arrived >= written.arrived
+}
