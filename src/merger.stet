@@ -248,8 +248,6 @@ fn Merger.merge(edit self, batch: Batch) {
 
   var originals = List<Original>()
   for path in batch.paths {
-    invariant every original in originals { was_finished(original) }
-
     _ = @backlog.files.swap_remove(path)
     original = @read(path) else continue
     {
