@@ -9,6 +9,9 @@ pub fn line(day: Int, minute: Int, value: Str = "20") -> Text {
   "2027-01-{day.zero_pad(2)}T00:{minute.zero_pad(2)}:00Z,temp,{value}\n"
 }
 
+// From now on, this user owns the files that are made, and runs the commands. Root is 0.
+pub fn become(user: Int) { main_host().edit_disk(disk => disk.user = user) }
+
 // Writes a file in place, as a tower does.
 pub fn send(path: Str, contents: Str) {
   main_host().run_function(() => {

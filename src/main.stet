@@ -47,6 +47,7 @@ data Tuning {
   max_supplements: Size = 4,     // rewrite a day rather than give it more supplements than this
   min_free_slots: Percent = 5,   // merge early when fewer file slots than this are free
   max_file_mb: Megabytes = 100,  // refuse a file of more megabytes than this
+  trust_settle: Bool,            // if Linux can't say whether a file is open, go by --settle
 }
 
 data Watching {
@@ -74,6 +75,7 @@ fn Tuning.options(self) -> merger.Options {
     linger: @linger,
     min_free_slots: @min_free_slots,
     max_file_mb: @max_file_mb,
+    trust_settle: @trust_settle,
   }
 }
 

@@ -3,7 +3,7 @@ import sim
 import system
 import tasks
 import server/scenarios { CommandResult, run_command, start_command }
-import ./machine { files_in, line, listed, send, shown, waiting_lines }
+import ./machine { become, files_in, line, listed, send, shown, waiting_lines }
 
 fn with_machine(scene: fn()) { scenarios.run(main, autostart: false, scene) }
 fn merge_now() -> CommandResult { run_command("merge in out --now") }
@@ -181,9 +181,9 @@ fn wait_past_midnight(by: Duration) -> time.Date {
 }
 
 // Returns the stations that get a table from a merge after this pause.
-fn merged_after(pause: Duration) -> Text {
+fn merged_after(pause: Duration, options: Str = "") -> Text {
   scenarios.wait(pause)
-  result = run_command("merge in out")
+  result = run_command("merge in out {options}".trim())
   expect result.exit_code == 0
   result.stdout.lines().map(merged => merged.cut(' ').0).join(" ")
 }
@@ -245,36 +245,72 @@ test "a file that spans midnight stays until both its days are published" with s
   })
 }
 
-test "another user's file counts as finished once it has settled" with scenarios {
+test "--trust-settle changes nothing for our own files, and isn't an option of show"
+    with scenarios {
+  with_machine(() => {
+    send("oak/2020-01-05/1430.csv", "2020-01-05T14:30:00Z,temp,21.5\n")
+    send("oak/2020-01-05/1431.csv", "time,sensor,value\n2020-01-05T14:31:00Z,temp,21.6\n")
+    expect run_command("merge in out --now --trust-settle")
+      == CommandResult { stdout: "oak 2020-01-05: whole table, 2 rows, 0 flagged\n" }
+
+    supplement = "oak 2020-01-05: supplement table, 1 row, 0 flagged\n"
+    send("oak/2020-01-05/1429.csv", "2020-01-05T14:29:00Z,temp,21.4\n")
+    expect merge_now() == CommandResult { stdout: supplement }
+
+    send("oak/2020-01-05/1430.csv", "2020-01-05T14:30:00Z,temp,35.0\n")
+    expect run_command("merge in out --trust-settle --settle 0s")
+      == CommandResult { stdout: "oak 2020-01-05: whole table, 4 rows, 2 flagged\n" }
+
+    send("oak/2020-01-05/1432.csv", "2020-01-05T14:32:00Z,temp,21")
+    send("oak/2020-01-05/1433.csv", "2020-01-05T14:33:00Z,temp,21.8\n")
+    result = run_command("merge in out --now --trust-settle")
+    expect result.exit_code == 1 and result.stdout == supplement
+    expect result.stderr.contains("refused")
+    expect shown() == [
+      "oak,2020-01-05T14:29:00Z,temp,21.4,",
+      "oak,2020-01-05T14:30:00Z,temp,21.5,conflict",
+      "oak,2020-01-05T14:30:00Z,temp,35.0,conflict",
+      "oak,2020-01-05T14:31:00Z,temp,21.6,",
+      "oak,2020-01-05T14:33:00Z,temp,21.8,",
+    ]
+
+    misused = run_command("show out --trust-settle")
+    expect misused.exit_code == 2 and misused.stdout == ""
+    expect misused.stderr.contains("--trust-settle")
+  })
+}
+
+test "with --trust-settle, another user's file is finished once it has settled" with scenarios {
   with_machine(() => {
     send("oak/a.csv", line(5, 0))
-    scenarios.main_host().edit_disk(disk => disk.user = 1000)
-    expect merge_now() == CommandResult {}
+    become(1000)
+    expect run_command("merge in out --now --trust-settle") == CommandResult {}
     scenarios.wait(10m)
-    expect merge_now().exit_code == 0 and files_in("in").is_empty()
+    expect run_command("merge in out --now --trust-settle").exit_code == 0
+    expect files_in("in").is_empty()
   })
 }
 
 test "another user's file doesn't wait for a clock that was put back" with scenarios {
   with_machine(() => {
     send("oak/a.csv", line(5, 0))
-    scenarios.main_host().edit_disk(disk => disk.user = 1000)
+    become(1000)
     scenarios.move_clock(-500h)
-    expect merged_after(0s) == "oak"
+    expect merged_after(0s, "--trust-settle") == "oak"
   })
 }
 
 test "a burst of stragglers makes one table, whoever owns the files" with scenarios {
   with_machine(() => {
-    reader = each(0, 1000)
+    (reader, options) = each((0, ""), (1000, "--trust-settle"))
     for minute in 0..5 {
-      scenarios.main_host().edit_disk(disk => disk.user = 0)
+      become(0)
       send("oak/{minute}.csv", line(5, minute))
-      scenarios.main_host().edit_disk(disk => disk.user = reader)
-      expect merged_after(6m) == ""
+      become(reader)
+      expect merged_after(6m, options) == ""
     }
 
-    expect merged_after(4m) == "oak" and listed() == ["oak 2027-01-05 whole 5"]
+    expect merged_after(4m, options) == "oak" and listed() == ["oak 2027-01-05 whole 5"]
   })
 }
 

@@ -22,6 +22,7 @@ pub data Options {
   linger: Duration,
   min_free_slots: slots.Percent,
   max_file_mb: Megabytes,
+  trust_settle: Bool = false,  // for the files of which Linux can't say whether they're open
 }
 
 pub type Merger {
