@@ -463,11 +463,11 @@ test "whenever a tower changes a file, what it wrote is published" with scenario
   })
 }
 
-// Keeps oak/a.csv open for three seconds, and then writes it and closes it.
-fn upload_slowly(contents: Str) {
+// Keeps a file open for three seconds, and then writes it and closes it.
+fn upload_slowly(contents: Str, path: Str = "oak/a.csv") {
   scenarios.main_host().run_function(() => {
     {
-      file = io.open_to_write("in/oak/a.csv")
+      file = io.Folder.open_to_edit("in").open_to_write(path)
       _ = tasks.sleep(3s)
       file.write_at(0, contents)
     } catch e {
@@ -493,6 +493,26 @@ test "whenever an upload ends, what it had half written isn't published or refus
 
     expect first.exit_code == 0 and merge_now().exit_code == 0
     expect shown().map(as_sent) == [line(5, 0, "19.5")]
+  })
+}
+
+test "another user's stalled upload keeps all its rows" with scenarios {
+  with_machine(() => {
+    (first, second) = ("2020-01-05T14:30:00Z,temp,21.5\n", "2020-01-05T14:31:00Z,temp,21.6\n")
+    command = each("merge", "watch")
+    send("oak/2020-01-05/1430.csv", first)
+    _ = tasks.all(
+      () => upload_slowly(first + second, "oak/2020-01-05/1430.csv"),
+      () => {
+        _ = tasks.sleep(2s)
+        become(1000)
+        _ = start_command("{command} in out --settle 1s")
+      },
+    )
+
+    scenarios.wait(1m)
+    expect scenarios.read_file("in/oak/2020-01-05/1430.csv") == first + second
+    expect listed().is_empty()
   })
 }
 
