@@ -91,7 +91,7 @@ pub fn remove_if_unchanged(inbox: io.Folder, path: Str, merged: [u8]) -> Bool {
   claim before io.Folder.read(_, checked, _) {
     last io.Folder.is_open_for_writing(_, asked) returned is_open
       and asked == checked
-      and is_open != true
+      and is_open == false
   }
 
   // Whatever has taken its name since, no more is read than was merged.

@@ -163,11 +163,12 @@ fn Merger.refuse(edit self, path: Str, stamp: Stamp, why: LogLine) {
 // Whether what was read since `stamp` was taken is a finished upload. The kernel won't say who is
 // writing another user's file, or one on a network disk.
 fn Merger.is_finished(self, path: Str, stamp: Stamp) -> Bool {
-  // No writer was reported, and after that the file was still the one that had been read.
+  // Linux said that it has no writer, and after that it was still the file that had been read.
+  // Only --trust-settle makes do with no answer.
   claim if succeeds and result {
     (last io.Folder.is_open_for_writing(_, asked) returned is_open
         and asked == path
-        and is_open != true)
+        and (is_open == false or (is_open is none and @options.trust_settle)))
       and last inbox.stamp(_, checked) returned found
       and checked == path
       and found == stamp
