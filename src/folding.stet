@@ -45,12 +45,13 @@ pub fn fold(
   through: time.Date,
   originals: [Original],
   max_supplements: Size,
+  trust_settle: Bool,
 ) -> Outcome {
   proved require every original in originals { inbox.station_of(original.path) == station }
 
   // A file is only offered for removal once all the readings in it have been published, as its own
   // station's.
-  claim before inbox.remove_if_unchanged(_, path, merged) {
+  claim before inbox.remove_if_unchanged(_, path, merged, _) {
     any archive.add(_, whose, published, _) returned _ {
       any original in originals {
         original.path == path
@@ -62,8 +63,10 @@ pub fn fold(
   }
 
   // And once it's been seen, after that, that they went where readers look.
-  claim before inbox.remove_if_unchanged(_, _, _) { folders.check_in_place returned _ }
+  claim before inbox.remove_if_unchanged(_, _, _, _) { folders.check_in_place returned _ }
   claim before folders.check_in_place(_, _) { archive.add returned _ }
+
+  claim before inbox.remove_if_unchanged(_, _, _, is_trusted) { is_trusted == trust_settle }
 
   // Nothing is published for a station unless one of its own files had it.
   claim before archive.add(_, whose, published, _) {
@@ -82,7 +85,7 @@ pub fn fold(
   for original in originals {
     fates.push(
       if original.readings.all(one => one.day() <= through) {
-        remove(from, original)
+        remove(from, original, trust_settle)
       } else {
         :has_later_days
       }
@@ -92,8 +95,10 @@ pub fn fold(
   Outcome { added, fates }
 }
 
-fn remove(from: io.Folder, original: Original) -> Fate {
-  is_removed = inbox.remove_if_unchanged(from, original.path, original.contents) catch e {
+fn remove(from: io.Folder, original: Original, trust_settle: Bool) -> Fate {
+  is_removed = inbox.remove_if_unchanged(
+    from, original.path, original.contents, trust_settle,
+  ) catch e {
     return :stuck(e)
   }
 

@@ -74,10 +74,16 @@ pub fn each_original(inbox: io.Folder, visit: fn(Str, Stamp)) -> Search {
 }
 
 // Removes an original if it still holds the bytes that were merged, and returns whether it did.
+// Linux has to say that it has no writer, though with `trust_settle` no answer will do too.
 //
 // A tower could write between a check and a removal, so the file is first moved to a name that no
 // tower knows. That name is an original's too, so after a kill the file is simply read again.
-pub fn remove_if_unchanged(inbox: io.Folder, path: Str, merged: [u8]) -> Bool {
+pub fn remove_if_unchanged(
+  inbox: io.Folder,
+  path: Str,
+  merged: [u8],
+  trust_settle: Bool = false,
+) -> Bool {
   claim before io.Folder.remove(_, removed, _) {
     any io.Folder.rename(_, from, to, _, _) returned _ { from == path and to == removed }
   }
@@ -91,7 +97,11 @@ pub fn remove_if_unchanged(inbox: io.Folder, path: Str, merged: [u8]) -> Bool {
   claim before io.Folder.read(_, checked, _) {
     last io.Folder.is_open_for_writing(_, asked) returned is_open
       and asked == checked
-      and is_open == false
+      and is_open != true
+  }
+
+  claim before io.Folder.remove(_, _, _) {
+    every io.Folder.is_open_for_writing(_, _) returned is_open { is_open == false or trust_settle }
   }
 
   // Whatever has taken its name since, no more is read than was merged.
@@ -103,7 +113,8 @@ pub fn remove_if_unchanged(inbox: io.Folder, path: Str, merged: [u8]) -> Bool {
   inbox.rename(path, held, durable: false) catch io.Error { reason: :missing, .. } { return false }
   {
     // Once the last writer has closed it, its contents are final.
-    if inbox.is_open_for_writing(held) != true and holds_just(inbox, held, merged) {
+    is_open = inbox.is_open_for_writing(held)
+    if is_open != true and holds_just(inbox, held, merged) and (is_open == false or trust_settle) {
       // If a power cut comes before `sync_folders`, the file is merged again, which adds nothing.
       inbox.remove(held, durable: false)
       return true

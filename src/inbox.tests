@@ -58,6 +58,15 @@ test "an original that's open for writing is kept" {
   expect inbox.read_text("oak/a.csv") == "first\nsecond\n"
 }
 
+test "an original that Linux can't tell about is only removed on trust" {
+  inbox = inbox_with(["oak/a.csv"])
+  Fs.user = 1000
+  expect not remove_if_unchanged(inbox, "oak/a.csv", "first\n")
+  expect originals(inbox) == ["oak/a.csv"]
+  expect remove_if_unchanged(inbox, "oak/a.csv", "first\n", trust_settle: true)
+  expect originals(inbox).is_empty()
+}
+
 test "an original that can't be checked is put back" {
   inbox = inbox_with(["oak/a.csv"])
   file_details.chmod("in/oak/a.csv", 0)

@@ -178,7 +178,9 @@ fn Merger.is_finished(self, path: Str, stamp: Stamp) -> Bool {
 
   is_closed = match @from.is_open_for_writing(path) {
     some(is_open) => not is_open
-    none => schedule.age(stamp.arrived, Clock.now()) >= @options.policy.settle
+    none if @options.trust_settle =>
+      schedule.age(stamp.arrived, Clock.now()) >= @options.policy.settle
+    none => false
   }
 
   is_closed and inbox.stamp(@from, path) == stamp
@@ -244,9 +246,12 @@ fn Merger.merge_with_spares(edit self, batch: Batch) {
 // next survey, and aren't tried over and over.
 fn Merger.merge(edit self, batch: Batch) {
   // Nothing is published from a file that may be half written.
-  claim before folding.fold(_, _, _, _, _, published, _) {
+  claim before folding.fold(originals: published) {
     every original in published { was_finished(original) }
   }
+
+  // Nothing is removed on trust unless --trust-settle was given.
+  claim before folding.fold(trust_settle: is_trusted) { is_trusted == (old @options).trust_settle }
 
   var originals = List<Original>()
   for path in batch.paths {
@@ -262,6 +267,7 @@ fn Merger.merge(edit self, batch: Batch) {
   if originals.is_empty() { return }
   outcome = folding.fold(
     @from, @out, @out_path, batch.station, batch.day, originals, @options.max_supplements,
+    @options.trust_settle,
   )
   now = Clock.now()
   for at, original in originals {
