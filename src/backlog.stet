@@ -7,7 +7,10 @@ import ./schedule { Arrivals }
 
 // A file that spans several days is merged with its first and with its last. Waiting for each day
 // between would read a long file over and over.
-pub type State = waiting(first: time.Date, last: time.Date) | refused
+pub type State =
+  | waiting(first: time.Date, last: time.Date)
+  | refused
+  | maybe_open  // Linux can't say whether it's still being written
 
 pub data Known { stamp: Stamp, state: State }
 
@@ -22,6 +25,15 @@ pub fn Backlog.wait_for(edit self, path: Str, stamp: Stamp, readings: [Reading])
   }
 
   @files[path] = Known { stamp, state }
+}
+
+// Such a file is in no batch, so it neither hastens nor delays the other files of its day.
+pub fn Backlog.set_aside(edit self, path: Str, stamp: Stamp) {
+  @files[path] = Known { stamp, state: :maybe_open }
+}
+
+pub fn Backlog.maybe_open(self) -> List<Text> {
+  @files.filter_map((path, known) => if known.state is :maybe_open { path } else { none })
 }
 
 // The files that wait for one day of one station.

@@ -30,6 +30,7 @@ pub fn Original.read(from: io.Folder, path: Str, stamp: Stamp, max_bytes: Int) -
 pub type Fate =
   | removed
   | changed         // it was written to, replaced or taken away after it was read
+  | maybe_open      // Linux could no longer say that it has no writer
   | has_later_days  // it stays until those are merged
   | stuck(io.Error)
 
@@ -96,11 +97,15 @@ pub fn fold(
 }
 
 fn remove(from: io.Folder, original: Original, trust_settle: Bool) -> Fate {
-  is_removed = inbox.remove_if_unchanged(
+  removal = inbox.remove_if_unchanged(
     from, original.path, original.contents, trust_settle,
   ) catch e {
     return :stuck(e)
   }
 
-  if is_removed { :removed } else { :changed }
+  match removal {
+    :removed => :removed
+    :changed => :changed
+    :maybe_open => :maybe_open
+  }
 }

@@ -73,8 +73,10 @@ pub fn each_original(inbox: io.Folder, visit: fn(Str, Stamp)) -> Search {
   search
 }
 
-// Removes an original if it still holds the bytes that were merged, and returns whether it did.
-// Linux has to say that it has no writer, though with `trust_settle` no answer will do too.
+pub type Removal = removed | changed | maybe_open
+
+// Removes an original if it still holds the bytes that were merged. Linux has to say that it has no
+// writer, though with `trust_settle` no answer will do too.
 //
 // A tower could write between a check and a removal, so the file is first moved to a name that no
 // tower knows. That name is an original's too, so after a kill the file is simply read again.
@@ -83,7 +85,7 @@ pub fn remove_if_unchanged(
   path: Str,
   merged: [u8],
   trust_settle: Bool = false,
-) -> Bool {
+) -> Removal {
   claim before io.Folder.remove(_, removed, _) {
     any io.Folder.rename(_, from, to, _, _) returned _ { from == path and to == removed }
   }
@@ -110,14 +112,22 @@ pub fn remove_if_unchanged(
   claim before io.Folder.is_open_for_writing(_, _) { io.Folder.rename returned _ }
 
   held = "{folder_of(path)}/held-{codec.hex(Random.bytes(12))}.csv"
-  inbox.rename(path, held, durable: false) catch io.Error { reason: :missing, .. } { return false }
+  inbox.rename(path, held, durable: false) catch io.Error { reason: :missing, .. } {
+    return :changed
+  }
+
+  var outcome = Removal.changed
   {
     // Once the last writer has closed it, its contents are final.
     is_open = inbox.is_open_for_writing(held)
-    if is_open != true and holds_just(inbox, held, merged) and (is_open == false or trust_settle) {
-      // If a power cut comes before `sync_folders`, the file is merged again, which adds nothing.
-      inbox.remove(held, durable: false)
-      return true
+    if is_open != true and holds_just(inbox, held, merged) {
+      if is_open == false or trust_settle {
+        // If a power cut comes before `sync_folders`, the file is merged again, which adds nothing.
+        inbox.remove(held, durable: false)
+        return :removed
+      }
+
+      outcome = :maybe_open
     }
   } catch e {
     put_back(inbox, held, path)
@@ -125,7 +135,7 @@ pub fn remove_if_unchanged(
   }
 
   put_back(inbox, held, path)
-  false
+  outcome
 }
 
 fn holds_just(inbox: io.Folder, path: Str, contents: [u8]) -> Bool {

@@ -39,21 +39,21 @@ test "a folder that can't be read doesn't hide the others" {
 
 test "an unchanged original is removed" {
   inbox = inbox_with(["oak/a.csv"])
-  expect remove_if_unchanged(inbox, "oak/a.csv", "first\n")
+  expect remove_if_unchanged(inbox, "oak/a.csv", "first\n") == :removed
   expect inbox.list_names("oak").is_empty()
-  expect not remove_if_unchanged(inbox, "oak/a.csv", "first\n")
+  expect remove_if_unchanged(inbox, "oak/a.csv", "first\n") == :changed
 }
 
 test "a changed original keeps its name, even if its size is the same" {
   inbox = inbox_with(["oak/a.csv"])
-  expect not remove_if_unchanged(inbox, "oak/a.csv", each("other\n", "first", ""))
+  expect remove_if_unchanged(inbox, "oak/a.csv", each("other\n", "first", "")) == :changed
   expect originals(inbox) == ["oak/a.csv"]
 }
 
 test "an original that's open for writing is kept" {
   inbox = inbox_with(["oak/a.csv"])
   writer = inbox.open_to_write("oak/a.csv")
-  expect not remove_if_unchanged(inbox, "oak/a.csv", "first\n")
+  expect remove_if_unchanged(inbox, "oak/a.csv", "first\n") == :changed
   writer.add("second\n")
   expect inbox.read_text("oak/a.csv") == "first\nsecond\n"
 }
@@ -61,9 +61,9 @@ test "an original that's open for writing is kept" {
 test "an original that Linux can't tell about is only removed on trust" {
   inbox = inbox_with(["oak/a.csv"])
   Fs.user = 1000
-  expect not remove_if_unchanged(inbox, "oak/a.csv", "first\n")
+  expect remove_if_unchanged(inbox, "oak/a.csv", "first\n") == :maybe_open
   expect originals(inbox) == ["oak/a.csv"]
-  expect remove_if_unchanged(inbox, "oak/a.csv", "first\n", trust_settle: true)
+  expect remove_if_unchanged(inbox, "oak/a.csv", "first\n", trust_settle: true) == :removed
   expect originals(inbox).is_empty()
 }
 
@@ -89,7 +89,7 @@ test "a file that's still held, as after a kill, isn't overwritten by the next t
   [_, held] = originals(inbox) else panic("both files are there")
   expect held.starts_with("oak/held-")
 
-  expect remove_if_unchanged(inbox, "oak/b.csv", "first\n")
+  expect remove_if_unchanged(inbox, "oak/b.csv", "first\n") == :removed
   expect originals(inbox) == [held]
 }
 

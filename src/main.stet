@@ -93,6 +93,7 @@ fn run(command: Command) -> u8 {
       var work = Merger.open(from.path(), out.path(), tuning.options())
       work.survey()
       if merging.now { work.merge_all() } else { work.merge_due() }
+      work.report_maybe_open()
       work.sweep()
       if work.has_met_problem { 1 } else { 0 }
     }

@@ -280,6 +280,143 @@ test "--trust-settle changes nothing for our own files, and isn't an option of s
   })
 }
 
+fn left_line(station: Str, files: Str) -> Text {
+  "station {station} has {files} left in the inbox, since Linux can't say whether an upload is "
+    + "still open. Run as the owner or as root on a local disk, or pass --trust-settle.\n"
+}
+
+test "another user's files are left and reported, until they're trusted or root merges them"
+    with scenarios {
+  with_machine(() => {
+    send("oak/a.csv", line(5, 0))
+    send("oak/2027-01-05/b.csv", line(5, 1))
+    become(1000)
+    send("oak/ours.csv", line(5, 2))
+    scenarios.wait(1000h)
+    expect merge_now() == CommandResult {
+      exit_code: 1,
+      stdout: "oak 2027-01-05: whole table, 1 row, 0 flagged\n",
+      stderr: left_line("oak", "2 files"),
+    }
+
+    expect shown().map(as_sent) == [line(5, 2)]
+    expect files_in("in").sorted() == ["oak/2027-01-05/b.csv", "oak/a.csv"]
+
+    (user, command) = each((1000, "merge in out --now --trust-settle"), (0, "merge in out --now"))
+    become(user)
+    expect run_command(command)
+      == CommandResult { stdout: "oak 2027-01-05: whole table, 3 rows, 0 flagged\n" }
+    expect files_in("in").is_empty()
+  })
+}
+
+test "each station's files of another user are reported before their day is due" with scenarios {
+  with_machine(() => {
+    row = "{time.date(Clock.now())}T00:00:00Z,temp,20\n"
+    for station in ["oak", "elm"] { send("{station}/a.csv", row) }
+    become(1000)
+    scenarios.wait(11m)
+    stderr = left_line("elm", "1 file") + left_line("oak", "1 file")
+    expect run_command("merge in out") == CommandResult { exit_code: 1, stderr }
+    expect listed().is_empty() and files_in("in").size == 2
+    expect run_command("merge in out --trust-settle") == CommandResult {}
+  })
+}
+
+test "--trust-settle doesn't take a file that Linux says is open" with scenarios {
+  with_machine(() => {
+    become(1000)
+    send("oak/a.csv", line(5, 0))
+    (_, result) = tasks.all(
+      () => upload_slowly(line(5, 0) + line(5, 1)),
+      () => {
+        _ = tasks.sleep(2s)
+        run_command("merge in out --now --trust-settle --settle 1s")
+      },
+    )
+
+    expect result == CommandResult {} and listed().is_empty()
+    expect waiting_lines() == [line(5, 0), line(5, 1)]
+  })
+}
+
+type Contents = one_day | two_days | empty | cut_short
+data Upload { station: Few, is_ours: Bool, contents: Contents }
+type Uploads = List<Upload> where it.size <= 8
+
+fn Upload.lines(self, minute: Int) -> List<Text> {
+  match @contents {
+    :one_day => [line(5, minute)]
+    :two_days => [line(4, minute), line(5, minute)]
+    :empty => []
+    :cut_short => [line(5, minute).trim_end()]
+  }
+}
+
+test "just other users' files stay, and each is counted" (uploads: Uploads, is_now: Bool)
+    with scenarios {
+  set_time_limit(120s)
+  with_machine(() => {
+    send("s0/empty.csv", "")
+    expect merge_now() == CommandResult {}
+    var staying = List<Text>(), published = List<Text>(), stderr = ""
+    for at, upload in uploads {
+      become(if upload.is_ours { 1000 } else { 2000 })
+      path = "s{upload.station}/{at}.csv"
+      send(path, upload.lines(at).join(""))
+      if not upload.is_ours or upload.contents is :cut_short {
+        staying.push(path)
+      } else {
+        published.extend(upload.lines(at).map(sent => "s{upload.station},{sent.trim_end()},"))
+      }
+    }
+
+    for station in 0..=2 {
+      count = uploads.count(upload => upload.station == station and not upload.is_ours)
+      if count > 0 {
+        stderr.add(left_line("s{station}", count.with_noun("file", "files")))
+      }
+    }
+
+    become(1000)
+    scenarios.wait(1000h)
+    result = if is_now { merge_now() } else { run_command("merge in out") }
+    refusals = uploads.count(upload => upload.is_ours and upload.contents is :cut_short)
+    expect result.stderr.ends_with(stderr) and result.stderr.count("is refused") == refusals
+    expect result.stderr.count("\n") == stderr.count("\n") + refusals
+    expect result.exit_code == if staying.is_empty() { 0 } else { 1 }
+    expect files_in("in").sorted() == staying.sorted() and shown().sorted() == published.sorted()
+  })
+}
+
+test "another user's files don't put off the merge of ours" with scenarios {
+  with_machine(() => {
+    become(1000)
+    send("oak/ours.csv", line(5, 0))
+    scenarios.wait(10m)
+    become(2000)
+    send("oak/theirs.csv", line(5, 1))
+    become(1000)
+    expect run_command("merge in out").exit_code == 1 and files_in("in") == ["oak/theirs.csv"]
+  })
+}
+
+test "whenever Linux stops telling about a file, it's reported if it stays" with scenarios {
+  set_time_limit(300s)
+  with_machine(() => {
+    send("oak/a.csv", line(5, 0))
+    operation = each(1..=150)
+    (result, paused) = sim.pause_at_file_operation(operation, 1m, merge_now, _ => become(1000))
+    if operation == 150 { expect paused is none }  // So no operation was left out.
+
+    if files_in("in").is_empty() {
+      expect result.exit_code == 0 and result.stderr == "" and shown().size == 1
+    } else {
+      expect result.exit_code == 1 and result.stderr == left_line("oak", "1 file")
+    }
+  })
+}
+
 test "with --trust-settle, another user's file is finished once it has settled" with scenarios {
   with_machine(() => {
     send("oak/a.csv", line(5, 0))

@@ -103,6 +103,14 @@ pub fn Merger.survey(edit self) {
   }
 
   for failure in search.failures { @report("{failure}") }
+
+  // Linux may come to tell about a file that hasn't changed.
+  for path in @backlog.maybe_open() {
+    if @is_maybe_open(path) { continue }
+    _ = @backlog.files.swap_remove(path)
+    unread.push(path)
+  }
+
   for path in unread { @take_in(path) }
   for (folder, since) in search.empty_dated_folders {
     if Clock.now() - since < @options.linger { continue }
@@ -121,7 +129,20 @@ pub fn Merger.notice(edit self, path: Str) {
 
 fn Merger.take_in(edit self, path: Str) {
   original = @read(path) else return
-  @backlog.wait_for(path, original.stamp, original.readings)
+  if @is_maybe_open(path) {
+    @backlog.set_aside(path, original.stamp)
+  } else {
+    @backlog.wait_for(path, original.stamp, original.readings)
+  }
+}
+
+// This asks ahead of the merge, so that a file is reported whether or not its day is due.
+fn Merger.is_maybe_open(edit self, path: Str) -> Bool {
+  if @options.trust_settle { return false }
+  (@from.is_open_for_writing(path) is none) catch e {
+    if e.reason is not :missing { @report("{e}") }
+    false
+  }
 }
 
 // Returns none for a file that's gone, unreadable or refused.
@@ -145,7 +166,7 @@ fn Merger.read(edit self, path: Str) -> Original? {
     }
 
     Original.read(@from, path, stamp, max_bytes) catch readings.Malformed(why) {
-      if @is_finished(path, stamp) { @refuse(path, stamp, "{why}") }
+      if @check_finished(path, stamp) { @refuse(path, stamp, "{why}") }
       return none
     }
   } catch e {
@@ -161,17 +182,22 @@ fn Merger.refuse(edit self, path: Str, stamp: Stamp, why: LogLine) {
 }
 
 // Whether what was read since `stamp` was taken is a finished upload. The kernel won't say who is
-// writing another user's file, or one on a network disk.
-fn Merger.is_finished(self, path: Str, stamp: Stamp) -> Bool {
+// writing another user's file, or one on a network disk, so such a file is set aside.
+fn Merger.check_finished(edit self, path: Str, stamp: Stamp) -> Bool {
   // Linux said that it has no writer, and after that it was still the file that had been read.
   // Only --trust-settle makes do with no answer.
   claim if succeeds and result {
     (last io.Folder.is_open_for_writing(_, asked) returned is_open
         and asked == path
-        and (is_open == false or (is_open is none and @options.trust_settle)))
+        and (is_open == false or (is_open is none and (old @options).trust_settle)))
       and last inbox.stamp(_, checked) returned found
       and checked == path
       and found == stamp
+  }
+
+  // A file that's left for lack of an answer is kept for the report.
+  claim if io.Folder.is_open_for_writing returned none and not @options.trust_settle {
+    @backlog.files.get(path) is some(known) and known.state is :maybe_open
   }
 
   claim before inbox.stamp(_, _) { io.Folder.is_open_for_writing returned _ }
@@ -180,7 +206,10 @@ fn Merger.is_finished(self, path: Str, stamp: Stamp) -> Bool {
     some(is_open) => not is_open
     none if @options.trust_settle =>
       schedule.age(stamp.arrived, Clock.now()) >= @options.policy.settle
-    none => false
+    none => {
+      @backlog.set_aside(path, stamp)
+      false
+    }
   }
 
   is_closed and inbox.stamp(@from, path) == stamp
@@ -258,7 +287,7 @@ fn Merger.merge(edit self, batch: Batch) {
     _ = @backlog.files.swap_remove(path)
     original = @read(path) else continue
     {
-      if @is_finished(path, original.stamp) { originals.push(original) }
+      if @check_finished(path, original.stamp) { originals.push(original) }
     } catch e {
       if e.reason is not :missing { @report("{e}") }
     }
@@ -278,6 +307,7 @@ fn Merger.merge(edit self, batch: Batch) {
     match outcome.fates[at] {
       :removed => {}
       :changed => Log.line("{@from.name_of(original.path)} changed after it was read, so it stays")
+      :maybe_open => @backlog.set_aside(original.path, original.stamp)
       :has_later_days => {
         later = original.readings.filter(reading => reading.day() > batch.day)
         @backlog.wait_for(original.path, original.stamp, later)
@@ -295,12 +325,24 @@ fn Merger.merge(edit self, batch: Batch) {
 }
 
 spec fn was_finished(original: Original) -> Bool {
-  Merger.is_finished(_, original.path, original.stamp) returned true
+  Merger.check_finished(_, original.path, original.stamp) returned true
 }
 
 pub fn Merger.sweep(edit self) {
   problems = sweeping.sweep(@out, @options.linger, Clock.now()) catch e { return @report("{e}") }
   for problem in problems { @report(problem) }
+}
+
+// Reports the files that were set aside, in one line for each station.
+pub fn Merger.report_maybe_open(edit self) {
+  var counts = Map<Text, Int>()
+  for path in @backlog.maybe_open() { counts.increment(inbox.station_of(path)) }
+  for (station, count) in counts.map((name, count) => (name, count)).sorted() {
+    files = system.unquoted_line(count.with_noun("file", "files"))
+    why: LogLine = "since Linux can't say whether an upload is still open"
+    remedies: LogLine = "Run as the owner or as root on a local disk, or pass --trust-settle."
+    @report("station {station} has {files} left in the inbox, {why}. {remedies}")
+  }
 }
 
 fn Merger.report(edit self, problem: LogLine) {

@@ -1,4 +1,5 @@
 import clock { FakeRandom }
+import file_details
 import system { FakeDisk }
 import tasks
 import time
@@ -37,6 +38,33 @@ test "while file slots are short, a day is merged early if that frees enough of 
   FileInfo.disk_space.answer_next(:ok(space))
   work.merge_due()
   expect io.list_names("in/oak").size == left and io.list_names("in/fig").size == 59
+}
+
+fn send_as_another_user(count: Int) {
+  send_today("oak", count)
+  for name in io.list_names("in/oak") { file_details.chown("in/oak/{name}", 2000, none) }
+  Fs.user = 1000
+}
+
+test "a shortage of slots doesn't get another user's files merged" {
+  send_as_another_user(60)
+  var work = surveyed()
+  _ = tasks.sleep(1000h)
+  space = DiskSpace { total: 1, free: 1, available: 1, files: 1000, files_free: 0 }
+  FileInfo.disk_space.answer_next(:ok(space))
+  work.merge_due()
+  expect io.list_names("in/oak").size == 60 and archive.read_list(work.out).entries.is_empty()
+}
+
+test "a survey takes a file that hasn't changed, once Linux can tell about it" {
+  send_as_another_user(1)
+  var work = surveyed()
+  for (user, left) in [(1000, 1), (0, 0)] {
+    Fs.user = user
+    work.survey()
+    work.merge_all()
+    expect io.list_names("in/oak").size == left and work.backlog.maybe_open().size == left
+  }
 }
 
 // The fake disk only counts bytes, so here those stand in for slots.
