@@ -1,3 +1,4 @@
+import file_details
 import io
 import sim
 import system
@@ -729,6 +730,65 @@ test "the watcher reports a bad file once, and takes it when it's mended" with s
     send("oak/a.csv", line(5, 0))
     scenarios.wait(12m)
     expect listed() == ["oak 2027-01-05 whole 1"]
+  })
+}
+
+// Sends STATION/b.csv. It's hidden at first, since a running watcher is root for that moment too.
+fn send_as_root(station: Str, contents: Str) {
+  become(0)
+  send("{station}/.b.csv", contents)
+  become(1000)
+  scenarios.main_host().run_function(() => {
+    io.rename("in/{station}/.b.csv", "in/{station}/b.csv") catch e { panic("{e}") }
+  })
+}
+
+test "the watcher reports another user's files once for each station and rescan" with scenarios {
+  with_machine(() => {
+    send("oak/a.csv", line(5, 0))
+    become(1000)
+    process = start_command("watch in out --rescan 1h")
+    scenarios.wait(5m)
+    expect process.stderr() == left_line("oak", "1 file")
+
+    // A station that hasn't been reported doesn't wait for the rescan.
+    for station in ["oak", "elm"] {
+      send_as_root(station, "{time.date(Clock.now())}T00:00:00Z,t,1\n")
+    }
+
+    send("oak/ours.csv", line(5, 1))
+    scenarios.wait(54m)
+    first_hour = left_line("oak", "1 file") + left_line("elm", "1 file")
+    expect process.stderr() == first_hour and shown().map(as_sent) == [line(5, 1)]
+
+    scenarios.remove_file("in/elm/b.csv")
+    scenarios.wait(59m)
+    said = first_hour + left_line("oak", "2 files")
+    expect process.stderr() == said and files_in("in").size == 2
+
+    become(0)
+    scenarios.main_host().run_function(() => {
+      file_details.chown("in/oak/a.csv", 1000, none) catch e { panic("{e}") }
+    })
+
+    become(1000)
+    scenarios.wait(15m)
+    expect files_in("in") == ["oak/b.csv"] and shown().size == 2
+    expect process.stderr() == said + left_line("oak", "1 file") and process.exit_code() is none
+  })
+}
+
+test "with --trust-settle, the watcher merges another user's file, and reports nothing"
+    with scenarios {
+  with_machine(() => {
+    send("oak/a.csv", line(5, 0))
+    become(1000)
+    process = start_command("watch in out --trust-settle")
+    scenarios.wait(9m)
+    expect listed().is_empty()
+    scenarios.wait(3m)
+    expect listed() == ["oak 2027-01-05 whole 1"] and files_in("in").is_empty()
+    expect process.stderr() == ""
   })
 }
 

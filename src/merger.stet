@@ -34,6 +34,7 @@ pub type Merger {
   options: Options,
   history: History,
   backlog: Backlog = Backlog {},
+  last_reported: Map<Text, MonotonicTime> = Map(),  // by station, for files that may be open
   pub readonly has_met_problem: Bool = false,
 }
 
@@ -333,11 +334,15 @@ pub fn Merger.sweep(edit self) {
   for problem in problems { @report(problem) }
 }
 
-// Reports the files that were set aside, in one line for each station.
-pub fn Merger.report_maybe_open(edit self) {
+// Reports the files that were set aside, in one line for each station that hasn't had one within
+// the interval.
+pub fn Merger.report_maybe_open(edit self, interval: Duration = 0s) {
   var counts = Map<Text, Int>()
   for path in @backlog.maybe_open() { counts.increment(inbox.station_of(path)) }
   for (station, count) in counts.map((name, count) => (name, count)).sorted() {
+    now = Clock.monotonic()
+    if @last_reported.get(station) is some(last) and now - last < interval { continue }
+    @last_reported[station] = now
     files = system.unquoted_line(count.with_noun("file", "files"))
     why: LogLine = "since Linux can't say whether an upload is still open"
     remedies: LogLine = "Run as the owner or as root on a local disk, or pass --trust-settle."

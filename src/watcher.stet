@@ -23,6 +23,7 @@ pub fn run(edit work: Merger, tick: Interval, rescan: Interval) {
     }
 
     work.merge_due()
+    work.report_maybe_open(rescan)
     if is_survey_due { work.sweep() }
 
     if edit watch is some(tree) {

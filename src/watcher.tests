@@ -54,6 +54,19 @@ test "the inbox is surveyed if events can't be read" {
   })
 }
 
+test "extra surveys don't repeat the report of a file that Linux can't tell about" {
+  while_watching(() => {
+    io.save("in/oak/a.csv", row)
+    Fs.user = 1000
+    for _ in 0..3 {
+      Watch.emit(-1, :events_lost, false, 0, [])
+      expect not is_merged_soon()
+    }
+
+    expect Log.line.calls.size == 1
+  })
+}
+
 test "the regular survey finds a file that no event reported" {
   while_watching(() => {
     Fs.files["in/oak/a.csv"] = copy row.bytes
