@@ -733,6 +733,23 @@ test "the watcher reports a bad file once, and takes it when it's mended" with s
   })
 }
 
+test "the watcher takes a file that's mended to the same size, even with no event" with scenarios {
+  with_machine(() => {
+    send("oak/a.csv", "2020-01-05T14:30:00?,temp,21.5\n")
+    if each(true, false) {
+      scenarios.main_host().edit_disk(disk => disk.max_watches = 0)
+    }
+
+    how = each(Meddling.overwrite, :rename_over)
+    process = start_command("watch in out --settle 1s --rescan 10m")
+    scenarios.wait(1m)
+    expect process.stderr().count("is refused") == 1
+    meddle(how, "2020-01-05T14:30:00Z,temp,21.5\n")
+    scenarios.wait(10m)
+    expect shown() == ["oak,2020-01-05T14:30:00Z,temp,21.5,"] and files_in("in").is_empty()
+  })
+}
+
 // Sends STATION/b.csv. It's hidden at first, since a running watcher is root for that moment too.
 fn send_as_root(station: Str, contents: Str) {
   become(0)
