@@ -40,6 +40,40 @@ test "while file slots are short, a day is merged early if that frees enough of 
   expect io.list_names("in/oak").size == left and io.list_names("in/fig").size == 59
 }
 
+// One of INBOX and OUT is on a disk with no free slots, and the other's has plenty.
+type TwoDisks { short: Text }
+
+TwoDisks is FileInfo {
+  fn disk_space(self, path: Path) -> FileInfo.disk_space {
+    files_free = if "{path}" == @short { 0 } else { 1000 }
+    :ok(DiskSpace { total: 1, free: 1, available: 1, files: 1000, files_free })
+  }
+
+  forward stat,
+    stat_of,
+    id_of,
+    open_parent,
+    read_folder,
+    read_names,
+    read_link_in,
+    get_attribute,
+    read_attributes,
+    check_access,
+    has_writer_in,
+    real_path_of,
+    take_cause,
+    forget_causes,
+    are_new_files_private
+}
+
+test "a shortage of slots is judged on the inbox's disk, and not on OUT's" {
+  send_today("oak", 60)
+  var work = surveyed()
+  (short, left) = each(("in", 0), ("out", 60))
+  with FileInfo = TwoDisks { short } { work.merge_due() }
+  expect io.list_names("in/oak").size == left
+}
+
 fn send_as_another_user(count: Int) {
   send_today("oak", count)
   for name in io.list_names("in/oak") { file_details.chown("in/oak/{name}", 2000, none) }
