@@ -40,6 +40,38 @@ test "a malformed file is reported and left, and none of it is published" with s
   })
 }
 
+test "a file that can't be removed is published and reported, and merge exits with 1"
+    with scenarios {
+  with_machine(() => {
+    send("oak/a.csv", line(5, 0))
+    scenarios.main_host().run_function(() => {
+      file_details.chmod("in/oak", 0o555) catch e { panic("{e}") }
+    })
+
+    result = merge_now()
+    expect result.exit_code == 1 and result.stderr.starts_with("can't remove in/oak/a.csv: ")
+    expect files_in("in") == ["oak/a.csv"] and listed() == ["oak 2027-01-05 whole 1"]
+  })
+}
+
+test "whichever call to the disk fails, merge exits with 1 if it complains or leaves a file"
+    with scenarios {
+  set_time_limit(300s)
+  with_machine(() => {
+    send("oak/a.csv", line(5, 0))
+    calls = each(0..=300)
+    scenarios.main_host().edit_disk(disk => disk.failing_calls = [calls])
+    result = merge_now()
+    scenarios.main_host().edit_disk(disk => {
+      if calls == 300 { expect not disk.failing_calls.is_empty() }  // So no call was left out.
+      disk.failing_calls = []
+    })
+
+    expect result.exit_code == if result.stderr == "" { 0 } else { 1 }
+    if result.exit_code == 0 { expect files_in("in").is_empty() }
+  })
+}
+
 test "a file is merged up to --max-file-mb, and refused beyond it" with scenarios {
   with_machine(() => {
     padding = "9".repeat(1_000_000 - line(5, 0, "").size)
