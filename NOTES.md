@@ -1,26 +1,30 @@
 # Notes
 
 ## Open questions
-SPEC.md is a brief, so these were decided without the owner.
-
-- **What do the towers send?** Assumed: `INBOX/STATION/…/NAME.csv`, with rows of `time,sensor,value`. A file in any other form is reported and left alone.
-- **Whose day is it?** A reading belongs to the UTC day of its own time, whatever its folder is called.
-- **What is one reading?** A station, an instant, a sensor and a value. The same four sent twice are one reading. Values are compared as text, so `21.5` and `21.50` conflict.
-- **Who owns the towers' files?** If it's another user, or the disk is a network one, Linux can't say whether a file is open. It's then taken as finished after `--settle`, with no warning, since the alternative is never to free a slot. An upload that stalls for longer loses the rows that it writes after that. If a network disk's clock is out by more than `--settle`, either way, a file counts as finished at once. Should the program refuse such files unless it's told to accept that?
-- **Do towers reopen a file to add to it?** Assumed: seldom. A writer that Linux suspends inside `open`, just as its file is removed, writes to the removed file, and those rows are lost, against rule 3. With 200 writers reopening their files nonstop on an overloaded machine, and `merge --now` in a loop, that hit 11 of 41 million opens. Towers that upload under a hidden name and then rename are safe. If they can't, files could stay moved aside for a while before they're removed. That makes it rarer but not impossible, and frees slots later.
-- **Is `--linger` a promise or a courtesy?** Built as a courtesy, by the wall clock. Putting the clock forward shortens it, and so does a stall in saving the list that's followed by a kill. No reading is lost, but a slow reader finds a table missing and has to read the list again. A promise would need a record of each replaced table that doesn't depend on the clock.
-- **Can OUT be on another disk?** If it shares the inbox's, and that has no file slots left before the first start, nothing can be merged until a few are freed by hand. The spare slots can also be lost to a kill, or to a file of many days when no fuller day is due. No bytes are held spare.
+None.
 
 ## Rules that must always hold
 1. The published list covers each accepted reading exactly once, even after a kill or a power cut during a merge.
 2. No file is removed until every reading in it is in a listed table.
-3. An original that changed after being read is never removed as merged. The open questions give two cases where Linux can't tell.
+3. An original that changed after being read is never removed as merged. The two limits are the race inside `open`, and `--trust-settle` (README.md).
 4. Conflicting readings for one instant are both kept, and both flagged.
-5. A table is sorted and never changes, and a reader who has just read the list can still open the tables that it names, for `--linger`, as the open questions qualify it.
-6. No finished file waits forever, however late its station is or however wrong its clock.
+5. A table is sorted and never changes, and a reader who has just read the list can still open the tables that it names, for `--linger`, within the limits below.
+6. No finished file waits forever, however late its station is or however wrong its clock. One that Linux can't tell about isn't known to be finished (rule 9).
 7. Nothing is published from a file that's known to have been half written when it was read.
+8. Without `--trust-settle`, no file's rows are published, and no file is removed, unless Linux has said that nobody has it open for writing.
+9. A file that's left for that reason is reported, and is merged like any other once Linux can tell or the option is given.
+10. `merge` exits with 1 if it met a problem.
 
 ## Other rules
+- A reading belongs to the UTC day of its own time, whatever its folder is called.
+- A reading is a station, an instant, a sensor and a value. The same four sent twice are one reading. Values are compared as text, so `21.5` and `21.50` conflict.
+- Towers send the format that README.md gives, and write each file once.
+- A file that Linux can't tell about doesn't count toward when its day is merged, or toward its station's lateness. It's counted in its station's line even if it's empty or malformed, since it may be half written. One that's unreadable or over `--max-file-mb`, or whose station's name isn't UTF-8, is reported for that instead.
+- `watch` reports a station's first such file within about a minute, and then repeats the line each `--rescan` while any are left.
+- If Linux stops telling about a file after its rows were published, they stay published, and the file stays and is reported.
+- `--linger` goes by the wall clock. Putting the clock forward shortens it, and so does a stall in saving the list that's followed by a kill. No reading is lost, but a slow reader finds a table missing and has to read the list again.
+- OUT may be on another disk. A shortage of slots is judged on the inbox's.
+- If OUT shares the inbox's disk, and that has no file slots left before the first start, a few have to be freed by hand. The spare slots can also be lost to a kill, or to a file of many days when no fuller day is due. No bytes are held spare.
 - A file arrives at its kernel change time, so a backlog that's copied in looks late, and its stations wait longer until newer days outweigh it.
 - A station with fewer than three merged days is taken to be 6 hours late. `OUT/lateness.json` can be deleted to learn afresh. If it's damaged, the program doesn't start.
 - A file that spans several days stays until its last day is merged, and the days between its first and its last are published then.
