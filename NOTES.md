@@ -1,7 +1,7 @@
 # Notes
 
 ## Open questions
-None.
+- **Is the inbox ever on a FUSE mount, such as sshfs?** Linux is asked by taking a lease on the file, and a lease that's granted is believed, whatever the disk. NFS and SMB refuse one that they can't back. A FUSE mount may grant one though another machine has the file open, and a stalled upload could then lose rows without `--trust-settle`. This hasn't been tried. Telling such mounts apart would need access to the mount table, and would leave the files of local FUSE disks too.
 
 ## Rules that must always hold
 1. The published list covers each accepted reading exactly once, even after a kill or a power cut during a merge.
