@@ -24,7 +24,7 @@ pub fn station_of(path: Str) -> Str {
   path.cut('/').0
 }
 
-fn folder_of(path: Str) -> Str { path.cut_last('/').0 }
+pub fn folder_of(path: Str) -> Str { path.cut_last('/').0 }
 
 // Uploaders give an unfinished file a hidden name, or another extension.
 pub fn is_original(path: Str) -> Bool {
@@ -73,6 +73,8 @@ pub fn each_original(inbox: io.Folder, visit: fn(Str, Stamp)) -> Search {
   search
 }
 
+const held_tag_bytes = 12
+
 pub type Removal = removed | changed | maybe_open
 
 // Removes an original if it still holds the bytes that were merged. Linux has to say that it has no
@@ -111,7 +113,7 @@ pub fn remove_if_unchanged(
 
   claim before io.Folder.is_open_for_writing(_, _) { io.Folder.rename returned _ }
 
-  held = "{folder_of(path)}/held-{codec.hex(Random.bytes(12))}.csv"
+  held = "{folder_of(path)}/held-{codec.hex(Random.bytes(held_tag_bytes))}.csv"
   inbox.rename(path, held, durable: false) catch io.Error { reason: :missing, .. } {
     return :changed
   }
@@ -136,6 +138,12 @@ pub fn remove_if_unchanged(
 
   put_back(inbox, held, path)
   outcome
+}
+
+// Whether this is a name that `remove_if_unchanged` moves a file to.
+pub fn is_held(path: Str) -> Bool {
+  tag = path.cut_last('/').1?.strip_prefix("held-")?.strip_suffix(".csv")
+  tag is some(hex) and codec.from_hex(hex)?.size == held_tag_bytes
 }
 
 fn holds_just(inbox: io.Folder, path: Str, contents: [u8]) -> Bool {

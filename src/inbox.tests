@@ -87,7 +87,7 @@ test "a file that's still held, as after a kill, isn't overwritten by the next t
   Fs.failing_changes = [1]  // It is moved aside, and then isn't put back.
   expect remove_if_unchanged(inbox, "oak/a.csv", "other\n") fails io.Error { .. }
   [_, held] = originals(inbox) else panic("both files are there")
-  expect held.starts_with("oak/held-")
+  expect held.starts_with("oak/held-") and is_held(held) and not is_held("oak/held-1.csv")
 
   expect remove_if_unchanged(inbox, "oak/b.csv", "first\n") == :removed
   expect originals(inbox) == [held]

@@ -1,0 +1,163 @@
+// The folder in OUT where refused files are kept, in packs for each station and day of shelving.
+//
+// There's no list of the packs. Each stands alone, so damage to one doesn't touch the others.
+import file_trees
+import io
+import time
+import ./inbox
+import ./packs { Entry, Place }
+
+const folder = "shelf"
+
+// Adding to a pack rewrites it. So large files have a pack of their own, or they'd be copied again
+// for each minute's small one.
+pub fn is_large(bytes: Int) -> Bool { bytes > 16_000 }
+
+// A station's name is cut short to fit. It does no harm if two stations then share a pack.
+fn prefix_of(station: Str) -> Text { "{folder}/{station.first_bytes(100)}." }
+
+fn pack_paths(out: io.Folder) -> List<Text> {
+  names = out.list_names(folder) catch io.Error { reason: :missing, .. } { return [] }
+  own = names.filter(name => name.ends_with(".pack") and not name.starts_with("."))
+  own.map(name => "{folder}/{name}")
+}
+
+// The same path and bytes are one entry.
+pub data Key { path: Text, sha256: Text }
+
+pub fn key_of(entry: Entry) -> Key { Key { path: entry.path, sha256: entry.sha256 } }
+
+// What the sound packs hold, by path and then by which was shelved first, and a problem for each of
+// the other packs.
+pub data Contents { places: List<Place>, problems: List<LogLine> }
+
+pub fn read(out: io.Folder) -> Contents {
+  var places = List<Place>(), problems = List<LogLine>()
+  for pack in pack_paths(out) {
+    { places.extend(read_pack(out, pack)) } catch e { problems.push("{e}") }
+  }
+
+  places.sort_by(place => (place.entry.path[..], place.entry.order))
+  Contents { places, problems }
+}
+
+// A pack that isn't there is empty. A restore may have just removed it.
+fn read_pack(out: io.Folder, pack: Str) -> List<Place> {
+  packs.read_checked(out, pack) catch io.Error { reason: :missing, .. } { [] }
+}
+
+// An entry is in two places if it came again while its pack couldn't be read.
+pub fn Contents.entries(self) -> List<Entry> {
+  var seen = Set<Key>(), entries = List<Entry>()
+  for place in @places {
+    if seen.add(key_of(place.entry)) { entries.push(place.entry) }
+  }
+
+  entries
+}
+
+// The right to change the shelf. Shelving and restoring each drop one copy of a file because
+// they've seen the other, so each has to keep its turn from that look until the removal.
+pub type Turn { lock: io.Lock }
+
+// Returns none if another run has the turn for all of `wait`.
+pub fn take_turn(out: io.Folder, wait: Duration) -> Turn? {
+  claim before io.Folder.remove(_, removed, _) {
+    any name: Text {
+      removed == "{folder}/{name}" and file_trees.is_unfinished(name)
+    }
+  }
+
+  out.make_folders(folder)
+  lock = out.subfolder(folder).lock(wait) catch io.Error { reason: :busy, .. } { return none }
+
+  // These are what's left of saves that were killed.
+  for name in out.list_names(folder) {
+    if file_trees.is_unfinished(name) { out.remove("{folder}/{name}", durable: false) }
+  }
+
+  Turn { lock }
+}
+
+// A file in the inbox, as it was when it was read.
+pub data Refused { path: Text, bytes: Size, sha256: Text, reason: Text }
+
+// A kill can leave a file that's already shelved under a held name. So that stands for any name in
+// its folder.
+fn Refused.key(self) -> Key {
+  Key { path: if inbox.is_held(@path) { inbox.folder_of(@path) } else { @path }, sha256: @sha256 }
+}
+
+fn keys_matching(entry: Entry) -> [Key; 2] {
+  [key_of(entry), Key { path: inbox.folder_of(entry.path), sha256: entry.sha256 }]
+}
+
+// Copies a station's files from the inbox, unless a sound pack has them already. Returns where each
+// one durably is, in order, or none if it has changed since it was read.
+pub fn add(
+  out: io.Folder,
+  _turn: Turn,
+  from: io.Folder,
+  station: Str,
+  files: [Refused],
+  edit problems: List<LogLine>,
+) -> List<Place?> {
+  wanted = Set.of(files.map(file => file.key()))
+  var found = Map<Key, Place>(), order: Size = 0
+  for pack in pack_paths(out).filter(path => path.starts_with(prefix_of(station))) {
+    {
+      index = packs.read_index(out, pack)
+      for place in index { order = max(order, place.entry.order + 1) }
+      if index.any(place => keys_matching(place.entry).any(key => wanted.has(key))) {
+        note(edit found, packs.read_checked(out, pack))
+      }
+    } catch e {
+      problems.push("{e}")
+    }
+  }
+
+  new = files.filter(file => not found.has(file.key())).map(file => {
+    Entry { path: file.path, bytes: file.bytes, sha256: file.sha256, order, reason: file.reason }
+  })
+
+  if not new.is_empty() {
+    pack = add_to_todays_pack(out, from, station, new, edit problems)
+    note(edit found, packs.read_index(out, pack))
+  }
+
+  // An earlier run may have been cut off after its pack became visible, but before it was durable.
+  out.sync(folder)
+  files.map(file => found.get(file.key()))
+}
+
+fn note(edit found: Map<Key, Place>, places: [Place]) {
+  for place in places {
+    for key in keys_matching(place.entry) { found[key] = place }
+  }
+}
+
+// A damaged pack is left as it is, and the next number is used. Returns the pack's path.
+fn add_to_todays_pack(
+  out: io.Folder,
+  from: io.Folder,
+  station: Str,
+  new: [Entry],
+  edit problems: List<LogLine>,
+) -> Text {
+  size = if new.any(entry => is_large(entry.bytes)) { "large" } else { "small" }
+  var number = 0
+  loop {
+    number += 1
+    pack = "{prefix_of(station)}{time.date(Clock.now())}.{size}-{number}.pack"
+    var kept = List<Place>()
+    if out.exists(pack) {
+      kept = packs.read_checked(out, pack) catch e {
+        problems.push("{e}")
+        continue
+      }
+    }
+
+    packs.save(out, pack, kept, new, from)
+    return pack
+  }
+}
