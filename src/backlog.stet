@@ -3,13 +3,14 @@
 import time
 import ./inbox { Stamp }
 import ./readings { Reading }
-import ./schedule { Arrivals }
+import ./schedule { Arrivals, Refusal }
 
 // A file that spans several days is merged with its first and with its last. Waiting for each day
 // between would read a long file over and over.
 pub type State =
   | waiting(first: time.Date, last: time.Date)
-  | refused
+  | malformed   // it's refused for its contents, so it can be shelved
+  | refused     // for its size or its name
   | maybe_open  // Linux can't say whether it's still being written
 
 pub data Known { stamp: Stamp, state: State }
@@ -34,6 +35,12 @@ pub fn Backlog.set_aside(edit self, path: Str, stamp: Stamp) {
 
 pub fn Backlog.maybe_open(self) -> List<Text> {
   @files.filter_map((path, known) => if known.state is :maybe_open { path } else { none })
+}
+
+pub fn Backlog.malformed(self) -> List<Refusal> {
+  @files.filter_map((path, known) => {
+    if known.state is :malformed { Refusal { path, stamp: known.stamp } } else { none }
+  })
 }
 
 // The files that wait for one day of one station.

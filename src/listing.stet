@@ -23,8 +23,9 @@ Entry is csv.Csv { is_saved = true }
 
 pub const tables_folder = "tables"
 
-// The list is UTF-8, so it can't give a reader the path of a folder whose name isn't.
-pub fn can_name(station: Str) -> Bool { system.raw_name_bytes(station) == station.bytes }
+// The list is UTF-8, so it can't give a reader the path of a folder whose name isn't. Nor can
+// the shelf's.
+pub fn can_name(path: Str) -> Bool { system.raw_name_bytes(path) == path.bytes }
 
 pub fn checksum(contents: [u8]) -> Text { codec.hex(sha256.sha256(contents)) }
 

@@ -4,6 +4,8 @@ import system
 import server/scenarios { main_host, run_command }
 import ./archive
 import ./listing { Entry }
+import ./packs
+import ./shelf
 
 pub fn line(day: Int, minute: Int, value: Str = "20") -> Text {
   "2027-01-{day.zero_pad(2)}T00:{minute.zero_pad(2)}:00Z,temp,{value}\n"
@@ -58,5 +60,19 @@ pub fn waiting_lines() -> List<Text> {
   files_in("in").flat_map(path => {
     text = scenarios.read_file("in/{path}") else panic("it was just listed")
     text.lines().map(one => "{one}\n")
+  })
+}
+
+// Returns the path and the contents of each entry on the shelf, which has to be sound.
+pub fn shelved() -> List<(Text, Text)> {
+  main_host().run_function(() => {
+    {
+      out = io.Folder.open_to_read("out")
+      contents = shelf.read(out)
+      expect contents.problems.is_empty()
+      contents.places.map(place => (place.entry.path, packs.read(out, place).utf8_lossy()))
+    } catch e {
+      panic("{e}")
+    }
   })
 }

@@ -6,14 +6,18 @@ import ./archive
 import ./folding
 import ./inbox
 import ./merger { Megabytes, Merger }
+import ./packs
 import ./reports
 import ./schedule { Policy, Wait }
+import ./shelf
+import ./shelving
 import ./slots { Percent }
 import ./sweeping
 import ./watcher { Interval }
 
 // There's no way around the claims of the functions that remove and publish.
-claim never uses inbox.remove_if_unchanged except [folding.fold]
+claim never uses inbox.remove_if_unchanged except [folding.fold, shelving.shelve]
+claim never uses packs.save except [shelf.add]
 
 claim never uses files except [
   files.read,
@@ -26,6 +30,8 @@ claim never uses files except [
   archive.add,
   archive.save_history,
   inbox.remove_if_unchanged,
+  packs.save,
+  shelf.take_turn,
   slots.reserve,
   slots.release,
   sweeping.sweep,
@@ -44,6 +50,7 @@ data Tuning {
   settle: Wait = 10m,            // how long a day has to get no new file before it's merged
   max_wait: Wait = 72h,          // the most lateness to wait for after a day's end
   linger: Wait = 24h,            // how long to keep a replaced table, or an empty dated folder
+  shelve_after: Wait = 72h,      // how long a refused file stays unchanged before it's shelved
   max_supplements: Size = 4,     // rewrite a day rather than give it more supplements than this
   min_free_slots: Percent = 5,   // merge early when fewer file slots than this are free
   max_file_mb: Megabytes = 100,  // refuse a file of more megabytes than this
@@ -70,7 +77,7 @@ Selection is cli.Cli { station as "--station NAME", day as "--day YYYY-MM-DD" }
 
 fn Tuning.options(self) -> merger.Options {
   merger.Options {
-    policy: Policy { settle: @settle, max_wait: @max_wait },
+    policy: Policy { settle: @settle, max_wait: @max_wait, shelve_after: @shelve_after },
     max_supplements: @max_supplements,
     linger: @linger,
     min_free_slots: @min_free_slots,

@@ -1,16 +1,18 @@
-// Keeps track of the inbox, and merges its batches. A problem with one file or one day is reported,
-// and doesn't hold up the others.
+// Keeps track of the inbox, and merges its batches and shelves its refused files. A problem with
+// one file or one day is reported, and doesn't hold up the others.
 import io
 import system
 import ./archive
-import ./backlog { Backlog, Batch, Known }
+import ./backlog { Backlog, Batch, Known, State }
 import ./folders
 import ./folding { Original }
 import ./inbox { Stamp }
 import ./lateness { History }
 import ./listing
 import ./readings
-import ./schedule { Policy }
+import ./schedule { Policy, Refusal }
+import ./shelf { Refused }
+import ./shelving
 import ./slots
 import ./sweeping
 
@@ -35,6 +37,8 @@ pub type Merger {
   history: History,
   backlog: Backlog = Backlog {},
   last_reported: Map<Text, MonotonicTime> = Map(),  // by station, for files that may be open
+  put_off: Set<Text> = Set(),  // the files that aren't shelved until their next event or survey
+  known_damage: Set<Text> = Set(),  // what's been said of the shelf since the last survey
   pub readonly has_met_problem: Bool = false,
 }
 
@@ -92,6 +96,8 @@ pub fn Merger.check_folders(edit self) {
 // removes the dated folders that have stayed empty, since they take up file slots too.
 pub fn Merger.survey(edit self) {
   earlier = replace(edit @backlog, Backlog {})
+  @put_off.clear()
+  @known_damage.clear()
   var unread = List<Text>()
   search = inbox.each_original(@from, (path, stamp) => {
     if earlier.files.get(path) is some(known) and known.stamp == stamp {
@@ -122,6 +128,7 @@ pub fn Merger.survey(edit self) {
 // Brings the backlog up to date for one path, whatever has happened there.
 pub fn Merger.notice(edit self, path: Str) {
   if not inbox.is_original(path) { return }
+  _ = @put_off.swap_remove(path)
   stamp = inbox.stamp(@from, path) catch e { return @report("{e}") }
   if stamp == @backlog.files.get(path)?.stamp { return }
   _ = @backlog.files.swap_remove(path)
@@ -167,7 +174,8 @@ fn Merger.read(edit self, path: Str) -> Original? {
     }
 
     Original.read(@from, path, stamp, max_bytes) catch readings.Malformed(why) {
-      if @check_finished(path, stamp) { @refuse(path, stamp, "{why}") }
+      state: State = if listing.can_name(path) { :malformed } else { :refused }
+      if @check_finished(path, stamp) { @refuse(path, stamp, "{why}", state) }
       return none
     }
   } catch e {
@@ -177,8 +185,8 @@ fn Merger.read(edit self, path: Str) -> Original? {
 }
 
 // The file is remembered, so that it's only reported again if it changes.
-fn Merger.refuse(edit self, path: Str, stamp: Stamp, why: LogLine) {
-  @backlog.files[path] = Known { stamp, state: :refused }
+fn Merger.refuse(edit self, path: Str, stamp: Stamp, why: LogLine, state: State = :refused) {
+  @backlog.files[path] = Known { stamp, state }
   @report("{@from.name_of(path)} is refused: {why}")
 }
 
@@ -218,7 +226,7 @@ fn Merger.check_finished(edit self, path: Str, stamp: Stamp) -> Bool {
 
 pub fn Merger.merge_all(edit self) {
   is_short = @is_short_of_slots()
-  @merge_each(@backlog.batches(), is_short)
+  @run_round(@backlog.batches(), is_short)
 }
 
 pub fn Merger.merge_due(edit self) {
@@ -230,13 +238,22 @@ pub fn Merger.merge_due(edit self) {
       or (is_short and batch.paths.size >= slots.worth_merging_early)
   })
 
-  @merge_each(due, is_short)
+  @run_round(due, is_short)
 }
 
 fn Merger.is_short_of_slots(edit self) -> Bool {
   slots.is_short_at(@inbox_path, @options.min_free_slots) catch e {
     @report("can't count the free file slots: {e}")
     false
+  }
+}
+
+// Shelving goes first, since it frees slots that the tables may need.
+fn Merger.run_round(edit self, take batches: List<Batch>, is_short: Bool) {
+  shelved = @shelve_due()
+  @merge_each(batches, is_short)
+  for (station, count) in shelved.map((name, count) => (name, count)).sorted() {
+    Console.line(system.unquoted_line("{station}: {count.with_noun("file", "files")} shelved"))
   }
 }
 
@@ -327,6 +344,100 @@ fn Merger.merge(edit self, batch: Batch) {
 
 spec fn was_finished(original: Original) -> Bool {
   Merger.check_finished(_, original.path, original.stamp) returned true
+}
+
+// A restore may be long, or suspended, and merging mustn't wait for it.
+const wait_for_restore = 2s
+
+// Returns how many files left the inbox, for each station that had any.
+fn Merger.shelve_due(edit self) -> Map<Text, Int> {
+  var counts = Map<Text, Int>()
+  refused = @backlog.malformed().filter(file => not @put_off.has(file.path))
+  for station, own in refused.group_by(file => copy inbox.station_of(file.path)) {
+    due = @options.policy.due_for_shelf(own, Clock.now())
+    for _, batch in due.group_by(file => shelf.is_large(file.stamp.size)) {
+      removed = @try_shelve(station, batch) else return counts
+      if removed > 0 { counts.get_or_insert(station, 0) += removed }
+    }
+  }
+
+  counts
+}
+
+// Returns how many files left the inbox, or none if a restore is using the shelf.
+fn Merger.try_shelve(edit self, station: Str, batch: [Refusal]) -> Int? {
+  var damage = List<LogLine>()
+  removed = @shelve(station, batch, edit damage) catch e {
+    if e is folders.Gone(gone) { fail gone }
+    @report("can't shelve the refused files of {station}: {e}")
+    0
+  }
+
+  for problem in damage {
+    if @known_damage.add("{problem}") { @report(problem) }
+  }
+
+  // Those that stay aren't tried over and over.
+  if removed is not none {
+    @put_off.extend(batch.map(file => file.path).filter(path => @backlog.files.has(path)))
+  }
+
+  removed
+}
+
+fn Merger.shelve(edit self, station: Str, batch: [Refusal], edit damage: List<LogLine>) -> Int? {
+  // Nothing is shelved that may be half written, or that has changed since it came due.
+  claim before shelving.shelve(files: shelved) {
+    every file in shelved {
+      any due in batch {
+        due.path == file.path and Merger.check_finished(_, due.path, due.stamp) returned true
+      }
+    }
+  }
+
+  claim before shelving.shelve(trust_settle: is_trusted) {
+    is_trusted == (old @options).trust_settle
+  }
+
+  turn = try shelf.take_turn(@out, wait_for_restore)
+  var files = List<Refused>(), stamps = List<Stamp>()
+  for due in batch {
+    {
+      if shelving.read_refused(@from, due.path, due.stamp.size) is some(file) {
+        if @check_finished(due.path, due.stamp) {
+          files.push(file)
+          stamps.push(due.stamp)
+        }
+      } else {
+        _ = @backlog.files.swap_remove(due.path)
+      }
+    } catch e {
+      if e.reason is not (:missing | :too_large | :changed) { @report("{e}") }
+    }
+  }
+
+  if files.is_empty() { return 0 }
+  fates = shelving.shelve(
+    @from,
+    @out,
+    @out_path,
+    turn,
+    station,
+    files,
+    @options.trust_settle,
+    edit damage,
+  )
+  for at, file in files {
+    match fates[at] {
+      :removed => _ = @backlog.files.swap_remove(file.path)
+      :changed => Log.line("{@from.name_of(file.path)} changed after it was read, so it stays")
+      :maybe_open => @backlog.set_aside(file.path, stamps[at])
+      :stuck(why) => @report("can't remove {@from.name_of(file.path)}: {why}")
+    }
+  }
+
+  inbox.sync_folders(@from, files.map(file => file.path)) catch e { @report("{e}") }
+  fates.count(fate => fate is :removed)
 }
 
 pub fn Merger.sweep(edit self) {

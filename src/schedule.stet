@@ -1,12 +1,14 @@
-// When a day's waiting files are worth merging.
+// When a day's waiting files are worth merging, and when refused ones are shelved.
 import time
+import ./inbox { Stamp }
 import ./lateness
 
 pub type Wait = Duration where 0s <= it <= 8760h
 
 pub data Policy {
-  settle: Wait,    // how long nothing has to arrive, so that a burst of files makes one table
+  settle: Wait,  // how long nothing has to arrive, so that a burst of files makes one table
   max_wait: Wait,  // the most lateness that's waited for
+  shelve_after: Wait = 72h,  // how long a refused file is left to be mended
 }
 
 pub data Arrivals { first: Moment, last: Moment }
@@ -39,4 +41,20 @@ pub fn Policy.is_due(
   is_quiet = age(arrivals.last, now) >= @settle
   is_overdue = age(arrivals.first, now) >= 24h + @max_wait + @settle
   (is_complete and is_quiet) or is_overdue
+}
+
+// A file that's refused for its contents.
+pub data Refusal { path: Text, stamp: Stamp }
+
+// Picks from one station's files.
+pub fn Policy.due_for_shelf(self, refused: [Refusal], now: Moment) -> List<Refusal> {
+  claim every file in refused {
+    if now - file.stamp.arrived >= @shelve_after { result.has(file) }
+  }
+
+  claim every file in result {
+    refused.has(file) and if file.stamp.arrived <= now { now - file.stamp.arrived >= @shelve_after }
+  }
+
+  refused.filter(file => age(file.stamp.arrived, now) >= @shelve_after)
 }

@@ -102,6 +102,12 @@ pub fn add(
   files: [Refused],
   edit problems: List<LogLine>,
 ) -> List<Place?> {
+  claim if succeeds {
+    last io.Folder.sync(_, synced) returned _ and synced == folder
+  }
+
+  claim before packs.save(_, _, _, _, _) { io.Folder.sync never called }
+
   wanted = Set.of(files.map(file => file.key()))
   var found = Map<Key, Place>(), order: Size = 0
   for pack in pack_paths(out).filter(path => path.starts_with(prefix_of(station))) {
@@ -144,6 +150,12 @@ fn add_to_todays_pack(
   new: [Entry],
   edit problems: List<LogLine>,
 ) -> Text {
+  // Only a pack that was found to be sound is replaced, and it keeps all that it had.
+  claim before packs.save(_, saved, staying, _, _) {
+    (last io.Folder.exists(_, asked) returned false and asked == saved)
+      or (last packs.read_checked(_, checked) returned had and checked == saved and had == staying)
+  }
+
   size = if new.any(entry => is_large(entry.bytes)) { "large" } else { "small" }
   var number = 0
   loop {

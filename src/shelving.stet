@@ -1,0 +1,81 @@
+// One shelving: refused files are put on the shelf, and only then are they removed.
+import io
+import ./folders
+import ./inbox
+import ./listing
+import ./packs { Place }
+import ./readings
+import ./shelf { Refused, Turn }
+
+// Returns none if the file has been mended. Its bytes aren't kept, since a backlog of refused files
+// may be larger than memory.
+pub fn read_refused(from: io.Folder, path: Str, max_bytes: Int) -> Refused? {
+  claim if succeeds and result is some(file) {
+    file.path == path and any io.Folder.read(_, name, _) returned contents {
+      name == path and listing.checksum(contents) == file.sha256 and readings.parse(contents) fails
+    }
+  }
+
+  contents = from.read(path, max_bytes)
+  _ = readings.parse(contents) catch why {
+    sha256 = listing.checksum(contents)
+    return Refused { path, bytes: contents.size, sha256, reason: "{why}" }
+  }
+
+  none
+}
+
+pub type Fate =
+  | removed
+  | changed     // it was written to, replaced or taken away after it was read
+  | maybe_open  // Linux could no longer say that it has no writer
+  | stuck(LogLine)
+
+// Returns a fate for each of a station's files, in order.
+pub fn shelve(
+  from: io.Folder,
+  out: io.Folder,
+  out_path: Path,
+  turn: Turn,
+  station: Str,
+  files: [Refused],
+  trust_settle: Bool,
+  edit problems: List<LogLine>,
+) -> List<Fate> {
+  // A file is only offered for removal as the very bytes that have just been read from the shelf.
+  claim before inbox.remove_if_unchanged(_, _, shelved, _) {
+    last packs.read returned contents and contents == shelved
+  }
+
+  // That's after the shelf was synced, and OUT was then seen to be in its place.
+  claim before inbox.remove_if_unchanged(_, _, _, _) { folders.check_in_place returned _ }
+  claim before folders.check_in_place(_, _) { shelf.add returned _ }
+
+  claim before inbox.remove_if_unchanged(_, _, _, is_trusted) { is_trusted == trust_settle }
+
+  places = shelf.add(out, turn, from, station, files, edit problems)
+  folders.check_in_place(out, out_path)
+
+  var fates = List<Fate>()
+  for at, file in files {
+    fates.push(match places[at] {
+      some(place) => remove(from, out, file.path, place, trust_settle)
+      none => :changed
+    })
+  }
+
+  fates
+}
+
+fn remove(from: io.Folder, out: io.Folder, path: Str, place: Place, trust_settle: Bool) -> Fate {
+  shelved = packs.read(out, place) catch e { return :stuck("{e}") }
+  removal = inbox.remove_if_unchanged(from, path, shelved, trust_settle) catch e {
+    return :stuck("{e.reason}")
+  }
+
+  match removal {
+    :removed => :removed
+    :changed => :changed
+    :maybe_open => :maybe_open
+  }
+}
