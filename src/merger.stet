@@ -250,7 +250,7 @@ fn Merger.is_short_of_slots(edit self) -> Bool {
 
 // Shelving goes first, since it frees slots that the tables may need.
 fn Merger.run_round(edit self, take batches: List<Batch>, is_short: Bool) {
-  shelved = @shelve_due()
+  shelved = @shelve_due(is_short)
   @merge_each(batches, is_short)
   for (station, count) in shelved.map((name, count) => (name, count)).sorted() {
     Console.line(system.unquoted_line("{station}: {count.with_noun("file", "files")} shelved"))
@@ -350,11 +350,11 @@ spec fn was_finished(original: Original) -> Bool {
 const wait_for_restore = 2s
 
 // Returns how many files left the inbox, for each station that had any.
-fn Merger.shelve_due(edit self) -> Map<Text, Int> {
+fn Merger.shelve_due(edit self, is_short: Bool) -> Map<Text, Int> {
   var counts = Map<Text, Int>()
   refused = @backlog.malformed().filter(file => not @put_off.has(file.path))
   for station, own in refused.group_by(file => copy inbox.station_of(file.path)) {
-    due = @options.policy.due_for_shelf(own, Clock.now())
+    due = @options.policy.due_for_shelf(own, is_short, Clock.now())
     for _, batch in due.group_by(file => shelf.is_large(file.stamp.size)) {
       removed = @try_shelve(station, batch) else return counts
       if removed > 0 { counts.get_or_insert(station, 0) += removed }
@@ -367,12 +367,13 @@ fn Merger.shelve_due(edit self) -> Map<Text, Int> {
 // Returns how many files left the inbox, or none if a restore is using the shelf.
 fn Merger.try_shelve(edit self, station: Str, batch: [Refusal]) -> Int? {
   var damage = List<LogLine>()
-  removed = @shelve(station, batch, edit damage) catch e {
+  removed = @shelve_with_spares(station, batch, edit damage) catch e {
     if e is folders.Gone(gone) { fail gone }
     @report("can't shelve the refused files of {station}: {e}")
     0
   }
 
+  slots.reserve(@out) catch e { @report("{e}") }
   for problem in damage {
     if @known_damage.add("{problem}") { @report(problem) }
   }
@@ -383,6 +384,18 @@ fn Merger.try_shelve(edit self, station: Str, batch: [Refusal]) -> Int? {
   }
 
   removed
+}
+
+fn Merger.shelve_with_spares(
+  edit self,
+  station: Str,
+  batch: [Refusal],
+  edit damage: List<LogLine>,
+) -> Int? {
+  @shelve(station, batch, edit damage) catch io.Error { reason: :full, .. } {
+    slots.release(@out)
+    @shelve(station, batch, edit damage)
+  }
 }
 
 fn Merger.shelve(edit self, station: Str, batch: [Refusal], edit damage: List<LogLine>) -> Int? {

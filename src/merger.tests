@@ -217,3 +217,37 @@ test "a file stays only if one of its own days is damaged" (files: Files, damage
   work.merge_all()
   expect io.list_names("in/oak") == staying
 }
+
+fn send_refused(folder: Str, count: Int) {
+  io.make_folders("in")
+  inbox = io.Folder.open_to_edit("in")
+  inbox.make_folders(folder)
+  for number in 0..count { inbox.save("{folder}/{number}.csv", "bad\n") }
+}
+
+test "while slots are short, a station's settled refused files are shelved if there are 60" {
+  for (folder, count) in [("oak/a", 30), ("oak/b", 30), ("fig/a", 59)] {
+    send_refused(folder, count)
+  }
+
+  _ = tasks.sleep(10m)
+  for folder in ["oak/new", "fig/new"] { send_refused(folder, 1) }
+  var work = surveyed()
+  (files_free, left) = each((50, 30), (49, 0))
+  space = DiskSpace { total: 1, free: 1, available: 1, files: 1000, files_free }
+  FileInfo.disk_space.answer_next(:ok(space))
+  if each(true, false) { work.merge_all() } else { work.merge_due() }
+  for (folder, count) in [("a", left), ("b", left), ("new", 1)] {
+    expect work.from.list_names("oak/{folder}").size == count
+  }
+
+  expect io.list_names("in/fig/a").size == 59
+}
+
+test "refused files are shelved on a full disk, in the room that the spare files held" {
+  send_refused("oak", 60)
+  merge_with_no_free_slots(each(true, false))
+  expect io.list_names("in/oak").is_empty()
+    and shelf.read(io.Folder.open_to_read("out")).places.size == 60
+  expect io.list_names("out/.spare").size == 16
+}

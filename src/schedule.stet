@@ -2,6 +2,7 @@
 import time
 import ./inbox { Stamp }
 import ./lateness
+import ./slots
 
 pub type Wait = Duration where 0s <= it <= 8760h
 
@@ -47,14 +48,27 @@ pub fn Policy.is_due(
 pub data Refusal { path: Text, stamp: Stamp }
 
 // Picks from one station's files.
-pub fn Policy.due_for_shelf(self, refused: [Refusal], now: Moment) -> List<Refusal> {
+pub fn Policy.due_for_shelf(
+  self,
+  refused: [Refusal],
+  is_short: Bool,
+  now: Moment,
+) -> List<Refusal> {
+  // No file is left for longer than --shelve-after, and none goes sooner unless slots are short.
   claim every file in refused {
     if now - file.stamp.arrived >= @shelve_after { result.has(file) }
   }
 
   claim every file in result {
-    refused.has(file) and if file.stamp.arrived <= now { now - file.stamp.arrived >= @shelve_after }
+    refused.has(file)
+      and if file.stamp.arrived <= now {
+        now - file.stamp.arrived >= @shelve_after
+          or (is_short and refused.size >= 60 and now - file.stamp.arrived >= @settle)
+      }
   }
 
-  refused.filter(file => age(file.stamp.arrived, now) >= @shelve_after)
+  settled = refused.count(file => age(file.stamp.arrived, now) >= @settle)
+  is_pressed = is_short and settled >= slots.worth_merging_early
+  wait = if is_pressed { min(@settle, @shelve_after) } else { @shelve_after }
+  refused.filter(file => age(file.stamp.arrived, now) >= wait)
 }

@@ -22,3 +22,19 @@ test "files from a clock that's stuck, or years ahead, are merged in the end" {
 }
 
 test "files don't wait for a clock that was put back" { expect is_due(90_000h, 90_000h, 2h, 30h) }
+
+// Returns how many of the files of these ages are shelved.
+fn shelved(ages: [Duration], is_short: Bool, shelve_after: Wait = 72h) -> Int {
+  now = Moment.epoch()
+  refused =
+    ages.map(ago => Refusal { path: "", stamp: Stamp { arrived: now - ago, size: 0, inode: 0 } })
+  Policy { settle: 10m, max_wait: 72h, shelve_after }.due_for_shelf(refused, is_short, now).size
+}
+
+test "a refused file is shelved at its time, and doesn't wait for a clock that was put back" {
+  expect shelved([72h - 1s, 0s, -1h], false) == 0 and shelved([72h, -90_000h], false) == 2
+}
+
+test "a shortage of slots never makes a refused file wait longer" {
+  expect shelved(List.filled(60, 10m) + [1m, 59s], true, shelve_after: 1m) == 61
+}

@@ -5,7 +5,8 @@ import unix { DiskSpace, FileInfo }
 pub type Percent = Int where 0 <= it <= 100
 
 // While slots are short, a day is merged early once it has this many files. A table takes a slot
-// too, so merging each file as it came would gain nothing.
+// too, so merging each file as it came would gain nothing. The same goes for shelving a
+// station's refused files.
 pub const worth_merging_early = 60
 
 // A disk that has no fixed number of slots, or doesn't say, is never short of them.
