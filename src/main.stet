@@ -43,6 +43,7 @@ type Command =
   | merge(inbox: cli.File, out: cli.File, Merging, Tuning)  // merge the days that are due, and exit
   | show(out: cli.File, Selection)  // print the published readings
   | status(out: cli.File)  // print a summary of each station
+  | shelf(out: cli.File, Picking)  // print the refused files that have been shelved
 
 Command is cli.Cli
 
@@ -70,10 +71,15 @@ data Selection {
   day: time.Date?,  // only this day's
 }
 
+data Picking {
+  under: Text?,  // only this file, or those below this folder, by its path within the inbox
+}
+
 Tuning is cli.Cli { min_free_slots as "--min-free-slots PERCENT" }
 Watching is cli.Cli
 Merging is cli.Cli
 Selection is cli.Cli { station as "--station NAME", day as "--day YYYY-MM-DD" }
+Picking is cli.Cli { under as "--under PATH" }
 
 fn Tuning.options(self) -> merger.Options {
   merger.Options {
@@ -105,8 +111,15 @@ fn run(command: Command) -> u8 {
       if work.has_met_problem { 1 } else { 0 }
     }
     :status(out) => {
-      io.write_stdout(reports.status(io.Folder.open_to_read(out.path())))
-      0
+      folder = io.Folder.open_to_read(out.path())
+      contents = shelf.read(folder)
+      io.write_stdout(reports.status(folder, contents.entries()))
+      report_all(contents.problems)
+    }
+    :shelf(out, only) => {
+      contents = shelf.read(io.Folder.open_to_read(out.path())).under(only.under)
+      io.write_stdout(reports.shelf(contents.entries()))
+      report_all(contents.problems)
     }
     :show(out, only) => {
       folder = io.Folder.open_to_read(out.path())
@@ -114,6 +127,12 @@ fn run(command: Command) -> u8 {
       0
     }
   }
+}
+
+// Returns the exit code.
+fn report_all(problems: [LogLine]) -> u8 {
+  for problem in problems { Log.line(problem) }
+  if problems.is_empty() { 0 } else { 1 }
 }
 
 fn main() -> u8 {

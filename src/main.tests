@@ -257,9 +257,9 @@ test "status sums up each station, with the lateness that it has learned" with s
     }
 
     expect run_command("status out").stdout.lines() == [
-      "station,days,last_day,supplements,rows,conflicts,usual_minutes_late",
-      "fig,1,2027-01-05,2,5,2,",
-      "oak,3,2027-03-03,0,3,0,90",
+      "station,days,last_day,supplements,rows,conflicts,usual_minutes_late,shelved",
+      "fig,1,2027-01-05,2,5,2,,0",
+      "oak,3,2027-03-03,0,3,0,90,0",
     ]
   })
 }
@@ -1019,5 +1019,84 @@ test "the watcher shelves a file when it's due, unless it's been opened again" w
     expect process.stdout() == "oak: 1 file shelved\n" and shelved().size == 1
     scenarios.wait(2s)
     expect files_in("in").is_empty() and process.stderr().count("\n") == 2
+  })
+}
+
+// Returns the paths that `shelf` prints.
+fn on_shelf(options: Str = "") -> List<Text> {
+  result = run_command("shelf out {options}".trim())
+  expect result.exit_code == 0 and result.stdout.starts_with("path,bytes,reason\n")
+  result.stdout.lines()[1..].map(row => copy row.cut(',').0)
+}
+
+test "the shelf is listed by its paths' bytes, and --under matches whole names" with scenarios {
+  with_machine(() => {
+    send("oak/a.csv", line(5, 0))
+    expect merge_now().exit_code == 0 and on_shelf().is_empty()
+    paths: List<Text> = [
+      "oak-2/a.csv", "oak/B.csv", "oak/a.csv", "oak/a/b.csv", "oak/ab/c.csv", "oak/é.csv",
+    ]
+    for path in paths { send(path, "bad\n") }
+    expect shelve_now().stdout == "oak: 5 files shelved\noak-2: 1 file shelved\n"
+    expect on_shelf() == paths
+    for top in ["oak", "oak/"] { expect on_shelf("--under {top}") == paths[1..] }
+    expect on_shelf("--under oak/a") == ["oak/a/b.csv"]
+    for top in ["oak/a.csv", "oak/a.csv/"] { expect on_shelf("--under {top}") == ["oak/a.csv"] }
+    for top in ["oa", "a.csv", "oak/a.c", "/", "''"] { expect on_shelf("--under {top}").is_empty() }
+    expect run_command("status out").stdout.lines()[1..]
+      == ["oak,1,2027-01-05,0,1,0,,5", "oak-2,0,,0,0,0,,1"]
+  })
+}
+
+test "entries at one path keep their order when the clock is put back" with scenarios {
+  with_machine(() => {
+    for contents in ["22\n", "1\n", "333\n"] {
+      send("oak/a.csv", contents)
+      expect shelve_now().stdout == "oak: 1 file shelved\n"
+      scenarios.move_clock(-48h)
+    }
+
+    expect shelved().map(file => file.1) == ["22\n", "1\n", "333\n"]
+  })
+}
+
+// Shelves a file each for elm and oak, and damages oak's pack. Returns the pack's path.
+fn shelve_and_damage() -> Text {
+  for station in ["elm", "oak"] { send("{station}/a.csv", "bad\n") }
+  expect shelve_now().exit_code == 1
+  pack = "out/shelf/{files_in("out/shelf")[1]}"
+  sound = scenarios.read_file(pack) else panic("it was just listed")
+  scenarios.write_file(pack, each(sound.replace("bad", "BAD"), sound.replace("oak", "OAK"), ""))
+  pack
+}
+
+test "damage to the shelf is reported, and listing, shelving and merging go on" with scenarios {
+  with_machine(() => {
+    pack = shelve_and_damage()
+    damaged = scenarios.read_file(pack)
+    for (command, row) in [("shelf out", "elm/a.csv,4,"), ("status out", "elm,0,,0,0,0,,1")] {
+      result = run_command(command)
+      expect result.exit_code == 1 and result.stderr.contains("is damaged")
+      expect result.stdout.lines() is [_, only] and only.starts_with(row)
+    }
+
+    send("oak/b.csv", line(5, 0))
+    expect merge_now().exit_code == 0
+    send("oak/a.csv", "bad\n")
+    result = shelve_now()
+    expect result.stdout == "oak: 1 file shelved\n" and result.stderr.count("is damaged") == 1
+    expect run_command("shelf out").stdout.contains("oak/a.csv,4,")
+    expect scenarios.read_file(pack) == damaged
+  })
+}
+
+test "a file in place of the shelf is reported, and merging goes on" with scenarios {
+  with_machine(() => {
+    send("oak/a.csv", "bad\n")
+    send("oak/b.csv", line(5, 0))
+    scenarios.write_file("out/shelf", "mine")
+    expect shelve_now().stderr.contains("can't shelve") and files_in("in") == ["oak/a.csv"]
+    result = run_command("status out")
+    expect result.exit_code == 1 and result.stdout.contains("oak,1,2027-01-05,")
   })
 }

@@ -3,6 +3,8 @@ import csv
 import io
 import time
 import ./archive
+import ./inbox
+import ./packs
 import ./tables
 
 // Passes on the rows of the listed tables as CSV, a day at a time. Repeats aren't dropped, so this
@@ -27,20 +29,35 @@ pub fn show(out: io.Folder, station: Text?, day: time.Date?, add: fn([u8]) fails
 }
 
 // Returns a line of CSV for each station.
-pub fn status(out: io.Folder) -> Text {
+pub fn status(out: io.Folder, shelved: [packs.Entry]) -> Text {
   history = archive.read_history(out)
   var writer = csv.Writer.for_programs(',', line_ending: :lf)
-  for station, entries in archive.read_list(out).entries.group_by(entry => entry.station) {
+  var listed = archive.read_list(out).entries.group_by(entry => entry.station)
+  var counts = Map<Text, Int>()
+  for entry in shelved { counts.increment(inbox.station_of(entry.path)) }
+  for station in Set.of(listed.keys() + counts.keys()).keys().sorted() {
+    entries = listed.get_or_insert(station, [])
     writer.write_row([
       station,
       "{entries.count(entry => entry.kind is :whole)}",
-      "{entries[entries.size - 1].day}",
+      if entries.last() is some(last) { "{last.day}" } else { "" },
       "{entries.count(entry => entry.kind is :supplement)}",
       "{entries.sum(entry => entry.rows)}",
       "{entries.sum(entry => entry.conflicts)}",
       if history.usual(station) is some(late) { "{late.seconds().ceil_div(60)}" } else { "" },
+      "{counts.get(station) else 0}",
     ])
   }
 
-  "station,days,last_day,supplements,rows,conflicts,usual_minutes_late\n{writer.take_text()}"
+  "station,days,last_day,supplements,rows,conflicts,usual_minutes_late,shelved\n{writer.take_text()}"
+}
+
+// Returns a line of CSV for each entry.
+pub fn shelf(shelved: [packs.Entry]) -> Text {
+  var writer = csv.Writer.for_programs(',', line_ending: :lf)
+  for entry in shelved {
+    writer.write_row([entry.path, "{entry.bytes}", entry.reason])
+  }
+
+  "path,bytes,reason\n{writer.take_text()}"
 }

@@ -33,7 +33,8 @@ pub data Contents { places: List<Place>, problems: List<LogLine> }
 
 pub fn read(out: io.Folder) -> Contents {
   var places = List<Place>(), problems = List<LogLine>()
-  for pack in pack_paths(out) {
+  paths = pack_paths(out) catch e { return Contents { places, problems: ["{e}"] } }
+  for pack in paths {
     { places.extend(read_pack(out, pack)) } catch e { problems.push("{e}") }
   }
 
@@ -44,6 +45,16 @@ pub fn read(out: io.Folder) -> Contents {
 // A pack that isn't there is empty. A restore may have just removed it.
 fn read_pack(out: io.Folder, pack: Str) -> List<Place> {
   packs.read_checked(out, pack) catch io.Error { reason: :missing, .. } { [] }
+}
+
+// Picks one file's entries, or all those below a folder.
+pub fn Contents.under(take self, path: Text?) -> Contents {
+  if path is some(top) { @places.retain(place => is_under(place.entry.path, top)) }
+  self
+}
+
+fn is_under(path: Str, top: Str) -> Bool {
+  path.strip_prefix(top.trim_suffix("/")) is some(rest) and (rest == "" or rest.starts_with("/"))
 }
 
 // An entry is in two places if it came again while its pack couldn't be read.
