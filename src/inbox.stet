@@ -146,7 +146,7 @@ pub fn is_held(path: Str) -> Bool {
   tag is some(hex) and codec.from_hex(hex)?.size == held_tag_bytes
 }
 
-fn holds_just(inbox: io.Folder, path: Str, contents: [u8]) -> Bool {
+pub fn holds_just(inbox: io.Folder, path: Str, contents: [u8]) -> Bool {
   (inbox.read(path, contents.size) == contents) catch io.Error { reason: :too_large, .. } { false }
 }
 

@@ -8,6 +8,7 @@ import ./inbox
 import ./merger { Megabytes, Merger }
 import ./packs
 import ./reports
+import ./restoring
 import ./schedule { Policy, Wait }
 import ./shelf
 import ./shelving
@@ -17,7 +18,8 @@ import ./watcher { Interval }
 
 // There's no way around the claims of the functions that remove and publish.
 claim never uses inbox.remove_if_unchanged except [folding.fold, shelving.shelve]
-claim never uses packs.save except [shelf.add]
+claim never uses packs.save except [shelf.add, shelf.take_off]
+claim never uses shelf.take_off except [restoring.restore]
 
 claim never uses files except [
   files.read,
@@ -31,6 +33,8 @@ claim never uses files except [
   archive.save_history,
   inbox.remove_if_unchanged,
   packs.save,
+  restoring.put,
+  shelf.take_off,
   shelf.take_turn,
   slots.reserve,
   slots.release,
@@ -44,6 +48,7 @@ type Command =
   | show(out: cli.File, Selection)  // print the published readings
   | status(out: cli.File)  // print a summary of each station
   | shelf(out: cli.File, Picking)  // print the refused files that have been shelved
+  | restore(out: cli.File, dir: cli.File, Picking)  // move shelved files to their paths below DIR
 
 Command is cli.Cli
 
@@ -120,6 +125,12 @@ fn run(command: Command) -> u8 {
       contents = shelf.read(io.Folder.open_to_read(out.path())).under(only.under)
       io.write_stdout(reports.shelf(contents.entries()))
       report_all(contents.problems)
+    }
+    :restore(out, dir, only) => {
+      outcome = restoring.restore(out.path(), dir.path(), only.under)
+      code = report_all(outcome.problems)
+      io.write_stdout("{outcome.count.with_noun("file", "files")} restored\n")
+      code
     }
     :show(out, only) => {
       folder = io.Folder.open_to_read(out.path())

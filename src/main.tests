@@ -1100,3 +1100,129 @@ test "a file in place of the shelf is reported, and merging goes on" with scenar
     expect result.exit_code == 1 and result.stdout.contains("oak,1,2027-01-05,")
   })
 }
+
+fn restored(count: Str) -> CommandResult { CommandResult { stdout: "{count} restored\n" } }
+
+test "refused files are shelved, listed, given back and mended" with scenarios {
+  with_machine(() => {
+    send("oak/2020-01-05/1430.csv", "2020-01-05T14:30:00Z,temp,21.5\n")
+    send("oak/2020-01-05/1431.csv", "2020-01-05T14:31:00,temp,21.6\n")
+    send("oak/2020-01-06/0000.csv", "2020-01-06T00:00:00Z,temp,19.0\n2020-01-06T00:00:00Z,rain,0")
+    send("elm/2020-01-05/0900.csv", "nonsense\n")
+    expect_refusals(merge_now(), "oak 2020-01-05: whole table, 1 row, 0 flagged\n")
+
+    supplement = "oak 2020-01-05: supplement table, 1 row, 0 flagged\n"
+    send("oak/2020-01-05/1432.csv", "2020-01-05T14:32:00Z,temp,21.7\n")
+    expect_refusals(shelve_now(), "{supplement}elm: 1 file shelved\noak: 2 files shelved\n")
+
+    send("oak/2020-01-05/1431.csv", "time,sensor,value\n2020-01-05T14:31:00Z,,21.6\n")
+    send("elm/2020-01-05/0900.csv", "nonsense\n")
+    again = run_command("merge in out --shelve-after 0s")
+    expect_refusals(again, "elm: 1 file shelved\noak: 1 file shelved\n")
+
+    first_rows = """
+      elm/2020-01-05/0900.csv,9,"line 1: expected a time, a sensor and a value"
+      oak/2020-01-05/1431.csv,30,line 1: expected a time such as 2027-01-05T14:30:00Z
+      """
+    last_rows = """
+      oak/2020-01-05/1431.csv,45,line 2: the sensor has no name
+      oak/2020-01-06/0000.csv,58,"line 2: it has no line ending, so it may have been cut short"
+      """
+    expect run_command("shelf out")
+      == CommandResult { stdout: "path,bytes,reason\n{first_rows}\n{last_rows}\n" }
+    expect run_command("status out") == CommandResult {
+      stdout: """
+        station,days,last_day,supplements,rows,conflicts,usual_minutes_late,shelved
+        elm,0,,0,0,0,,1
+        oak,1,2020-01-05,1,2,0,,3
+
+        """,
+    }
+
+    result = run_command("restore out in --under oak/2020-01-05/")
+    expect result.exit_code == 1 and result.stdout == "1 file restored\n"
+    expect result.stderr.contains("1431.csv")
+    expect waiting_lines() == ["2020-01-05T14:31:00,temp,21.6\n"]
+
+    send("oak/2020-01-05/1431.csv", "2020-01-05T14:31:00Z,temp,21.6\n")
+    expect shelve_now() == CommandResult { stdout: supplement }
+    expect run_command("shelf out --under oak")
+      == CommandResult { stdout: "path,bytes,reason\n{last_rows}\n" }
+  })
+}
+
+fn expect_refusals(result: CommandResult, stdout: Str) {
+  expect result.exit_code == 1 and result.stdout == stdout and result.stderr.contains("refused")
+}
+
+test "restore makes folders, counts a file that's there already, and frees the shelf's slots"
+    with scenarios {
+  with_machine(() => {
+    send("oak/a.csv", line(5, 0))
+    expect merge_now().exit_code == 0 and run_command("restore out new/dir") == restored("0 files")
+    for path in ["oak/a/b/c.csv", "oak/d.csv"] { send(path, "bad\n") }
+    expect shelve_now().exit_code == 1
+    scenarios.write_file("new/dir/oak/d.csv", "bad\n")
+    expect run_command("restore out new/dir --under elm") == restored("0 files")
+    expect run_command("restore out new/dir") == restored("2 files")
+    expect scenarios.read_file("new/dir/oak/a/b/c.csv") == "bad\n" and files_in("new").size == 2
+    expect files_in("out/shelf").is_empty()
+  })
+}
+
+fn link(target: Path, at: Path) {
+  scenarios.main_host().run_function(() => {
+    file_details.make_symlink(target, at) catch e { panic("{e}") }
+  })
+}
+
+type InTheWay = longer_file | shorter_file | folder | file_for_folder | link | linked_folder
+
+test "an entry stays if something is in its way, and the rest go on" with scenarios {
+  with_machine(() => {
+    for path in ["oak/a/b.csv", "oak/c.csv"] { send(path, "bad\n") }
+    expect shelve_now().exit_code == 1
+    for path in ["dir/oak/.keep", "elsewhere/.keep"] { scenarios.write_file(path, "") }
+    match each(InTheWay.all) {
+      :longer_file => scenarios.write_file("dir/oak/a/b.csv", "bad\n\n")
+      :shorter_file => scenarios.write_file("dir/oak/a/b.csv", "bad")
+      :folder => scenarios.write_file("dir/oak/a/b.csv/c", "")
+      :file_for_folder => scenarios.write_file("dir/oak/a", "")
+      :link => {
+        scenarios.write_file("dir/oak/a/.keep", "")
+        link("../../../elsewhere/b.csv", "dir/oak/a/b.csv")
+      }
+      :linked_folder => link("../../elsewhere", "dir/oak/a")
+    }
+
+    before = scenarios.read_file("dir/oak/a/b.csv")
+    result = run_command("restore out dir")
+    expect result.exit_code == 1 and result.stdout == "1 file restored\n"
+    expect result.stderr.starts_with("can't restore dir/oak/a/b.csv: ")
+    expect on_shelf() == ["oak/a/b.csv"] and files_in("elsewhere") == [".keep"]
+    expect scenarios.read_file("dir/oak/a/b.csv") == before
+  })
+}
+
+test "nothing is restored to OUT or inside it" with scenarios {
+  with_machine(() => {
+    send("out/a.csv", "bad\n")
+    expect shelve_now().exit_code == 1
+    link("out", "alias")
+    before = (files_in("out"), files_in("out", :folder))
+    result = run_command("restore out {each("out", "out/new/dir", "alias/new", "in/../out", ".")}")
+    expect result.exit_code == 1 and result.stderr.contains("nothing is restored to OUT")
+    expect (files_in("out"), files_in("out", :folder)) == before and on_shelf() == ["out/a.csv"]
+  })
+}
+
+test "a damaged pack isn't restored from or removed, and the sound ones are" with scenarios {
+  with_machine(() => {
+    pack = shelve_and_damage()
+    damaged = scenarios.read_file(pack)
+    result = run_command("restore out dir")
+    expect result.exit_code == 1 and result.stdout == "1 file restored\n"
+    expect result.stderr.contains("is damaged") and files_in("dir") == ["elm/a.csv"]
+    expect scenarios.read_file(pack) == damaged
+  })
+}

@@ -16,6 +16,8 @@ pub fn is_large(bytes: Int) -> Bool { bytes > 16_000 }
 // A station's name is cut short to fit. It does no harm if two stations then share a pack.
 fn prefix_of(station: Str) -> Text { "{folder}/{station.first_bytes(100)}." }
 
+pub fn exists(out: io.Folder) -> Bool { out.exists(folder) }
+
 fn pack_paths(out: io.Folder) -> List<Text> {
   names = out.list_names(folder) catch io.Error { reason: :missing, .. } { return [] }
   own = names.filter(name => name.ends_with(".pack") and not name.starts_with("."))
@@ -182,5 +184,31 @@ fn add_to_todays_pack(
 
     packs.save(out, pack, kept, new, from)
     return pack
+  }
+}
+
+// A pack that can't be changed is a problem, and keeps all its entries.
+pub fn take_off(out: io.Folder, _turn: Turn, restored: [Place], edit problems: List<LogLine>) {
+  // Only a pack that was found to be sound is changed, and it loses just what was restored.
+  claim before packs.save(_, saved, staying, _, _) {
+    last packs.read_checked(_, checked) returned had
+      and checked == saved
+      and every place in had { staying.has(place) or restored.has(place) }
+  }
+
+  claim before io.Folder.remove(_, removed, _) {
+    last packs.read_checked(_, checked) returned had
+      and checked == removed
+      and every place in had { restored.has(place) }
+  }
+
+  leaving = Set.of(restored)
+  for pack in Set.of(restored.map(place => place.pack)) {
+    {
+      kept = packs.read_checked(out, pack).filter(place => not leaving.has(place))
+      if kept.is_empty() { out.remove(pack) } else { packs.save(out, pack, kept, [], out) }
+    } catch e {
+      problems.push("can't take the restored files off the shelf: {e}")
+    }
   }
 }
