@@ -1226,3 +1226,172 @@ test "a damaged pack isn't restored from or removed, and the sound ones are" wit
     expect scenarios.read_file(pack) == damaged
   })
 }
+
+const refused_files: List<(Text, Text)> = [
+  ("oak/1/a.csv", "one\n"),
+  ("oak/1/b.csv", "two\n"),
+  ("oak/2/c.csv", "three\n"),
+]
+
+fn contents_in(top: Str) -> List<Text> {
+  paths = files_in(".").filter(path => path.starts_with("{top}/") and not path.contains("/."))
+  paths.map(path => scenarios.read_file(path) else panic("it was just listed"))
+}
+
+// Each refused file is somewhere, and nothing else is, such as a part of one.
+fn expect_none_lost() {
+  found = contents_in("in") + contents_in("dir") + shelved().map(file => file.1)
+  expect Set.of(found) == Set.of(refused_files.map(file => file.1))
+}
+
+// Shelves the first few of the refused files, and leaves the others in the inbox.
+fn shelve_first(count: Int) {
+  for (path, contents) in refused_files[..count] { send(path, contents) }
+  expect shelve_now().exit_code == 1
+  for (path, contents) in refused_files[count..] { send(path, contents) }
+}
+
+test "whatever fails in shelving, no file is lost or shelved twice" with scenarios {
+  set_time_limit(300s)
+  with_machine(() => {
+    if each(true, false) {
+      shelve_first(1)
+    } else {
+      for (path, contents) in refused_files { send(path, contents) }
+      expect merge_now().exit_code == 1
+    }
+
+    faulty = simulate(shelve_now)
+    expect_none_lost()
+
+    _ = shelve_now()
+    scenarios.power_loss()
+    expect shelved() == refused_files
+
+    // The power cut may have brought back what a killed run removed, but that adds nothing.
+    _ = shelve_now()
+    expect files_in("in").is_empty() and shelved() == refused_files
+
+    // A pack that couldn't be read may be damaged, so a second one is started.
+    slots = files_in("out/shelf").size
+    expect slots == 1 or (slots == 2 and faulty.stderr.contains("small-1.pack"))
+  })
+}
+
+test "whatever fails in a restore, no file is lost or appears in part" with scenarios {
+  set_time_limit(300s)
+  with_machine(() => {
+    shelve_first(3)
+    (under, count) = each(("oak", 3), ("oak/1", 2))
+    _ = simulate(() => run_command("restore out dir --under {under}"))
+    expect_none_lost()
+
+    expect run_command("restore out dir --under {under}").exit_code == 0
+    expect shelved() == refused_files[count..]
+    scenarios.power_loss()
+    expect_none_lost()
+    expect files_in("dir") == refused_files[..count].map(file => file.0)
+  })
+}
+
+test "wherever shelving or restoring pauses, the other loses nothing" with scenarios {
+  set_time_limit(300s)
+  with_machine(() => {
+    shelve_first(2)
+    send(refused_files[0].0, refused_files[0].1)  // So it's in both places.
+    shelving = "merge in out --shelve-after 0s --linger 0s"
+    (first, second) = each((shelving, "restore out in"), ("restore out in", shelving))
+    operation = each(1..=300)
+    (one, other) =
+      sim.pause_at_file_operation(operation, 1m, () => run_command(first), _ => run_command(second))
+    if operation == 300 { expect other is none }  // So no operation was left out.
+
+    restore = if first == shelving { other } else { one }
+    if restore is some(result) { expect result.exit_code == 0 }
+    expect_none_lost()
+  })
+}
+
+test "the shelf can be listed at any point of a change to it, and during one" with scenarios {
+  set_time_limit(300s)
+  with_machine(() => {
+    shelve_first(2)
+    change = each(
+      "merge in out --shelve-after 0s",
+      "restore out dir",
+      "restore out dir --under oak/1/a.csv",
+    )
+    (first, second) = each((change, "shelf out"), ("shelf out", change))
+    scenarios.check_concurrent(first, second, reads: ["shelf out"])
+  })
+}
+
+test "a watcher and two restores lose nothing, in any order and whatever fails" with scenarios {
+  set_time_limit(300s)
+  with_machine(() => {
+    shelve_first(2)
+    simulate(() => {
+      _ = start_command("watch in out --shelve-after 0s --settle 1s")
+      _ = tasks.all(() => run_command("restore out in"), () => run_command("restore out dir"))
+      scenarios.wait(2s)
+      scenarios.main_host().kill()
+    })
+
+    expect_none_lost()
+  })
+}
+
+test "the watcher merges while a restore has the shelf, and shelves afterward" with scenarios {
+  with_machine(() => {
+    shelve_first(1)
+    send("oak/a.csv", line(5, 0))
+    (_, process) = tasks.all(
+      () => scenarios.main_host().run_function(() => {
+        _turn = shelf.take_turn(io.Folder.open_to_edit("out"), 0s) catch e { panic("{e}") }
+        _ = tasks.sleep(1m)
+      }),
+      () => {
+        _ = tasks.sleep(1s)
+        start_command("watch in out --shelve-after 0s --settle 1s")
+      },
+    )
+
+    expect listed().size == 1 and shelved().size == 1
+    scenarios.wait(5s)
+    expect shelved() == refused_files and process.exit_code() is none
+  })
+}
+
+test "whenever a tower changes a refused file, what it wrote isn't lost" with scenarios {
+  set_time_limit(300s)
+  with_machine(() => {
+    send("oak/a.csv", "old\n")
+    (how, operation) = (each(Meddling.all), each(1..=170))
+    (_, meddled) = sim.pause_at_file_operation(operation, 1m, shelve_now, _ => meddle(how, "new\n"))
+    if operation == 170 { expect meddled is none }  // So no operation was left out.
+
+    _ = shelve_now()
+    kept = shelved().map(file => file.1)
+    expect files_in("in").is_empty()
+    if meddled is none {
+      expect kept == ["old\n"]
+    } else if how is :append {
+      expect kept is ["old\nnew\n"] | ["old\n", "old\nnew\n"] | ["old\n", "new\n"]
+    } else {
+      expect kept is ["new\n"] | ["old\n", "new\n"]
+    }
+  })
+}
+
+test "whenever OUT or the shelf is replaced, no refused file is lost" with scenarios {
+  set_time_limit(300s)
+  with_machine(() => {
+    shelve_first(2)
+    (folder, operation) = (each("out", "out/shelf"), each(1..=200))
+    (_, replaced) =
+      sim.pause_at_file_operation(operation, 1m, shelve_now, _ => replace_with_copy(folder))
+    if operation == 200 { expect replaced is none }  // So no operation was left out.
+
+    expect_none_lost()
+  })
+}

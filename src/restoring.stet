@@ -59,7 +59,7 @@ pub fn restore(out_path: Path, dir_path: Path, under: Text?) -> Outcome {
     folders.check_in_place(dir, dir_path)
     shelf.take_off(out, turn, restored, edit problems)
   } catch e {
-    problems.push("the files stay on the shelf: {e}")
+    problems.push("the restored files may stay on the shelf: {e}")
   }
 
   Outcome { count: Set.of(restored.map(place => shelf.key_of(place.entry))).size, problems }

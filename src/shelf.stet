@@ -211,4 +211,7 @@ pub fn take_off(out: io.Folder, _turn: Turn, restored: [Place], edit problems: L
       problems.push("can't take the restored files off the shelf: {e}")
     }
   }
+
+  // This is needed even if nothing was restored, since an earlier run may have been cut off.
+  out.sync(folder)
 }
