@@ -1395,3 +1395,47 @@ test "whenever OUT or the shelf is replaced, no refused file is lost" with scena
     expect_none_lost()
   })
 }
+
+type ShelfStep = refuse(station: Few, name: Few, size: Few) | shelve | restore(Few?) | next_day
+type ShelfSteps = List<ShelfStep> where it.size <= 14
+
+test "the shelf and the inbox match a simple model" (steps: ShelfSteps) with scenarios {
+  set_time_limit(120s)
+  with_machine(() => {
+    send("s0/empty.csv", "")
+    expect merge_now() == CommandResult {}
+    var waiting = Map<Text, Text>(), entries = List<(Text, Text)>()
+    for step in steps + [ShelfStep.shelve, :restore(none)] {
+      match step {
+        :refuse(station, name, size) => {
+          contents = "x".repeat(1 + size * 9000)
+          send("s{station}/{name}.csv", contents)
+          waiting["s{station}/{name}.csv"] = contents
+        }
+        :shelve => {
+          expect shelve_now().exit_code == if waiting.is_empty() { 0 } else { 1 }
+          for path, contents in waiting { entries.push_unique((path, contents)) }
+          entries.sort_by(entry => entry.0[..])
+          waiting.clear()
+        }
+        :restore(station) => {
+          top = station.map(number => "s{number}")
+          picked = entries.filter(entry => entry.0.starts_with(top else ""))
+          var done = List<(Text, Text)>()
+          for (path, contents) in picked {
+            if waiting.get_or_insert(path, contents) == contents { done.push((path, contents)) }
+          }
+
+          entries.retain(entry => not done.has(entry))
+          result = run_command("restore out in{top.map(name => " --under {name}") else ""}")
+          expect result.stdout == "{done.size.with_noun("file", "files")} restored\n"
+          expect result.exit_code == if done == picked { 0 } else { 1 }
+        }
+        :next_day => scenarios.wait(24h)
+      }
+
+      expect shelved() == entries and files_in("in").size == waiting.size
+      for path, contents in waiting { expect scenarios.read_file("in/{path}") == contents }
+    }
+  })
+}
