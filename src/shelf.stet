@@ -128,7 +128,7 @@ pub fn add(
       index = packs.read_index(out, pack)
       for place in index { order = max(order, place.entry.order + 1) }
       if index.any(place => keys_matching(place.entry).any(key => wanted.has(key))) {
-        note(edit found, packs.read_checked(out, pack))
+        note(edit found, wanted, packs.read_checked(out, pack))
       }
     } catch e {
       problems.push("{e}")
@@ -141,7 +141,7 @@ pub fn add(
 
   if not new.is_empty() {
     pack = add_to_todays_pack(out, from, station, new, edit problems)
-    note(edit found, packs.read_index(out, pack))
+    note(edit found, wanted, packs.read_index(out, pack))
   }
 
   // An earlier run may have been cut off after its pack became visible, but before it was durable.
@@ -149,9 +149,11 @@ pub fn add(
   files.map(file => found.get(file.key()))
 }
 
-fn note(edit found: Map<Key, Place>, places: [Place]) {
+fn note(edit found: Map<Key, Place>, wanted: Set<Key>, places: [Place]) {
   for place in places {
-    for key in keys_matching(place.entry) { found[key] = place }
+    for key in keys_matching(place.entry) {
+      if wanted.has(key) { found[key] = place }
+    }
   }
 }
 
