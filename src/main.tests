@@ -1439,3 +1439,33 @@ test "the shelf and the inbox match a simple model" (steps: ShelfSteps) with sce
     }
   })
 }
+
+test "the watcher reports damage to the shelf once in each rescan" with scenarios {
+  with_machine(() => {
+    _ = shelve_and_damage()
+    process = start_command("watch in out --shelve-after 0s --rescan 1h")
+    for (pause, reports) in [(5m, 1), (1h, 1), (5m, 2)] {
+      send("oak/{pause}-{reports}.csv", "bad\n")
+      scenarios.wait(pause)
+      expect files_in("in").is_empty() and process.stderr().count("is damaged") == reports
+    }
+  })
+}
+
+test "whenever DIR is replaced, each file is in the new one or on the shelf" with scenarios {
+  set_time_limit(300s)
+  with_machine(() => {
+    shelve_first(3)
+    scenarios.write_file("dir/.keep", "")
+    operation = each(1..=200)
+    (_, replaced) = sim.pause_at_file_operation(
+      operation,
+      1m,
+      () => run_command("restore out dir"),
+      _ => replace_with_copy("dir"),
+    )
+    if operation == 200 { expect replaced is none }  // So no operation was left out.
+
+    expect_none_lost()
+  })
+}

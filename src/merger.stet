@@ -408,6 +408,13 @@ fn Merger.shelve(edit self, station: Str, batch: [Refusal], edit damage: List<Lo
     }
   }
 
+  // Nor is anything that was no longer refused when it was read again.
+  claim before shelving.shelve(files: shelved) {
+    every file in shelved {
+      any shelving.read_refused returned found { found == file }
+    }
+  }
+
   claim before shelving.shelve(trust_settle: is_trusted) {
     is_trusted == (old @options).trust_settle
   }

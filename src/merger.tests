@@ -251,3 +251,12 @@ test "refused files are shelved on a full disk, in the room that the spare files
     and shelf.read(io.Folder.open_to_read("out")).places.size == 60
   expect io.list_names("out/.spare").size == 16
 }
+
+test "a refused file that changes unseen, after it came due, isn't shelved" {
+  Fs.files["in/oak/a.csv"] = copy "2027-01-05T00:00:00?,temp,20\n".bytes
+  var work = surveyed()
+  _ = tasks.sleep(72h)
+  io.open_to_write("in/oak/a.csv").write_at(19, each("Z", "!"))
+  work.merge_all()
+  expect io.list_names("in/oak") == ["a.csv"] and shelf.read(work.out).places.is_empty()
+}
