@@ -415,6 +415,11 @@ fn Merger.shelve(edit self, station: Str, batch: [Refusal], edit damage: List<Lo
     }
   }
 
+  // No more of a file is read than it had when it was refused.
+  claim before shelving.read_refused(_, _, max_bytes) {
+    any due in batch { max_bytes == due.stamp.size }
+  }
+
   claim before shelving.shelve(trust_settle: is_trusted) {
     is_trusted == (old @options).trust_settle
   }

@@ -100,6 +100,8 @@ fn write(dir: io.Folder, path: Str, contents: [u8]) {
         and io.Folder.sync(_, path) returned _)
   }
 
+  claim before io.Folder.read(_, _, max_bytes) { max_bytes <= contents.size }
+
   if not dir.exists(path) {
     dir.make_folders(inbox.folder_of(path), durable: false)
     dir.save_new(path, contents)
