@@ -50,4 +50,5 @@ None.
 - `shelf`, `restore` and `status` report all damage, whatever `--under` picks. `watch` and `merge` report only what they meet as they shelve. A pack that can't be read counts as damaged, and one that was deleted isn't missed.
 - An entry in a damaged pack isn't listed or counted, and the same file is shelved anew if it comes again.
 - `--under` takes a path as `shelf` prints it, so an empty one, `/` and `./oak` match nothing.
-- If `restore` can't take a file off the shelf, or is killed first, the file is in both places. Running it again finishes the job.
+- If `restore` can't take a file off the shelf, or is killed first, the file is in both places. Running it again finishes the job, and removes the hidden part of a file that a kill may leave in DIR.
+- Counts of shelved and restored files are printed like those of rows, as in `4,657 files`. Those in CSV have no commas.
