@@ -18,6 +18,7 @@ None.
 12. A restored file appears whole or not at all. `restore` overwrites nothing, and writes no file outside DIR or inside OUT.
 13. A damaged part of the shelf is never restored from, overwritten or removed, and holds up neither the sound parts nor merging.
 14. The shelf takes at most three slots for each station and day of shelving, and a few besides.
+15. `merge` never adds or replaces a table of a station or a day that `--station` or `--day` didn't pick, even while slots are short.
 
 ## Other rules
 - A reading belongs to the UTC day of its own time, whatever its folder is called.
@@ -32,7 +33,11 @@ None.
 - If OUT shares the inbox's disk, and that has no file slots left before the first start, a few have to be freed by hand. The spare slots can also be lost to a kill, or to a file of many days when no fuller day is due. No bytes are held spare.
 - A file arrives at its kernel change time, so a backlog that's copied in looks late, and its stations wait longer until newer days outweigh it.
 - A station with fewer than three merged days is taken to be 6 hours late. `OUT/lateness.json` can be deleted to learn afresh. If it's damaged, the program doesn't start.
-- A file that spans several days stays until its last day is merged, and the days between its first and its last are published then.
+- Without `--day`, a file that spans several days stays until its last day is merged, and the days between its first and its last are published then.
+- With `--day`, such a file gives up that day's readings, even from between its first day and its last, and counts toward when that day is due and toward its lateness. It's removed only if all its other readings are in listed tables too (rule 2). Otherwise it stays, whole, and that's no error. If a table that's needed to tell is missing or damaged, it stays and the table is reported.
+- A file that's refused, or that Linux can't tell about, has no day, so it's reported whatever `--day` picks.
+- While slots are short, a picked day with 60 waiting files is merged early, as it would be without the options.
+- Empty dated folders are removed whatever `--day` picks, but only within the station that `--station` picks. Replaced tables are cleared, and unlisted ones reported, for all stations and days.
 - A file that keeps growing waits until it pauses, unless other files make its day due. One with no readings is removed with the day on which it arrived.
 - A kill may leave an original renamed to `held-….csv`. It's merged or shelved like any other, but makes no second entry if its bytes are on the shelf under a name in the same folder.
 - Times are kept to the nanosecond, and a leap second counts as the next second.
