@@ -49,8 +49,10 @@ pub data Search {
   failures: List<io.Error> = [],                   // for the parts that couldn't be searched
 }
 
-pub fn each_original(inbox: io.Folder, visit: fn(Str, Stamp)) -> Search {
-  var paths = inbox.list_names(), search = Search {}
+// Given a station, it doesn't look into any other's folder.
+pub fn each_original(inbox: io.Folder, station: Text?, visit: fn(Str, Stamp)) -> Search {
+  var paths = inbox.list_names().filter(name => station is none or station == name)
+  var search = Search {}
   while paths.pop() is some(path) {
     if is_hidden(path) { continue }
     {

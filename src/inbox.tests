@@ -10,7 +10,7 @@ fn inbox_with(paths: [Str]) -> io.Folder {
 
 fn originals(inbox: io.Folder) -> List<Text> {
   var paths = List<Text>()
-  expect each_original(inbox, (path, _) => paths.push(path)).failures.is_empty()
+  expect each_original(inbox, none, (path, _) => paths.push(path)).failures.is_empty()
   paths.sorted()
 }
 
@@ -33,7 +33,7 @@ test "a folder that can't be read doesn't hide the others" {
   inbox = inbox_with(["elm/a.csv", "fig/a.csv", "oak/a.csv"])
   file_details.chmod("in/fig", 0)
   var count = 0
-  expect each_original(inbox, (_, _) => count += 1).failures.map(e => e.reason) == [:denied]
+  expect each_original(inbox, none, (_, _) => count += 1).failures.map(e => e.reason) == [:denied]
   expect count == 2
 }
 

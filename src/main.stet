@@ -68,7 +68,8 @@ data Watching {
 }
 
 data Merging {
-  now: Bool,  // merge every finished file, whether or not its day is due
+  now: Bool,       // merge every finished file, whether or not its day is due
+  station: Text?,  // only this station's
 }
 
 data Selection {
@@ -82,11 +83,11 @@ data Picking {
 
 Tuning is cli.Cli { min_free_slots as "--min-free-slots PERCENT" }
 Watching is cli.Cli
-Merging is cli.Cli
+Merging is cli.Cli { station as "--station NAME" }
 Selection is cli.Cli { station as "--station NAME", day as "--day YYYY-MM-DD" }
 Picking is cli.Cli { under as "--under PATH" }
 
-fn Tuning.options(self) -> merger.Options {
+fn Tuning.options(self, only_station: Text? = none) -> merger.Options {
   merger.Options {
     policy: Policy { settle: @settle, max_wait: @max_wait, shelve_after: @shelve_after },
     max_supplements: @max_supplements,
@@ -94,6 +95,7 @@ fn Tuning.options(self) -> merger.Options {
     min_free_slots: @min_free_slots,
     max_file_mb: @max_file_mb,
     trust_settle: @trust_settle,
+    only_station,
   }
 }
 
@@ -108,7 +110,7 @@ fn run(command: Command) -> u8 {
       0
     }
     :merge(from, out, merging, tuning) => {
-      var work = Merger.open(from.path(), out.path(), tuning.options())
+      var work = Merger.open(from.path(), out.path(), tuning.options(merging.station))
       work.survey()
       if merging.now { work.merge_all() } else { work.merge_due() }
       work.report_maybe_open()

@@ -1469,3 +1469,56 @@ test "whenever DIR is replaced, each file is in the new one or on the shelf" wit
     expect_none_lost()
   })
 }
+
+test "--station merges, reports and shelves that station's files, and no other's" with scenarios {
+  with_machine(() => {
+    for station in ["oak", "oak-2"] {
+      become(2000)
+      send("{station}/theirs.csv", line(5, 1))
+      become(1000)
+      send("{station}/a.csv", line(5, 0) + line(6, 0))
+      send("{station}/bad.csv", "bad\n")
+    }
+
+    result = run_command("merge in out --now --shelve-after 0s --station oak")
+    expect result.exit_code == 1
+      and result.stdout.lines() == [
+        "oak 2027-01-05: whole table, 1 row, 0 flagged",
+        "oak 2027-01-06: whole table, 1 row, 0 flagged",
+        "oak: 1 file shelved",
+      ]
+
+    refusal = "\"in/oak/bad.csv\" is refused: line 1: expected a time, a sensor and a value\n"
+    expect result.stderr == refusal + left_line("oak", "1 file")
+    expect files_in("in").sorted()
+      == ["oak-2/a.csv", "oak-2/bad.csv", "oak-2/theirs.csv", "oak/theirs.csv"]
+  })
+}
+
+test "--station takes a whole name, and one that matches nothing is no error" with scenarios {
+  with_machine(() => {
+    for path in ["oak/2027-01-05/a.csv", ".old/a.csv"] { send(path, line(5, 0)) }
+    link("oak", "in/elm")
+    for name in ["oa", "OAK", "oak/", "oak/2027-01-05", "2027-01-05", "''", ".", ".old", "elm"] {
+      expect run_command("merge in out --now --station {name}") == CommandResult {}
+    }
+
+    expect listed().is_empty() and files_in("in").size == 2
+  })
+}
+
+test "--station leaves another's empty or unreadable folder alone" with scenarios {
+  with_machine(() => {
+    for station in ["oak", "elm", "fig"] { send("{station}/2027-01-05/a.csv", line(5, 0)) }
+    expect merge_now().exit_code == 0
+    for mode in [0, 0o755] {
+      scenarios.main_host().run_function(() => {
+        file_details.chmod("in/fig", mode) catch e { panic("{e}") }
+      })
+
+      expect run_command("merge in out --linger 0s --station oak") == CommandResult {}
+    }
+
+    expect files_in("in", :folder) == ["elm", "elm/2027-01-05", "fig", "fig/2027-01-05", "oak"]
+  })
+}

@@ -25,6 +25,7 @@ pub data Options {
   min_free_slots: slots.Percent,
   max_file_mb: Megabytes,
   trust_settle: Bool = false,  // for the files of which Linux can't say whether they're open
+  only_station: Text? = none,
 }
 
 pub type Merger {
@@ -92,14 +93,14 @@ pub fn Merger.check_folders(edit self) {
   }
 }
 
-// Looks through the whole inbox, and reads the files that are new or have changed. It also
-// removes the dated folders that have stayed empty, since they take up file slots too.
+// Looks through the inbox, or the picked station, and reads the files that are new or have changed.
+// It also removes the dated folders that have stayed empty, since they take up file slots too.
 pub fn Merger.survey(edit self) {
   earlier = replace(edit @backlog, Backlog {})
   @put_off.clear()
   @known_damage.clear()
   var unread = List<Text>()
-  search = inbox.each_original(@from, (path, stamp) => {
+  search = inbox.each_original(@from, @options.only_station, (path, stamp) => {
     if earlier.files.get(path) is some(known) and known.stamp == stamp {
       @backlog.files[path] = known
     } else {
