@@ -31,19 +31,28 @@ pub type Fate =
   | removed
   | changed         // it was written to, replaced or taken away after it was read
   | maybe_open      // Linux could no longer say that it has no writer
-  | has_later_days  // it stays until those are merged
+  | has_other_days  // it stays until those are merged
   | stuck(io.Error)
 
 // There's a fate for each original, in order.
 pub data Outcome { added: List<Entry>, fates: List<Fate> }
 
-// Publishes the originals' readings up to the end of the day `through`.
+pub type Days = through(time.Date) | only(time.Date)
+
+fn Days.has(self, day: time.Date) -> Bool {
+  match self {
+    :through(last) => day <= last
+    :only(picked) => day == picked
+  }
+}
+
+// Publishes the originals' readings of these days.
 pub fn fold(
   from: io.Folder,
   out: io.Folder,
   out_path: Path,
   station: Str,
-  through: time.Date,
+  days: Days,
   originals: [Original],
   max_supplements: Size,
   trust_settle: Bool,
@@ -78,17 +87,17 @@ pub fn fold(
     }
   }
 
-  arrived = originals.flat_map(original => original.readings).filter(one => one.day() <= through)
+  arrived = originals.flat_map(original => original.readings).filter(one => days.has(one.day()))
   added = archive.add(out, station, arrived, max_supplements)
   folders.check_in_place(out, out_path)
 
   var fates = List<Fate>()
   for original in originals {
     fates.push(
-      if original.readings.all(one => one.day() <= through) {
+      if original.readings.all(one => days.has(one.day())) {
         remove(from, original, trust_settle)
       } else {
-        :has_later_days
+        :has_other_days
       }
     )
   }

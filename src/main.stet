@@ -68,8 +68,9 @@ data Watching {
 }
 
 data Merging {
-  now: Bool,       // merge every finished file, whether or not its day is due
-  station: Text?,  // only this station's
+  now: Bool,        // merge every finished file, whether or not its day is due
+  station: Text?,   // only this station's
+  day: time.Date?,  // only this day's readings, with nothing shelved
 }
 
 data Selection {
@@ -83,11 +84,11 @@ data Picking {
 
 Tuning is cli.Cli { min_free_slots as "--min-free-slots PERCENT" }
 Watching is cli.Cli
-Merging is cli.Cli { station as "--station NAME" }
+Merging is cli.Cli { station as "--station NAME", day as "--day YYYY-MM-DD" }
 Selection is cli.Cli { station as "--station NAME", day as "--day YYYY-MM-DD" }
 Picking is cli.Cli { under as "--under PATH" }
 
-fn Tuning.options(self, only_station: Text? = none) -> merger.Options {
+fn Tuning.options(self, only_station: Text? = none, only_day: time.Date? = none) -> merger.Options {
   merger.Options {
     policy: Policy { settle: @settle, max_wait: @max_wait, shelve_after: @shelve_after },
     max_supplements: @max_supplements,
@@ -96,6 +97,7 @@ fn Tuning.options(self, only_station: Text? = none) -> merger.Options {
     max_file_mb: @max_file_mb,
     trust_settle: @trust_settle,
     only_station,
+    only_day,
   }
 }
 
@@ -110,7 +112,7 @@ fn run(command: Command) -> u8 {
       0
     }
     :merge(from, out, merging, tuning) => {
-      var work = Merger.open(from.path(), out.path(), tuning.options(merging.station))
+      var work = Merger.open(from.path(), out.path(), tuning.options(merging.station, merging.day))
       work.survey()
       if merging.now { work.merge_all() } else { work.merge_due() }
       work.report_maybe_open()

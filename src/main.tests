@@ -1522,3 +1522,134 @@ test "--station leaves another's empty or unreadable folder alone" with scenario
     expect files_in("in", :folder) == ["elm", "elm/2027-01-05", "fig", "fig/2027-01-05", "oak"]
   })
 }
+
+test "a merge can be narrowed to a station, a day or both" with scenarios {
+  with_machine(() => {
+    send("oak/2020-01-05/1430.csv", "2020-01-05T14:30:00Z,temp,21.5\n2020-01-05T14:30:00Z,rain,0\n")
+    send("oak/2020-01-06/0100.csv", "2020-01-06T01:00:00+05:30,temp,20.2\n")
+    send("oak/2020-01-06/0900.csv", "2020-01-06T09:00:00Z,temp,19.0\n")
+    send("elm/2020-01-05/0900.csv", "2020-01-05T09:00:00Z,temp,18.1\n")
+    send("elm/2020-01-05/0901.csv", "nonsense\n")
+    send("elm/2020-01-06/0900.csv", "2020-01-06T09:00:00Z,temp,18.4\n")
+    send("fig/2020-01-07/1200.csv", "2020-01-07T12:00:00Z,temp,25.0\n")
+    expect run_command("merge in out --now --station oak --day 2020-01-05")
+      == CommandResult { stdout: "oak 2020-01-05: whole table, 3 rows, 0 flagged\n" }
+    expect run_command("merge in out --station oak --day 2020-01-06") == CommandResult {}
+
+    send("oak/2020-01-05/1431.csv", "2020-01-05T14:31:00Z,temp,21.6\n")
+    expect_refusals(
+      run_command("merge in out --now --day 2020-01-05 --shelve-after 0s"),
+      "elm 2020-01-05: whole table, 1 row, 0 flagged\n"
+        + "oak 2020-01-05: supplement table, 1 row, 0 flagged\n",
+    )
+
+    expect run_command("merge in out --now --station el --shelve-after 0s") == CommandResult {}
+    send("fig/2020-01-07/1201.csv", "2020-01-07T12:01:00Z,temp,25")
+    expect_refusals(
+      run_command("merge in out --station elm --settle 0s --shelve-after 0s"),
+      "elm 2020-01-06: whole table, 1 row, 0 flagged\nelm: 1 file shelved\n",
+    )
+
+    misused = run_command("merge in out --now --day 2020-02-30")
+    expect misused.exit_code == 2 and misused.stdout == "" and misused.stderr.contains("--day")
+    expect_refusals(
+      shelve_now(),
+      "oak 2020-01-06: whole table, 1 row, 0 flagged\n"
+        + "fig 2020-01-07: whole table, 1 row, 0 flagged\nfig: 1 file shelved\n",
+    )
+
+    expect shown("--station oak") == [
+      "oak,2020-01-05T14:30:00Z,rain,0,",
+      "oak,2020-01-05T14:30:00Z,temp,21.5,",
+      "oak,2020-01-05T14:31:00Z,temp,21.6,",
+      "oak,2020-01-05T19:30:00Z,temp,20.2,",
+      "oak,2020-01-06T09:00:00Z,temp,19.0,",
+    ]
+  })
+}
+
+test "watch takes neither --station nor --day" with scenarios {
+  with_machine(() => {
+    (option, value) = each(("--station", "oak"), ("--day", "2027-01-05"))
+    result = run_command("watch in out {option} {value}")
+    expect result.exit_code == 2 and result.stderr.contains(option)
+  })
+}
+
+fn merge_day(day: Int) -> CommandResult { run_command("merge in out --now --day 2027-01-0{day}") }
+
+test "--day takes just that day from a file of several, which stays whole" with scenarios {
+  with_machine(() => {
+    lines = [line(4, 0), line(5, 0), line(6, 0)]
+    send("oak/a.csv", lines.join(""))
+    day = each(4, 5, 6)
+    expect merge_day(day)
+      == CommandResult { stdout: "oak 2027-01-0{day}: whole table, 1 row, 0 flagged\n" }
+    expect merge_day(day) == CommandResult {}
+    expect shown().map(as_sent) == [line(day, 0)] and waiting_lines() == lines
+
+    expect merge_now().stdout.lines().size == 2
+    expect shown().map(as_sent) == lines and files_in("in").is_empty()
+  })
+}
+
+test "with --day, a file with no readings goes with the day on which it arrived" with scenarios {
+  with_machine(() => {
+    send("oak/2027-01-05/a.csv", each("", "time,sensor,value\n"))
+    arrived = wait_past_midnight(1h)
+    for (day, left) in [("2027-01-05", 1), ("{time.date(Clock.now())}", 1), ("{arrived}", 0)] {
+      expect run_command("merge in out --now --day {day}") == CommandResult {}
+      expect files_in("in").size == left
+    }
+  })
+}
+
+test "without --now, a picked day waits until it's due" with scenarios {
+  with_machine(() => {
+    today = time.date(Clock.now())
+    for station in ["elm", "oak"] { send("{station}/a.csv", "{today}T00:00:00Z,temp,20\n") }
+    (options, merged) = each(("--station oak", "oak"), ("--day {today}", "elm oak"))
+    _ = wait_past_midnight(6h + 9m)
+    expect merged_after(0s, options) == "" and merged_after(2m, options) == merged
+  })
+}
+
+test "with --day, files that have no day are still reported, and none is shelved" with scenarios {
+  with_machine(() => {
+    send("oak/theirs.csv", line(6, 0))
+    become(1000)
+    send("oak/bad.csv", line(5, 0) + "bad\n")
+    scenarios.wait(1000h)
+    result = merge_day(5)
+    expect_refusals(result, "")
+    expect result.stderr.ends_with(left_line("oak", "1 file"))
+    expect files_in("in").size == 2 and shelved().is_empty()
+  })
+}
+
+test "lateness is learned only for the picked station and day" with scenarios {
+  with_machine(() => {
+    for station in ["elm", "oak"] {
+      send("{station}/a.csv", line(4, 0) + line(5, 0) + line(6, 0))
+    }
+
+    day = "2027-01-0{each(4, 5, 6)}"
+    expect run_command("merge in out --now --station oak --day {day}").exit_code == 0
+    learned = scenarios.read_file("out/lateness.json") else panic("a day was merged")
+    expect learned.contains(day) and learned.count("2027-") == 1 and not learned.contains("elm")
+  })
+}
+
+test "replaced tables are cleared whatever is picked" with scenarios {
+  with_machine(() => {
+    for value in ["20", "21"] {
+      send("oak/a.csv", line(5, 0, value))
+      expect merge_now().exit_code == 0
+    }
+
+    expect files_in("out/tables").size == 2
+    expect run_command("merge in out --linger 0s --station elm --day 2027-01-06")
+      == CommandResult {}
+    expect files_in("out/tables").size == 1
+  })
+}

@@ -2,6 +2,7 @@
 // one file or one day is reported, and doesn't hold up the others.
 import io
 import system
+import time
 import ./archive
 import ./backlog { Backlog, Batch, Known, State }
 import ./folders
@@ -26,6 +27,11 @@ pub data Options {
   max_file_mb: Megabytes,
   trust_settle: Bool = false,  // for the files of which Linux can't say whether they're open
   only_station: Text? = none,
+  only_day: time.Date? = none,
+}
+
+fn Options.picks(self, station: Str, day: time.Date) -> Bool {
+  (@only_station is none or @only_station == station) and (@only_day is none or @only_day == day)
 }
 
 pub type Merger {
@@ -140,6 +146,10 @@ fn Merger.take_in(edit self, path: Str) {
   original = @read(path) else return
   if @is_maybe_open(path) {
     @backlog.set_aside(path, original.stamp)
+  } else if @options.only_day is some(day) and not original.readings.is_empty() {
+    // It waits for the picked day alone, even if that's between its first and its last.
+    picked = original.readings.filter(reading => reading.day() == day)
+    if not picked.is_empty() { @backlog.wait_for(path, original.stamp, picked) }
   } else {
     @backlog.wait_for(path, original.stamp, original.readings)
   }
@@ -301,6 +311,7 @@ fn Merger.merge(edit self, batch: Batch) {
   // Nothing is removed on trust unless --trust-settle was given.
   claim before folding.fold(trust_settle: is_trusted) { is_trusted == (old @options).trust_settle }
 
+  if not @options.picks(batch.station, batch.day) { return }
   var originals = List<Original>()
   for path in batch.paths {
     _ = @backlog.files.swap_remove(path)
@@ -313,8 +324,9 @@ fn Merger.merge(edit self, batch: Batch) {
   }
 
   if originals.is_empty() { return }
+  days = if @options.only_day is some(day) { folding.Days.only(day) } else { :through(batch.day) }
   outcome = folding.fold(
-    @from, @out, @out_path, batch.station, batch.day, originals, @options.max_supplements,
+    @from, @out, @out_path, batch.station, days, originals, @options.max_supplements,
     @options.trust_settle,
   )
   now = Clock.now()
@@ -327,7 +339,8 @@ fn Merger.merge(edit self, batch: Batch) {
       :removed => {}
       :changed => Log.line("{@from.name_of(original.path)} changed after it was read, so it stays")
       :maybe_open => @backlog.set_aside(original.path, original.stamp)
-      :has_later_days => {
+      :has_other_days if days is :only(_) => {}
+      :has_other_days => {
         later = original.readings.filter(reading => reading.day() > batch.day)
         @backlog.wait_for(original.path, original.stamp, later)
       }
@@ -353,6 +366,7 @@ const wait_for_restore = 2s
 // Returns how many files left the inbox, for each station that had any.
 fn Merger.shelve_due(edit self, is_short: Bool) -> Map<Text, Int> {
   var counts = Map<Text, Int>()
+  if @options.only_day is not none { return counts }  // A refused file has no day.
   refused = @backlog.malformed().filter(file => not @put_off.has(file.path))
   for station, own in refused.group_by(file => copy inbox.station_of(file.path)) {
     due = @options.policy.due_for_shelf(own, is_short, Clock.now())

@@ -15,7 +15,7 @@ fn send_today(station: Str, count: Int) {
   }
 }
 
-fn surveyed() -> Merger {
+fn surveyed(only_station: Text? = none, only_day: time.Date? = none) -> Merger {
   policy = Policy { settle: 10m, max_wait: 72h }
   var work = Merger.open("in", "out", Options {
     policy,
@@ -23,6 +23,8 @@ fn surveyed() -> Merger {
     linger: 24h,
     min_free_slots: 5,
     max_file_mb: 1,
+    only_station,
+    only_day,
   })
 
   work.survey()
@@ -259,4 +261,24 @@ test "a refused file that changes unseen, after it came due, isn't shelved" {
   io.open_to_write("in/oak/a.csv").write_at(19, each("Z", "!"))
   work.merge_all()
   expect io.list_names("in/oak") == ["a.csv"] and shelf.read(work.out).places.is_empty()
+}
+
+test "a shortage of slots hastens the picked day, in one table, and takes nothing else" {
+  for station in ["oak", "fig"] {
+    send_today(station, 60)
+    send_refused("{station}/bad", 60)
+    for number in 0..60 { send_days("{station}/old/{number}.csv", [5]) }
+  }
+
+  today = time.date(Clock.now())
+  Fs.files["in/oak/span.csv"] = "{machine.line(6, 0)}{today}T01:00:00Z,temp,20\n".into_bytes()
+  _ = tasks.sleep(10m)
+  var work = surveyed("oak", today)
+  space = DiskSpace { total: 1, free: 1, available: 1, files: 1000, files_free: 0 }
+  FileInfo.disk_space.answer_next(:ok(space))
+  if each(true, false) { work.merge_all() } else { work.merge_due() }
+  expect archive.read_list(work.out).entries is [only] and only.is_for("oak", today)
+  expect io.list_names("in/oak") == ["bad", "old", "span.csv"]
+    and io.list_names("in/fig").size == 62
+  expect shelf.read(work.out).places.is_empty()
 }
