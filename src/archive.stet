@@ -106,6 +106,37 @@ pub fn read_together(out: io.Folder, entries: [Entry]) -> Table {
   Table.of(found)
 }
 
+// Returns those of the readings that the station's listed tables have. A day whose tables can't be
+// read is a problem, and none of its readings are found.
+pub fn find_listed(
+  out: io.Folder,
+  station: Str,
+  wanted: [Reading],
+  edit problems: List<LogLine>,
+) -> Set<Reading> {
+  claim if succeeds {
+    last read_list returned list and every stored: Stored {
+      if agrees_with(stored) {
+        every reading in result { coverage.covers(stored, list, station, reading) }
+      }
+    }
+  }
+
+  list = read_list(out)
+  var found = Set<Reading>()
+  for day, readings in wanted.group_by(reading => reading.day()) {
+    table = read_together(out, list.of_day(station, day)) catch e {
+      problems.push("{e}")
+      continue
+    }
+
+    published = Set.of(table.readings)
+    found.extend(readings.filter(reading => published.has(reading)))
+  }
+
+  found
+}
+
 // When this returns, each of the readings is durably in a listed table. Adding a reading again
 // changes nothing, which is all the recovery that a kill needs. Returns the new entries.
 pub fn add(out: io.Folder, station: Str, arrived: [Reading], max_supplements: Size) -> List<Entry> {

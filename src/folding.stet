@@ -35,7 +35,7 @@ pub type Fate =
   | stuck(io.Error)
 
 // There's a fate for each original, in order.
-pub data Outcome { added: List<Entry>, fates: List<Fate> }
+pub data Outcome { added: List<Entry>, fates: List<Fate>, problems: List<LogLine> }
 
 pub type Days = through(time.Date) | only(time.Date)
 
@@ -60,17 +60,21 @@ pub fn fold(
   proved require every original in originals { inbox.station_of(original.path) == station }
 
   // A file is only offered for removal once all the readings in it have been published, as its own
-  // station's.
+  // station's. With a picked day, the other days' may be found in the list, once that's been saved.
   claim before inbox.remove_if_unchanged(_, path, merged, _) {
     any archive.add(_, whose, published, _) returned _ {
       any original in originals {
         original.path == path
           and whose == inbox.station_of(path)
           and original.contents == merged
-          and every reading in original.readings { published.has(reading) }
+          and every reading in original.readings {
+            published.has(reading) or (days is :only(_) and was_found_listed(whose, reading))
+          }
       }
     }
   }
+
+  claim before archive.find_listed(_, _, _, _) { archive.add returned _ }
 
   // And once it's been seen, after that, that they went where readers look.
   claim before inbox.remove_if_unchanged(_, _, _, _) { folders.check_in_place returned _ }
@@ -89,12 +93,20 @@ pub fn fold(
 
   arrived = originals.flat_map(original => original.readings).filter(one => days.has(one.day()))
   added = archive.add(out, station, arrived, max_supplements)
+
+  // Earlier runs may have published a file's other days, and then this is the last that it needs.
+  var listed = Set<Reading>(), problems = List<LogLine>()
+  if days is :only(day) {
+    others = originals.flat_map(original => original.readings.filter(one => one.day() != day))
+    listed = archive.find_listed(out, station, others, edit problems)
+  }
+
   folders.check_in_place(out, out_path)
 
   var fates = List<Fate>()
   for original in originals {
     fates.push(
-      if original.readings.all(one => days.has(one.day())) {
+      if original.readings.all(one => days.has(one.day()) or listed.has(one)) {
         remove(from, original, trust_settle)
       } else {
         :has_other_days
@@ -102,7 +114,11 @@ pub fn fold(
     )
   }
 
-  Outcome { added, fates }
+  Outcome { added, fates, problems }
+}
+
+spec fn was_found_listed(station: Str, reading: Reading) -> Bool {
+  any archive.find_listed(_, whose, _, _) returned found { whose == station and found.has(reading) }
 }
 
 fn remove(from: io.Folder, original: Original, trust_settle: Bool) -> Fate {

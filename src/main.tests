@@ -4,6 +4,7 @@ import sim
 import system
 import tasks
 import server/scenarios { CommandResult, run_command, start_command }
+import ./listing
 import ./machine { become, files_in, line, listed, send, shelved, shown, waiting_lines }
 
 fn with_machine(scene: fn()) { scenarios.run(main, autostart: false, scene) }
@@ -1651,5 +1652,75 @@ test "replaced tables are cleared whatever is picked" with scenarios {
     expect run_command("merge in out --linger 0s --station elm --day 2027-01-06")
       == CommandResult {}
     expect files_in("out/tables").size == 1
+  })
+}
+
+test "a file of several days goes once each has been picked, in any order" with scenarios {
+  with_machine(() => {
+    lines = [line(4, 0), line(5, 0), line(6, 0)]
+    send("oak/a.csv", lines.join(""))
+    for day in each([4, 5, 6], [6, 5, 4], [4, 6, 5]) {
+      expect waiting_lines() == lines
+      expect merge_day(day)
+        == CommandResult { stdout: "oak 2027-01-0{day}: whole table, 1 row, 0 flagged\n" }
+    }
+
+    expect shown().map(as_sent) == lines and files_in("in").is_empty()
+  })
+}
+
+test "with --day, a file stays unless its own station has each of its other readings"
+    with scenarios {
+  with_machine(() => {
+    send("oak/a.csv", line(6, 0))
+    send("elm/a.csv", line(6, 1))
+    expect merge_now().exit_code == 0
+    send("oak/repeat.csv", line(5, 0) + line(6, 0))
+    send("oak/rival.csv", line(5, 1) + line(6, 0, "21"))
+    send("oak/partly-new.csv", line(5, 2) + line(6, 0) + line(6, 1))
+    expect merge_day(5).exit_code == 0 and shown("--day 2027-01-05").size == 3
+    expect files_in("in").sorted() == ["oak/partly-new.csv", "oak/rival.csv"]
+  })
+}
+
+test "another day's damaged table keeps the files that need it, and not the picked day's rows"
+    with scenarios {
+  with_machine(() => {
+    send("oak/a.csv", line(4, 0) + line(6, 0))
+    expect merge_now().exit_code == 0
+    table = "out/{machine.entries()[0].path}"
+    if each(true, false) { scenarios.write_file(table, "") } else { scenarios.remove_file(table) }
+    send("oak/a.csv", line(4, 0) + line(5, 0))
+    send("oak/b.csv", line(5, 1) + line(6, 0))
+    result = merge_day(5)
+    expect result.exit_code == 1 and result.stderr.contains(table)
+    expect result.stdout == "oak 2027-01-05: whole table, 2 rows, 0 flagged\n"
+    expect files_in("in") == ["oak/a.csv"]
+  })
+}
+
+fn tables_besides_oak_5() -> List<listing.Entry> {
+  machine.entries().filter(entry => entry.station != "oak" or entry.day.day != 5)
+}
+
+test "whatever fails in a picked day's merge, no reading is lost and no other table changes"
+    with scenarios {
+  set_time_limit(300s)
+  with_machine(() => {
+    send("oak/a.csv", line(5, 0) + line(6, 0))
+    expect merge_now().exit_code == 0
+    send("oak/b.csv", line(5, 0, "21") + line(6, 0))
+    send("oak/c.csv", line(4, 0) + line(5, 1) + line(6, 1))
+    send("elm/a.csv", line(5, 2))
+    others = tables_besides_oak_5()
+    command = "merge in out --now --linger 0s --station oak --day 2027-01-05"
+    _ = simulate(() => run_command(command))
+    expect tables_besides_oak_5() == others
+
+    expect run_command(command).exit_code == 0
+    expect waiting_lines().sorted() == [line(4, 0), line(5, 1), line(5, 2), line(6, 1)]
+    scenarios.power_loss()
+    expect tables_besides_oak_5() == others
+    expect shown().map(as_sent) == [line(5, 0), line(5, 0, "21"), line(5, 1), line(6, 0)]
   })
 }

@@ -329,6 +329,7 @@ fn Merger.merge(edit self, batch: Batch) {
     @from, @out, @out_path, batch.station, days, originals, @options.max_supplements,
     @options.trust_settle,
   )
+  for problem in outcome.problems { @report(problem) }
   now = Clock.now()
   for at, original in originals {
     if not original.readings.is_empty() {
