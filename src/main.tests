@@ -166,7 +166,7 @@ test "show puts a day's supplements in order, and can pick a station or a day" w
 
 type Few = Int where 0 <= it <= 2
 data Sent { station: Few, day: Few, minute: Few, value: Few }
-type Step = upload(name: Few, rows: Rows) | merge
+type Step = upload(name: Few, rows: Rows) | merge | pick(station: Few?, day: Few?)
 type Rows = List<Sent> where it.size <= 4
 type Steps = List<Step> where it.size <= 12
 
@@ -181,19 +181,38 @@ fn model(accepted: [Sent]) -> List<Text> {
   rows.sorted()
 }
 
+// The files with no readings arrive on a day that's never picked.
+fn pick_in_model(
+  edit waiting: Map<Text, List<Sent>>,
+  edit accepted: List<Sent>,
+  station: Few?,
+  day: Few?,
+) {
+  var sources = List<Text>()
+  for path, rows in waiting {
+    if station is some(number) and not path.starts_with("s{number}/") { continue }
+    picked = rows.filter(one => day is none or day == one.day)
+    accepted.extend(picked)
+    if day is none or not picked.is_empty() { sources.push(path) }
+  }
+
+  waiting.retain((path, rows) => not (sources.has(path) and rows.all(one => accepted.has(one))))
+}
+
 test "the published rows match a simple model" (steps: Steps) with scenarios {
   set_time_limit(120s)
   with_machine(() => {
     send("s0/empty.csv", "")
-    var accepted = List<Sent>(), waiting = Map<Few, List<Sent>>()
+    var accepted = List<Sent>(), waiting = Map<Text, List<Sent>>()
+    waiting["s0/empty.csv"] = []
     for step in steps + [Step.merge] {
       match step {
         :upload(name, rows) => {
-          waiting[name] = rows
           for station in 0..=2 {
             own = rows.filter(one => one.station == station)
             text = own.map(one => line(one.day + 1, one.minute, "{one.value}")).join("")
             send("s{station}/{name}.csv", text)
+            waiting["s{station}/{name}.csv"] = own
           }
         }
         :merge => {
@@ -201,6 +220,13 @@ test "the published rows match a simple model" (steps: Steps) with scenarios {
           for _, rows in waiting { accepted.extend(rows) }
           waiting.clear()
           expect shown() == model(accepted) and files_in("in").is_empty()
+        }
+        :pick(station, day) => {
+          only = (station.map(number => " --station s{number}") else "")
+            + (day.map(number => " --day 2027-01-0{number + 1}") else "")
+          expect run_command("merge in out --now --max-supplements 1{only}").exit_code == 0
+          pick_in_model(edit waiting, edit accepted, station, day)
+          expect shown() == model(accepted) and files_in("in").sorted() == waiting.keys().sorted()
         }
       }
     }

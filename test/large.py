@@ -35,6 +35,14 @@ with open("out/list.csv", newline="") as listing:
 expected = sorted(one + ["conflict" if one[:2] == rival[:2] else ""] for one in sent + [rival])
 assert published == expected, "the published rows aren't those that were sent"
 
+# One day is picked from the middle of a long file. It stays, until its other days are all listed.
+for extra, left in [([], []), ([row("note", "new", days=1099)], ["a.csv"])]:
+    with open("in/oak/a.csv", "w", newline="") as file:
+        csv.writer(file).writerows(sent + extra + [row("late", "1", days=500, hours=len(extra))])
+    result = subprocess.run(MERGE + ["--day", "2021-05-15"], check=True, capture_output=True)
+    assert result.stdout == b"oak 2021-05-15: supplement table, 1 row, 0 flagged\n", result
+    assert os.listdir("in/oak") == left, "the wrong files are left"
+
 # A stray file that's larger than memory stops nothing. It's sparse, so it takes no room.
 for stray, refusals in [("in/oak/stray.csv", 1), ("out/tables/oak/2020/2020-01-01.tar", 0)]:
     with open(stray, "w") as file:
