@@ -151,6 +151,12 @@ pub fn add(out: io.Folder, station: Str, arrived: [Reading], max_supplements: Si
     }
   }
 
+  // No table is saved, and no line of the list changes, for another station or another day.
+  claim before save_table(_, whose, day, _, _) { whose == station and has_day(arrived, day) }
+  claim before publish(_, now) {
+    last read_list returned earlier and differs_only_for(earlier, now, station, arrived)
+  }
+
   // No list is published unless all its new tables were saved.
   claim before publish(_, _) { save_table never failed }
   claim before save_table(_, _, _, _, _) { publish never called }
@@ -169,6 +175,7 @@ pub fn add(out: io.Folder, station: Str, arrived: [Reading], max_supplements: Si
   by_day = arrived.group_by(reading => reading.day())
   for day, readings in by_day {
     invariant save_table never failed
+    invariant differs_only_for(was, list, station, arrived)
     invariant every had in was.entries { list.entries.has(had) or replaced.has(had) }
     invariant every stored: Stored {
       if agrees_with(stored) and coverage.is_exact(stored, was) {
@@ -197,6 +204,17 @@ pub fn add(out: io.Folder, station: Str, arrived: [Reading], max_supplements: Si
   added.sorted_by(entry => entry.day)
 }
 
+spec fn has_day(arrived: [Reading], day: time.Date) -> Bool {
+  any reading in arrived { reading.day() == day }
+}
+
+spec fn differs_only_for(was: Listing, now: Listing, station: Str, arrived: [Reading]) -> Bool {
+  every entry: Entry {
+    now.entries.has(entry) == was.entries.has(entry)
+      or (entry.station == station and has_day(arrived, entry.day))
+  }
+}
+
 // Saves the table that one day's readings call for, if any, and puts it in the list.
 fn add_day(
   out: io.Folder,
@@ -223,6 +241,10 @@ fn add_day(
       list.entries.has(had)
         or (result is some(new) and new.kind == :whole and had.is_for(station, day))
     }
+  }
+
+  claim every entry: Entry {
+    list.entries.has(entry) == (old list).entries.has(entry) or entry.is_for(station, day)
   }
 
   listed = list.of_day(station, day)

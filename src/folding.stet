@@ -91,6 +91,18 @@ pub fn fold(
     }
   }
 
+  // With a picked day, all of its readings are published, and no others.
+  claim before archive.add(_, whose, published, _) {
+    whose == station
+      and if days is :only(day) {
+        (every reading in published { reading.day() == day }) and every original in originals {
+          every reading in original.readings {
+            if reading.day() == day { published.has(reading) }
+          }
+        }
+      }
+  }
+
   arrived = originals.flat_map(original => original.readings).filter(one => days.has(one.day()))
   added = archive.add(out, station, arrived, max_supplements)
 

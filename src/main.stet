@@ -5,6 +5,7 @@ import time
 import ./archive
 import ./folding
 import ./inbox
+import ./lateness
 import ./merger { Megabytes, Merger }
 import ./packs
 import ./reports
@@ -101,7 +102,26 @@ fn Tuning.options(self, only_station: Text? = none, only_day: time.Date? = none)
   }
 }
 
+spec fn is_picked(command: Command, station: Str, day: time.Date) -> Bool {
+  if command is :merge(_, _, merging, _) {
+    (if merging.station is some(name) { station == name })
+      and if merging.day is some(date) { day == date }
+  }
+}
+
 fn run(command: Command) -> u8 {
+  // Nothing is published, and no lateness is learned, for a station or a day that wasn't picked.
+  claim before archive.add(_, station, published, _) {
+    every reading in published { is_picked(command, station, reading.day()) }
+  }
+
+  claim before lateness.History.learn(_, station, day, _, _) { is_picked(command, station, day) }
+
+  // With --day, nothing is shelved.
+  claim if command is :merge(_, _, merging, _) and merging.day is not none {
+    shelving.shelve never called
+  }
+
   match command {
     :watch(from, out, watching, tuning) => {
       var work = Merger.open(from.path(), out.path(), tuning.options())
