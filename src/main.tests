@@ -1750,3 +1750,34 @@ test "whatever fails in a picked day's merge, no reading is lost and no other ta
     expect shown().map(as_sent) == [line(5, 0), line(5, 0, "21"), line(5, 1), line(6, 0)]
   })
 }
+
+// Every folder on the machine, and every file with its bytes.
+fn everything() -> (List<Text>, List<(Text, List<u8>?)>) {
+  (files_in(".", :folder), files_in(".").map(path => (path, scenarios.read_file_bytes(path))))
+}
+
+// The command says this, prints nothing else, changes nothing and exits with 1.
+fn expect_stopped(command: Str, complaint: Str) {
+  before = everything()
+  process = start_command(command)
+  expect process.wait_for_exit(1m) == 1
+  expect process.stdout() == "" and process.stderr().contains(complaint)
+  expect everything() == before
+}
+
+test "an INBOX that's a level too high is refused, and a folder of mended files isn't"
+    with scenarios {
+  with_machine(() => {
+    scenarios.write_file("data/in/oak/2020-01-05/1430.csv", "2020-01-05T14:30:00Z,temp,21.5\n")
+    expect run_command("merge data/in out --now")
+      == CommandResult { stdout: "oak 2020-01-05: whole table, 1 row, 0 flagged\n" }
+
+    scenarios.write_file("data/in/oak/2020-01-05/1431.csv", "2020-01-05T14:31:00Z,temp,21.6\n")
+    scenarios.write_file("data/in/elm/2020-01-05/1431.csv", "2020-01-05T14:31:00Z,temp,18.2\n")
+    expect_stopped("merge data out --now", "data/in")
+
+    scenarios.write_file("mending/oak/2020-01-05/1432.csv", "2020-01-05T14:32:00Z,temp,21.7\n")
+    expect run_command("merge mending out --now")
+      == CommandResult { stdout: "oak 2020-01-05: supplement table, 1 row, 0 flagged\n" }
+  })
+}
