@@ -1781,3 +1781,51 @@ test "an INBOX that's a level too high is refused, and a folder of mended files 
       == CommandResult { stdout: "oak 2020-01-05: supplement table, 1 row, 0 flagged\n" }
   })
 }
+
+// Some hold others, and one only begins like another.
+const inbox_choices: List<Text> = ["data", "data/in", "data/in/oak", "data/in2", "mending"]
+type InboxChoice = Int where 0 <= it <= 4
+type Spelling = plain | dotted | roundabout | absolute | linked
+data Visit { inbox: InboxChoice, spelling: Spelling, is_watch: Bool }
+type Visits = List<Visit> where it.size <= 5
+
+fn Visit.spelled(self) -> Text {
+  folder = inbox_choices[@inbox]
+  match @spelling {
+    :plain => folder
+    :dotted => "./{folder}//"
+    :roundabout => "mending/../{folder}/."
+    :absolute => "/here/{folder}"
+    :linked => "link{@inbox}"
+  }
+}
+
+test "whichever inboxes are given, no file can be taken for two stations'" (visits: Visits)
+    with scenarios {
+  set_time_limit(120s)
+  with_machine(() => {
+    for at, folder in inbox_choices {
+      scenarios.write_file("{folder}/.keep", "")
+      link(system.any_path(folder), "./link{at}")
+    }
+
+    var used = List<Text>()
+    for minute, visit in visits {
+      folder = inbox_choices[visit.inbox]
+      file = "{folder}/fig/{minute}.csv"
+      scenarios.write_file(file, line(5, minute))
+      command = "{if visit.is_watch { "watch" } else { "merge" }} {visit.spelled()} out --settle 0s"
+      rival =
+        used.first_where(other => other.starts_with("{folder}/") or folder.starts_with("{other}/"))
+      if rival is some(other) {
+        expect_stopped(command, "/here/{other}")
+      } else {
+        process = start_command(command)
+        scenarios.wait(2s)
+        scenarios.main_host().kill()
+        expect process.stderr() == "" and scenarios.read_file(file) is none
+        used.push(folder)
+      }
+    }
+  })
+}
