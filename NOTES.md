@@ -19,6 +19,7 @@ None.
 13. A damaged part of the shelf is never restored from, overwritten or removed, and holds up neither the sound parts nor merging.
 14. The shelf takes at most three slots for each station and day of shelving, and a few besides.
 15. `merge` never adds or replaces a table of a station or a day that `--station` or `--day` didn't pick, even while slots are short.
+16. No run uses an INBOX that holds, or lies inside, one that its archive remembers.
 
 ## Other rules
 - A reading belongs to the UTC day of its own time, whatever its folder is called.
@@ -48,6 +49,7 @@ None.
 - If OUT is moved or replaced, `watch` and `merge` remove no more originals and exit with 1. `watch` exits for INBOX too. Stop the watcher before you copy OUT, since the copy lacks what's merged after it was made.
 - `watch` ends if the pipe that its standard output goes to is closed.
 - Only one `watch` or `merge` at a time may use an inbox or an output folder, and neither folder may be inside the other.
+- An INBOX is remembered by any run that gets as far as looking through it, even if it's empty, and still counts after it has been removed. No file leaves it until it's remembered. If `OUT/inboxes.json` is damaged, `watch` and `merge` don't start.
 - `--shelve-after` counts from a file's kernel change time, so a restored file waits afresh. A time that's further than that in the future counts as old, as it does for merging.
 - The 60 files that a shortage of slots calls for are counted among those that could be shelved and are older than `--settle`.
 - A file that changes just after it's shelved stays in the inbox, and its earlier bytes stay on the shelf.

@@ -5,6 +5,7 @@ import time
 import ./archive
 import ./folding
 import ./inbox
+import ./inboxes
 import ./lateness
 import ./merger { Megabytes, Merger }
 import ./packs
@@ -33,6 +34,7 @@ claim never uses files except [
   archive.add,
   archive.save_history,
   inbox.remove_if_unchanged,
+  inboxes.remember,
   packs.save,
   restoring.put,
   shelf.take_off,

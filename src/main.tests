@@ -60,11 +60,11 @@ test "whichever call to the disk fails, merge exits with 1 if it complains or le
   set_time_limit(300s)
   with_machine(() => {
     send("oak/a.csv", line(5, 0))
-    calls = each(0..=300)
+    calls = each(0..=330)
     scenarios.main_host().edit_disk(disk => disk.failing_calls = [calls])
     result = merge_now()
     scenarios.main_host().edit_disk(disk => {
-      if calls == 300 { expect not disk.failing_calls.is_empty() }  // So no call was left out.
+      if calls == 330 { expect not disk.failing_calls.is_empty() }  // So no call was left out.
       disk.failing_calls = []
     })
 
@@ -469,9 +469,9 @@ test "whenever Linux stops telling about a file, it's reported if it stays" with
   set_time_limit(300s)
   with_machine(() => {
     send("oak/a.csv", line(5, 0))
-    operation = each(1..=150)
+    operation = each(1..=180)
     (result, paused) = sim.pause_at_file_operation(operation, 1m, merge_now, _ => become(1000))
-    if operation == 150 { expect paused is none }  // So no operation was left out.
+    if operation == 180 { expect paused is none }  // So no operation was left out.
 
     if files_in("in").is_empty() {
       expect result.exit_code == 0 and result.stderr == "" and shown().size == 1
@@ -649,10 +649,10 @@ test "whenever a tower changes a file, what it wrote is published" with scenario
   set_time_limit(300s)
   with_machine(() => {
     send("oak/a.csv", line(5, 0))
-    (how, operation) = (each(Meddling.all), each(1..=150))
+    (how, operation) = (each(Meddling.all), each(1..=180))
     (first, meddled) =
       sim.pause_at_file_operation(operation, 1m, merge_now, _ => meddle(how, line(5, 1)))
-    if operation == 150 { expect meddled is none }  // So no operation was left out.
+    if operation == 180 { expect meddled is none }  // So no operation was left out.
 
     expect first.exit_code == 0 and merge_now().exit_code == 0 and files_in("in").is_empty()
     published = shown().map(as_sent)
@@ -1827,5 +1827,36 @@ test "whichever inboxes are given, no file can be taken for two stations'" (visi
         used.push(folder)
       }
     }
+  })
+}
+
+test "an inbox is remembered while it's empty, watched or moved, until it's forgotten"
+    with scenarios {
+  with_machine(() => {
+    scenarios.write_file("data/in/.keep", "")
+    _ = start_command("watch data/in out")
+    scenarios.wait(1m)
+    expect_stopped("merge data out", "data/in")
+    scenarios.main_host().kill()
+
+    scenarios.main_host().run_function(() => io.rename("data", "big") catch e { panic("{e}") })
+    link("big", "data")
+    expect_stopped("merge big out", "data/in")
+
+    scenarios.write_file("out/inboxes.json", "\{\"inboxes\":[")
+    expect_stopped("merge big/in out", "damaged")
+    scenarios.remove_file("out/inboxes.json")
+    expect run_command("merge big out") == CommandResult {}
+  })
+}
+
+test "an inbox is remembered whatever its name" with scenarios {
+  with_machine(() => {
+    name = each("two\nlines", "\"", system.decode_file_name(['c', 'a', 'f', 0xe9]))
+    send("{name}/oak/a.csv", line(5, 0))
+    link(system.any_path("in/{name}"), "odd")
+    expect run_command("merge odd out --now").exit_code == 0
+    expect_stopped("merge in out", "remembers")
+    expect_stopped("merge odd/oak out", "remembers")
   })
 }

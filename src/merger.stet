@@ -8,6 +8,7 @@ import ./backlog { Backlog, Batch, Known, State }
 import ./folders
 import ./folding { Original }
 import ./inbox { Stamp }
+import ./inboxes
 import ./lateness { History }
 import ./listing
 import ./readings
@@ -36,6 +37,7 @@ fn Options.picks(self, station: Str, day: time.Date) -> Bool {
 
 pub type Merger {
   pub readonly inbox_path: Path,
+  real_inbox_path: Text,
   out_path: Path,
   from: io.Folder,
   out: io.Folder,
@@ -61,6 +63,13 @@ pub CannotStart is Shown {
 }
 
 pub fn Merger.open(inbox_path: Path, out_path: Path, options: Options) -> Merger {
+  real_inbox_path = io.real_path(inbox_path)
+
+  // This comes first, so that it's what is said even if a watcher has OUT.
+  if io.exists(out_path) {
+    _ = inboxes.check(io.Folder.open_to_read(out_path), real_inbox_path)
+  }
+
   if io.is_within(inbox_path, out_path) or io.is_within(out_path, inbox_path) {
     fail CannotStart.overlapping
   }
@@ -70,16 +79,22 @@ pub fn Merger.open(inbox_path: Path, out_path: Path, options: Options) -> Merger
   out = io.Folder.open_or_create(out_path)
   out_lock = lock(out)
   archive.prepare(out)
+  history = archive.read_history(out)
   slots.reserve(out)
-  Merger {
+  var work = Merger {
     inbox_path,
+    real_inbox_path,
     out_path,
     from,
     out,
     locks: [inbox_lock, out_lock],
     options,
-    history: archive.read_history(out),
+    history,
   }
+
+  // A full disk doesn't stop the start, since each merge and each shelving tries this again.
+  inboxes.remember(work.out, work.real_inbox_path) catch io.Error(e) { work.report("{e}") }
+  work
 }
 
 // The kernel releases the lock however this process ends, so it's never left stale.
@@ -311,6 +326,9 @@ fn Merger.merge(edit self, batch: Batch) {
   // Nothing is removed on trust unless --trust-settle was given.
   claim before folding.fold(trust_settle: is_trusted) { is_trusted == (old @options).trust_settle }
 
+  // Nor is anything published until OUT has accepted this inbox.
+  claim before folding.fold(originals: _) { inboxes.remember returned _ }
+
   if not @options.picks(batch.station, batch.day) { return }
   var originals = List<Original>()
   for path in batch.paths {
@@ -324,6 +342,7 @@ fn Merger.merge(edit self, batch: Batch) {
   }
 
   if originals.is_empty() { return }
+  inboxes.remember(@out, @real_inbox_path)
   days = if @options.only_day is some(day) { folding.Days.only(day) } else { :through(batch.day) }
   outcome = folding.fold(
     @from, @out, @out_path, batch.station, days, originals, @options.max_supplements,
@@ -440,6 +459,9 @@ fn Merger.shelve(edit self, station: Str, batch: [Refusal], edit damage: List<Lo
     is_trusted == (old @options).trust_settle
   }
 
+  claim before shelving.shelve(files: _) { inboxes.remember returned _ }
+
+  inboxes.remember(@out, @real_inbox_path)
   turn = try shelf.take_turn(@out, wait_for_restore)
   var files = List<Refused>(), stamps = List<Stamp>()
   for due in batch {
