@@ -1,0 +1,88 @@
+import clock { FakeRandom }
+import system { Disks, FakeDisk }
+import tasks
+import unix { FakeWatch, Watch }
+import ./archive
+import ./merger { Merger }
+import ./schedule { Policy }
+import ./small_disk { Slots, SmallDisk }
+import ./watcher
+
+with Fs, Disk, Disks, FileInfo, FileControl = FakeDisk.new(),
+  Watch = FakeWatch.new(),
+  Random = FakeRandom.new()
+
+fn open(linger: Duration = 24h) -> Merger {
+  policy = Policy { settle: 10m, max_wait: 72h }
+  options = merger.Options { policy, max_supplements: 4, linger, min_free_slots: 5, max_file_mb: 1 }
+  Merger.open("in", "out", options)
+}
+
+// Does what `merge --now` does, and returns whether that met no problem.
+fn merge_now(linger: Duration = 24h) -> Bool {
+  var work = open(linger)
+  work.survey()
+  work.merge_all()
+  work.sweep()
+  not work.has_met_problem
+}
+
+fn start_archive() {
+  io.make_folders("in")
+  expect merge_now()
+}
+
+fn send(station: Str, count: Int, day: Int = 1, value: Int = 0) {
+  for minute in 0..count {
+    time = "{(minute / 60).zero_pad(2)}:{(minute % 60).zero_pad(2)}"
+    row = "2020-01-{day.zero_pad(2)}T{time}:00Z,temp,{value}\n"
+    Fs.files["in/{station}/{day}-{minute}.csv"] = row.into_bytes()
+  }
+}
+
+fn waiting(station: Str) -> Int { io.list_names("in/{station}").size }
+
+fn rows_of(station: Str) -> Int {
+  out = io.Folder.open_to_read("out")
+  entries = archive.read_list(out).entries.filter(entry => entry.station == station)
+  entries.sum(entry => archive.read_table(out, entry).readings.size)
+}
+
+test "on a full disk, two full days are merged while a tower keeps retrying" {
+  start_archive()
+  for station in ["oak", "elm"] { send(station, 100) }
+  is_watch = each(false, true)
+  with Slots = small_disk.full(tower_period: 50), FileInfo, Disk, Fs = SmallDisk {} {
+    if is_watch {
+      var work = open()
+      _ = tasks.race(
+        () => watcher.run(edit work, 1m, 10m) catch e { panic("{e}") },
+        () => _ = tasks.sleep(1m),
+      )
+    } else {
+      _ = merge_now()
+    }
+  }
+
+  for station in ["oak", "elm"] { expect waiting(station) == 0 and rows_of(station) == 100 }
+}
+
+test "on a full disk, replaced tables are cleared" {
+  for value in 0..30 {
+    send("oak", 1, value: value)
+    expect merge_now()
+  }
+
+  expect io.list_names("out/tables/oak/2020").size == 30
+  with Slots = small_disk.full(), FileInfo, Disk, Fs = SmallDisk {} { expect merge_now(linger: 0s) }
+  expect io.list_names("out/tables/oak/2020").size == 1 and rows_of("oak") == 30
+}
+
+test "on a full disk, ten new stations' small days don't keep a full day from merging" {
+  start_archive()
+  for number in 0..10 { send("s{number}", 1) }
+  with Slots = small_disk.full(), FileInfo, Disk, Fs = SmallDisk {} { expect not merge_now() }
+  send("oak", 100)
+  with Slots = small_disk.full(), FileInfo, Disk, Fs = SmallDisk {} { _ = merge_now() }
+  expect waiting("oak") == 0 and rows_of("oak") == 100
+}
