@@ -86,3 +86,40 @@ test "on a full disk, ten new stations' small days don't keep a full day from me
   with Slots = small_disk.full(), FileInfo, Disk, Fs = SmallDisk {} { _ = merge_now() }
   expect waiting("oak") == 0 and rows_of("oak") == 100
 }
+
+type Station = Int where 0 <= it <= 9
+type Day = Int where 1 <= it <= 20
+type Files = Int where 1 <= it <= 12
+type Load = days(Station, Day, Files) | outage(Station, Day) | refused(Station) | merge
+type Loads = List<Load> where it.size <= 16
+type Period = Int where 20 <= it <= 100
+
+// The towers take every slot that a run leaves free.
+fn merge_on_full_disk(tower_period: Int?, linger: Duration = 24h) -> Bool {
+  with Slots = small_disk.full(tower_period), FileInfo, Disk, Fs = SmallDisk {} {
+    merge_now(linger)
+  }
+}
+
+test "whatever a full disk has been through, a full day merges" (loads: Loads, period: Period?) {
+  set_time_limit(120s)
+  start_archive()
+  for at, load in loads + [Load.merge] {
+    match load {
+      :days(station, day, files) => send("s{station}", files, day, at)
+      :outage(station, days) => {
+        rows = List.filled_by(days, day => "2020-01-{(day + 1).zero_pad(2)}T23:00:00Z,temp,1\n")
+        Fs.files["in/s{station}/outage.csv"] = rows.join("").into_bytes()
+      }
+      :refused(station) => {
+        Fs.files["in/s{station}/bad.csv"] = copy "bad {at}\n".bytes
+        _ = tasks.sleep(72h)
+      }
+      :merge => _ = merge_on_full_disk(period)
+    }
+  }
+
+  send("oak", 60)
+  _ = merge_on_full_disk(period)
+  expect waiting("oak") == 0 and rows_of("oak") == 60
+}
