@@ -61,6 +61,16 @@ pub fn publish(out: io.Folder, list: Listing) {
   out.save(list_name, list.encode())
 }
 
+// Makes the list that's there durable, both its bytes and its name.
+pub fn sync_list(out: io.Folder) {
+  claim if succeeds {
+    io.Folder.sync(_, list_name) returned _ and io.Folder.sync(_, "") returned _
+  }
+
+  out.sync(list_name)
+  out.sync()
+}
+
 pub fn read_table(out: io.Folder, entry: Entry) -> Table {
   claim if succeeds {
     any io.Folder.read_text(_, path, _) returned text {

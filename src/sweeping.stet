@@ -22,20 +22,18 @@ pub NotCovered is Shown {
 pub fn sweep(out: io.Folder, linger: Duration, now: Moment) -> List<LogLine> {
   // Nothing is removed until a list that doesn't name it is durable, and the list isn't changed.
   claim before io.Folder.remove(_, removed, _) {
-    any archive.publish(_, durable) returned _ {
-      every entry in durable.entries { entry.path != removed }
-    }
+    last archive.read_list returned durable
+      and archive.sync_list returned _
+      and every entry in durable.entries { entry.path != removed }
   }
 
-  claim before archive.publish(_, again) {
-    last archive.read_list returned current and again == current
-  }
+  claim before archive.read_list(_) { archive.sync_list never called }
 
   claim before remove_if_covered(_, judged_by, _, _, _) {
-    any archive.publish(_, durable) returned _ { judged_by == durable }
+    last archive.read_list returned durable and judged_by == durable
   }
 
-  claim never uses files except [files.read, archive.publish, io.Folder.remove]
+  claim never uses files except [files.read, io.Folder.sync, io.Folder.remove]
 
   if not out.exists(listing.tables_folder) { return [] }
   list = archive.read_list(out)
@@ -48,8 +46,9 @@ pub fn sweep(out: io.Folder, linger: Duration, now: Moment) -> List<LogLine> {
 
   if unlisted.is_empty() { return [] }
 
-  // The list that was read may not be durable yet, if the last merge was cut off.
-  archive.publish(out, list)
+  // The list that was read may not be durable yet, if the last merge was cut off. Saving it again
+  // would take a free slot.
+  archive.sync_list(out)
   var problems = List<LogLine>()
   for file in unlisted {
     [station, _, name] = file.name.split('/').list() else continue
