@@ -12,6 +12,7 @@ import ./lateness { History }
 import ./listing { Entry, Kind, Listing }
 import ./merging
 import ./readings { Reading }
+import ./slots
 import ./tables { Table }
 
 const list_name = "list.csv"
@@ -25,16 +26,16 @@ pub Damaged is Shown {
 
 // Starts the list in a new archive. One that has tables but has lost its list isn't new.
 pub fn prepare(out: io.Folder) {
-  claim before publish(_, _) {
+  claim before publish(_, _, _) {
     io.Folder.exists(_, list_name) returned false
       and io.Folder.exists(_, listing.tables_folder) returned false
   }
 
-  claim before publish(_, list) { list.entries.is_empty() }
+  claim before publish(_, list, _) { list.entries.is_empty() }
   claim never uses files except [files.read, publish]
 
   if not out.exists(list_name) and not out.exists(listing.tables_folder) {
-    publish(out, Listing.empty())
+    publish(out, Listing.empty(), may_borrow: false)
   }
 
   _ = read_list(out)
@@ -51,14 +52,14 @@ pub fn read_list(out: io.Folder) -> Listing {
   Listing.decode(text) catch e { fail Damaged { path: out.name_of(list_name), why: "{e}" } }
 }
 
-pub fn publish(out: io.Folder, list: Listing) {
+fn publish(out: io.Folder, list: Listing, may_borrow: Bool) {
   claim if succeeds {
-    any io.Folder.save(_, path, bytes, _, durable) returned _ {
-      path == list_name and bytes == list.encode().bytes and durable
+    any slots.save(_, path, bytes, _) returned _ {
+      path == list_name and bytes == list.encode().bytes
     }
   }
 
-  out.save(list_name, list.encode())
+  slots.save(out, list_name, list.encode(), may_borrow)
 }
 
 // Makes the list that's there durable, both its bytes and its name.
@@ -87,7 +88,7 @@ pub fn read_table(out: io.Folder, entry: Entry) -> Table {
 // see the disk, so the claims here are about whichever `stored` agrees with it.
 pub spec fn agrees_with(stored: Stored) -> Bool {
   (every read_table(_, entry) returned table { stored.get(entry.path) == table })
-    and every save_table(_, _, _, _, table) returned entry { stored.get(entry.path) == table }
+    and every save_table(_, _, _, _, table, _) returned entry { stored.get(entry.path) == table }
 }
 
 pub fn read_together(out: io.Folder, entries: [Entry]) -> Table {
@@ -149,11 +150,17 @@ pub fn find_listed(
 
 // When this returns, each of the readings is durably in a listed table. Adding a reading again
 // changes nothing, which is all the recovery that a kill needs. Returns the new entries.
-pub fn add(out: io.Folder, station: Str, arrived: [Reading], max_supplements: Size) -> List<Entry> {
+pub fn add(
+  out: io.Folder,
+  station: Str,
+  arrived: [Reading],
+  max_supplements: Size,
+  may_borrow: Bool = false,
+) -> List<Entry> {
   claim if succeeds { publish returned _ }
 
   // The new list covers the old one's readings and the new ones, each exactly once, and no others.
-  claim before publish(_, now) {
+  claim before publish(_, now, _) {
     last read_list returned earlier and every stored: Stored {
       if agrees_with(stored) and coverage.is_exact(stored, earlier) {
         coverage.is_exact(stored, now) and coverage.gains(stored, earlier, now, station, arrived)
@@ -162,17 +169,17 @@ pub fn add(out: io.Folder, station: Str, arrived: [Reading], max_supplements: Si
   }
 
   // No table is saved, and no line of the list changes, for another station or another day.
-  claim before save_table(_, whose, day, _, _) { whose == station and has_day(arrived, day) }
-  claim before publish(_, now) {
+  claim before save_table(_, whose, day, _, _, _) { whose == station and has_day(arrived, day) }
+  claim before publish(_, now, _) {
     last read_list returned earlier and differs_only_for(earlier, now, station, arrived)
   }
 
   // No list is published unless all its new tables were saved.
-  claim before publish(_, _) { save_table never failed }
-  claim before save_table(_, _, _, _, _) { publish never called }
+  claim before publish(_, _, _) { save_table never failed }
+  claim before save_table(_, _, _, _, _, _) { publish never called }
 
   // A table that leaves the list has first been marked, so that the sweep lets it linger.
-  claim before publish(_, now) {
+  claim before publish(_, now, _) {
     last read_list returned earlier and any mark_replaced(_, marked) returned _ {
       every entry in earlier.entries { now.entries.has(entry) or marked.has(entry) }
     }
@@ -198,7 +205,8 @@ pub fn add(out: io.Folder, station: Str, arrived: [Reading], max_supplements: Si
     }
 
     listed = list.of_day(station, day)
-    entry = add_day(out, edit list, station, day, readings, max_supplements) else continue
+    entry =
+      add_day(out, edit list, station, day, readings, max_supplements, may_borrow) else continue
     if entry.kind is :whole { replaced.extend(listed) }
     added.push(entry)
   }
@@ -207,11 +215,18 @@ pub fn add(out: io.Folder, station: Str, arrived: [Reading], max_supplements: Si
 
   // This is needed even if nothing was added. An earlier run may have been cut off after its list
   // became visible, but before it was durable.
-  publish(out, list)
+  publish(out, list, may_borrow)
 
   // Readers got the old list until now, however long that took. The first mark is for a kill here.
   mark_replaced(out, replaced)
   added.sorted_by(entry => entry.day)
+}
+
+// The most that `add` takes for these days: a table for each, the tables' folders and a list.
+pub fn slots_needed(out: io.Folder, station: Str, days: Set<time.Date>) -> slots.Count {
+  folders = Set.of(days.map(day => listing.folder_of(station, day))).keys()
+  missing = Set.of(folders.flat_map(folder => slots.missing_folders(out, folder)))
+  slots.Count { files: days.size + 1, folders: missing.size }
 }
 
 spec fn has_day(arrived: [Reading], day: time.Date) -> Bool {
@@ -233,6 +248,7 @@ fn add_day(
   day: time.Date,
   arrived: [Reading],
   max_supplements: Size,
+  may_borrow: Bool,
 ) -> Entry? {
   proved require every reading in arrived { reading.day() == day }
   claim if succeeds { save_table never failed }
@@ -261,8 +277,8 @@ fn add_day(
   has_room = listed.count(entry => entry.kind is :supplement) < max_supplements
   entry = match merging.plan(read_together(out, listed), arrived, has_room) {
     :nothing_new => return none
-    :supplement(late) => save_table(out, station, day, :supplement, late)
-    :whole_day(table) => save_table(out, station, day, :whole, table)
+    :supplement(late) => save_table(out, station, day, :supplement, late, may_borrow)
+    :whole_day(table) => save_table(out, station, day, :whole, table, may_borrow)
   }
 
   list.add(entry)
@@ -282,21 +298,27 @@ fn add_day(
   entry
 }
 
-fn save_table(out: io.Folder, station: Str, day: time.Date, kind: Kind, table: Table) -> Entry {
+fn save_table(
+  out: io.Folder,
+  station: Str,
+  day: time.Date,
+  kind: Kind,
+  table: Table,
+  may_borrow: Bool,
+) -> Entry {
   claim if succeeds {
     result.station == station and result.day == day and result.kind == kind
   }
 
   claim if succeeds {
-    any io.Folder.save(_, path, bytes, _, durable) returned _ {
-      path == result.path and bytes == table.encode().bytes and durable
+    any slots.save(_, path, bytes, _) returned _ {
+      path == result.path and bytes == table.encode().bytes
     }
   }
 
   entry = Entry.describing(station, day, kind, table)
-  (folder, _) = entry.path.cut_last('/')
-  out.make_folders(folder)
-  out.save(entry.path, table.encode())
+  slots.make_folders(out, listing.folder_of(station, day), may_borrow)
+  slots.save(out, entry.path, table.encode(), may_borrow)
   entry
 }
 
@@ -328,6 +350,6 @@ pub fn read_history(out: io.Folder) -> History {
   }
 }
 
-pub fn save_history(out: io.Folder, history: History) {
-  out.save(history_name, "{json.encode(history)}\n")
+pub fn save_history(out: io.Folder, history: History, may_borrow: Bool) {
+  slots.save(out, history_name, "{json.encode(history)}\n", may_borrow)
 }

@@ -6,6 +6,7 @@ import ./folders
 import ./inbox { Stamp }
 import ./listing { Entry }
 import ./readings { Reading }
+import ./slots
 
 pub type Original {
   pub readonly path: Text,
@@ -56,13 +57,14 @@ pub fn fold(
   originals: [Original],
   max_supplements: Size,
   trust_settle: Bool,
+  spares: slots.Count,
 ) -> Outcome {
   proved require every original in originals { inbox.station_of(original.path) == station }
 
   // A file is only offered for removal once all the readings in it have been published, as its own
   // station's. With a picked day, the other days' may be found in the list, once that's been saved.
   claim before inbox.remove_if_unchanged(_, path, merged, _) {
-    any archive.add(_, whose, published, _) returned _ {
+    any archive.add(_, whose, published, _, _) returned _ {
       any original in originals {
         original.path == path
           and whose == inbox.station_of(path)
@@ -83,7 +85,7 @@ pub fn fold(
   claim before inbox.remove_if_unchanged(_, _, _, is_trusted) { is_trusted == trust_settle }
 
   // Nothing is published for a station unless one of its own files had it.
-  claim before archive.add(_, whose, published, _) {
+  claim before archive.add(_, whose, published, _, _) {
     every reading in published {
       any original in originals {
         whose == inbox.station_of(original.path) and original.readings.has(reading)
@@ -92,7 +94,7 @@ pub fn fold(
   }
 
   // With a picked day, all of its readings are published, and no others.
-  claim before archive.add(_, whose, published, _) {
+  claim before archive.add(_, whose, published, _, _) {
     whose == station
       and if days is :only(day) {
         (every reading in published { reading.day() == day }) and every original in originals {
@@ -103,8 +105,9 @@ pub fn fold(
       }
   }
 
+  may_borrow = is_worth_spares(out, station, days, originals, spares)
   arrived = originals.flat_map(original => original.readings).filter(one => days.has(one.day()))
-  added = archive.add(out, station, arrived, max_supplements)
+  added = archive.add(out, station, arrived, max_supplements, may_borrow)
 
   // Earlier runs may have published a file's other days, and then this is the last that it needs.
   var listed = Set<Reading>(), problems = List<LogLine>()
@@ -115,7 +118,7 @@ pub fn fold(
 
   folders.check_in_place(out, out_path)
 
-  var fates = List<Fate>()
+  var fates = List<Fate>(), is_restocking = true
   for original in originals {
     fates.push(
       if original.readings.all(one => days.has(one.day()) or listed.has(one)) {
@@ -124,9 +127,28 @@ pub fn fold(
         :has_other_days
       }
     )
+    if is_restocking { is_restocking = slots.restock(out, edit problems) }
   }
 
   Outcome { added, fates, problems }
+}
+
+fn is_worth_spares(
+  out: io.Folder,
+  station: Str,
+  days: Days,
+  originals: [Original],
+  spares: slots.Count,
+) -> Bool {
+  var published = Set<time.Date>(), staying = Set<Text>()
+  for original in originals {
+    for reading in original.readings {
+      day = reading.day()
+      if days.has(day) { published.add(day) } else { staying.add(original.path) }
+    }
+  }
+
+  spares.may_lend(archive.slots_needed(out, station, published), originals.size - staying.size)
 }
 
 spec fn was_found_listed(station: Str, reading: Reading) -> Bool {

@@ -4,6 +4,7 @@ import io
 import json { Json }
 import system
 import ./archive { Damaged }
+import ./slots
 
 const file_name = "inboxes.json"
 
@@ -38,7 +39,7 @@ pub fn remember(out: io.Folder, inbox: Str) {
   var known = check(out, inbox)
   if known.has(inbox) { return }
   known.push(inbox)
-  out.save(file_name, "{json.encode(Remembered { inboxes: known })}\n")
+  slots.save(out, file_name, "{json.encode(Remembered { inboxes: known })}\n", may_borrow: true)
 }
 
 fn read(out: io.Folder) -> List<Text> {

@@ -29,6 +29,10 @@ pub fn can_name(path: Str) -> Bool { system.raw_name_bytes(path) == path.bytes }
 
 pub fn checksum(contents: [u8]) -> Text { codec.hex(sha256.sha256(contents)) }
 
+pub fn folder_of(station: Str, day: time.Date) -> Text {
+  "{tables_folder}/{station}/{day.year.zero_pad(4)}"
+}
+
 // A table is named after its contents, so a path from an older list never leads to other rows.
 pub fn Entry.describing(station: Str, day: time.Date, kind: Kind, table: Table) -> Entry {
   claim result.station == station and result.day == day and result.kind == kind
@@ -40,7 +44,7 @@ pub fn Entry.describing(station: Str, day: time.Date, kind: Kind, table: Table) 
     kind,
     rows: table.readings.size,
     conflicts: table.rows().count(row => row.is_conflict),
-    path: "{tables_folder}/{station}/{day.year.zero_pad(4)}/{day}.{sha256.first_bytes(16)}.csv",
+    path: "{folder_of(station, day)}/{day}.{sha256.first_bytes(16)}.csv",
     sha256,
   }
 }

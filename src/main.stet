@@ -37,10 +37,10 @@ claim never uses files except [
   inboxes.remember,
   packs.save,
   restoring.put,
+  shelf.prepare,
   shelf.take_off,
   shelf.take_turn,
   slots.reserve,
-  slots.release,
   sweeping.sweep,
 ]
 
@@ -113,7 +113,7 @@ spec fn is_picked(command: Command, station: Str, day: time.Date) -> Bool {
 
 fn run(command: Command) -> u8 {
   // Nothing is published, and no lateness is learned, for a station or a day that wasn't picked.
-  claim before archive.add(_, station, published, _) {
+  claim before archive.add(_, station, published, _, _) {
     every reading in published { is_picked(command, station, reading.day()) }
   }
 

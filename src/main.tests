@@ -60,11 +60,11 @@ test "whichever call to the disk fails, merge exits with 1 if it complains or le
   set_time_limit(300s)
   with_machine(() => {
     send("oak/a.csv", line(5, 0))
-    calls = each(0..=330)
+    calls = each(0..=360)
     scenarios.main_host().edit_disk(disk => disk.failing_calls = [calls])
     result = merge_now()
     scenarios.main_host().edit_disk(disk => {
-      if calls == 330 { expect not disk.failing_calls.is_empty() }  // So no call was left out.
+      if calls == 360 { expect not disk.failing_calls.is_empty() }  // So no call was left out.
       disk.failing_calls = []
     })
 
@@ -469,9 +469,9 @@ test "whenever Linux stops telling about a file, it's reported if it stays" with
   set_time_limit(300s)
   with_machine(() => {
     send("oak/a.csv", line(5, 0))
-    operation = each(1..=180)
+    operation = each(1..=210)
     (result, paused) = sim.pause_at_file_operation(operation, 1m, merge_now, _ => become(1000))
-    if operation == 180 { expect paused is none }  // So no operation was left out.
+    if operation == 210 { expect paused is none }  // So no operation was left out.
 
     if files_in("in").is_empty() {
       expect result.exit_code == 0 and result.stderr == "" and shown().size == 1
@@ -649,10 +649,10 @@ test "whenever a tower changes a file, what it wrote is published" with scenario
   set_time_limit(300s)
   with_machine(() => {
     send("oak/a.csv", line(5, 0))
-    (how, operation) = (each(Meddling.all), each(1..=180))
+    (how, operation) = (each(Meddling.all), each(1..=210))
     (first, meddled) =
       sim.pause_at_file_operation(operation, 1m, merge_now, _ => meddle(how, line(5, 1)))
-    if operation == 180 { expect meddled is none }  // So no operation was left out.
+    if operation == 210 { expect meddled is none }  // So no operation was left out.
 
     expect first.exit_code == 0 and merge_now().exit_code == 0 and files_in("in").is_empty()
     published = shown().map(as_sent)

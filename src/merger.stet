@@ -80,7 +80,7 @@ pub fn Merger.open(inbox_path: Path, out_path: Path, options: Options) -> Merger
   out_lock = lock(out)
   archive.prepare(out)
   history = archive.read_history(out)
-  slots.reserve(out)
+  _ = slots.reserve(out)
   var work = Merger {
     inbox_path,
     real_inbox_path,
@@ -292,27 +292,29 @@ fn Merger.merge_each(edit self, take batches: List<Batch>, is_short: Bool) {
     for piece in batch.parts() { _ = @try_merge(piece) }
   }
 
-  slots.reserve(@out) catch e { @report("{e}") }
+  spares = @reserve()
   if @history != earlier {
-    archive.save_history(@out, @history) catch e { @report("{e}") }
+    may_borrow = spares.may_lend(slots.Count { files: 1 }, frees: 0)
+    archive.save_history(@out, @history, may_borrow) catch e { @report("{e}") }
+    _ = @reserve()
+  }
+}
+
+fn Merger.reserve(edit self) -> slots.Count {
+  slots.reserve(@out) catch e {
+    @report("{e}")
+    slots.Count {}
   }
 }
 
 fn Merger.try_merge(edit self, batch: Batch) -> Bool {
-  @merge_with_spares(batch) catch e {
+  @merge(batch) catch e {
     if e is folders.Gone(gone) { fail gone }
     @report("can't merge {batch.station} {batch.day}: {e}")
     return false
   }
 
   true
-}
-
-fn Merger.merge_with_spares(edit self, batch: Batch) {
-  @merge(batch) catch io.Error { reason: :full, .. } {
-    slots.release(@out)
-    @merge(batch)
-  }
 }
 
 // The batch's files leave the backlog, so that any which can't be merged or removed wait for the
@@ -344,9 +346,10 @@ fn Merger.merge(edit self, batch: Batch) {
   if originals.is_empty() { return }
   inboxes.remember(@out, @real_inbox_path)
   days = if @options.only_day is some(day) { folding.Days.only(day) } else { :through(batch.day) }
+  spares = @reserve()
   outcome = folding.fold(
     @from, @out, @out_path, batch.station, days, originals, @options.max_supplements,
-    @options.trust_settle,
+    @options.trust_settle, spares,
   )
   for problem in outcome.problems { @report(problem) }
   now = Clock.now()
@@ -402,13 +405,12 @@ fn Merger.shelve_due(edit self, is_short: Bool) -> Map<Text, Int> {
 // Returns how many files left the inbox, or none if a restore is using the shelf.
 fn Merger.try_shelve(edit self, station: Str, batch: [Refusal]) -> Int? {
   var damage = List<LogLine>()
-  removed = @shelve_with_spares(station, batch, edit damage) catch e {
+  removed = @shelve(station, batch, edit damage) catch e {
     if e is folders.Gone(gone) { fail gone }
     @report("can't shelve the refused files of {station}: {e}")
     0
   }
 
-  slots.reserve(@out) catch e { @report("{e}") }
   for problem in damage {
     if @known_damage.add("{problem}") { @report(problem) }
   }
@@ -419,18 +421,6 @@ fn Merger.try_shelve(edit self, station: Str, batch: [Refusal]) -> Int? {
   }
 
   removed
-}
-
-fn Merger.shelve_with_spares(
-  edit self,
-  station: Str,
-  batch: [Refusal],
-  edit damage: List<LogLine>,
-) -> Int? {
-  @shelve(station, batch, edit damage) catch io.Error { reason: :full, .. } {
-    slots.release(@out)
-    @shelve(station, batch, edit damage)
-  }
 }
 
 fn Merger.shelve(edit self, station: Str, batch: [Refusal], edit damage: List<LogLine>) -> Int? {
@@ -462,6 +452,8 @@ fn Merger.shelve(edit self, station: Str, batch: [Refusal], edit damage: List<Lo
   claim before shelving.shelve(files: _) { inboxes.remember returned _ }
 
   inboxes.remember(@out, @real_inbox_path)
+  may_borrow = @reserve().may_lend(shelf.slots_needed(@out), batch.size)
+  shelf.prepare(@out, may_borrow)
   turn = try shelf.take_turn(@out, wait_for_restore)
   var files = List<Refused>(), stamps = List<Stamp>()
   for due in batch {
@@ -488,6 +480,7 @@ fn Merger.shelve(edit self, station: Str, batch: [Refusal], edit damage: List<Lo
     station,
     files,
     @options.trust_settle,
+    may_borrow,
     edit damage,
   )
   for at, file in files {
@@ -506,6 +499,7 @@ fn Merger.shelve(edit self, station: Str, batch: [Refusal], edit damage: List<Lo
 pub fn Merger.sweep(edit self) {
   problems = sweeping.sweep(@out, @options.linger, Clock.now()) catch e { return @report("{e}") }
   for problem in problems { @report(problem) }
+  _ = @reserve()
 }
 
 // Reports the files that were set aside, in one line for each station that hasn't had one within

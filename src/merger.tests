@@ -5,6 +5,7 @@ import tasks
 import time
 import unix { DiskSpace, FileInfo }
 import ./machine
+import ./small_disk { Slots, SmallDisk }
 
 with Fs, Disk, FileInfo, FileControl = FakeDisk.new(), Random = FakeRandom.new()
 
@@ -103,34 +104,25 @@ test "a survey takes a file that hasn't changed, once Linux can tell about it" {
   }
 }
 
-// The fake disk only counts bytes, so here those stand in for slots.
 test "a full disk is merged in the room that the spare files held" {
   send_today("oak", 3)
   var work = surveyed()
   spares = io.list_names("out/.spare")
-  for name in spares { io.save("out/.spare/{name}", " ".repeat(1000)) }
-  Fs.free_bytes = 0
-  work.merge_all()
+  with Slots = small_disk.full(), FileInfo, Disk, Fs = SmallDisk {} { work.merge_all() }
   expect not work.has_met_problem and io.list_names("in/oak").is_empty()
   expect io.list_names("out/.spare") == spares
 }
 
-// A row is so long that each table, and each day of a file, takes about one stand-in slot.
-const slot = 10_000
-
 fn send_days(path: Str, days: [Int]) {
-  rows = days.map(day => machine.line(day, 0, "9".repeat(slot)))
-  Fs.files["in/{path}"] = rows.join("").into_bytes()
+  Fs.files["in/{path}"] = days.map(day => machine.line(day, 0)).join("").into_bytes()
 }
 
 fn merge_with_no_free_slots(is_now: Bool) {
   var work = surveyed()
-  for name in io.list_names("out/.spare") { io.save("out/.spare/{name}", " ".repeat(slot)) }
   _ = tasks.sleep(1h)
-  Fs.free_bytes = 0
-  space = DiskSpace { total: 1, free: 1, available: 1, files: 1000, files_free: 0 }
-  FileInfo.disk_space.answer_next(:ok(space))
-  if is_now { work.merge_all() } else { work.merge_due() }
+  with Slots = small_disk.full(), FileInfo, Disk, Fs = SmallDisk {} {
+    if is_now { work.merge_all() } else { work.merge_due() }
+  }
 }
 
 test "a file of more days than there are spare slots doesn't use them up" {

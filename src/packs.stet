@@ -9,6 +9,7 @@ import io
 import sha256 { Sha256 }
 import ./archive { Damaged }
 import ./listing
+import ./slots
 
 // One line of the index. Of a station's entries, one with a lower `order` was shelved earlier.
 pub data Entry { path: Text, bytes: Size, sha256: Text, order: Size, reason: Text }
@@ -82,16 +83,24 @@ fn checksum_of(file: io.File, at: Size, size: Size) -> Text {
 
 // Durably saves a pack of the kept entries and the new ones, with one file in memory at a time. A
 // new one is left out if the folder `from` no longer has its bytes at its path.
-pub fn save(out: io.Folder, pack: Str, kept: [Place], new: [Entry], from: io.Folder) {
+pub fn save(
+  out: io.Folder,
+  pack: Str,
+  kept: [Place],
+  new: [Entry],
+  from: io.Folder,
+  may_borrow: Bool = false,
+) {
   claim if succeeds {
-    any io.Folder.save_with(_, path, _, durable, _) returned _ { path == pack and durable }
+    (any io.Folder.save_with(_, path, _, durable, _) returned _ { path == pack and durable })
+      or slots.was_put_in_place(pack)
   }
 
   claim before io.Folder.read(_, _, max_bytes) {
     any entry in new { max_bytes == entry.bytes }
   }
 
-  out.save_with(pack, add => {
+  slots.save_with(out, pack, may_borrow, add => {
     var entries = kept.map(place => place.entry)
     for place in kept { add(read(out, place)) }
     for entry in new {

@@ -6,6 +6,7 @@ import io
 import time
 import ./inbox
 import ./packs { Entry, Place }
+import ./slots
 
 const folder = "shelf"
 
@@ -17,6 +18,13 @@ pub fn is_large(bytes: Int) -> Bool { bytes > 16_000 }
 fn prefix_of(station: Str) -> Text { "{folder}/{station.first_bytes(100)}." }
 
 pub fn exists(out: io.Folder) -> Bool { out.exists(folder) }
+
+// A shelving saves one pack.
+pub fn slots_needed(out: io.Folder) -> slots.Count {
+  slots.Count { files: 1, folders: slots.missing_folders(out, folder).size }
+}
+
+pub fn prepare(out: io.Folder, may_borrow: Bool) { slots.make_folders(out, folder, may_borrow) }
 
 fn pack_paths(out: io.Folder) -> List<Text> {
   names = out.list_names(folder) catch io.Error { reason: :missing, .. } { return [] }
@@ -114,12 +122,13 @@ pub fn add(
   station: Str,
   files: [Refused],
   edit problems: List<LogLine>,
+  may_borrow: Bool = false,
 ) -> List<Place?> {
   claim if succeeds {
     last io.Folder.sync(_, synced) returned _ and synced == folder
   }
 
-  claim before packs.save(_, _, _, _, _) { io.Folder.sync never called }
+  claim before packs.save(_, _, _, _, _, _) { io.Folder.sync never called }
 
   wanted = Set.of(files.map(file => file.key()))
   var found = Map<Key, Place>(), order: Size = 0
@@ -140,7 +149,7 @@ pub fn add(
   })
 
   if not new.is_empty() {
-    pack = add_to_todays_pack(out, from, station, new, edit problems)
+    pack = add_to_todays_pack(out, from, station, new, edit problems, may_borrow)
     note(edit found, wanted, packs.read_index(out, pack))
   }
 
@@ -164,9 +173,10 @@ fn add_to_todays_pack(
   station: Str,
   new: [Entry],
   edit problems: List<LogLine>,
+  may_borrow: Bool,
 ) -> Text {
   // Only a pack that was found to be sound is replaced, and it keeps all that it had.
-  claim before packs.save(_, saved, staying, _, _) {
+  claim before packs.save(_, saved, staying, _, _, _) {
     (last io.Folder.exists(_, asked) returned false and asked == saved)
       or (last packs.read_checked(_, checked) returned had and checked == saved and had == staying)
   }
@@ -184,7 +194,7 @@ fn add_to_todays_pack(
       }
     }
 
-    packs.save(out, pack, kept, new, from)
+    packs.save(out, pack, kept, new, from, may_borrow)
     return pack
   }
 }
@@ -192,7 +202,7 @@ fn add_to_todays_pack(
 // A pack that can't be changed is a problem, and keeps all its entries.
 pub fn take_off(out: io.Folder, _turn: Turn, restored: [Place], edit problems: List<LogLine>) {
   // Only a pack that was found to be sound is changed, and it loses just what was restored.
-  claim before packs.save(_, saved, staying, _, _) {
+  claim before packs.save(_, saved, staying, _, _, _) {
     last packs.read_checked(_, checked) returned had
       and checked == saved
       and every place in had { staying.has(place) or restored.has(place) }

@@ -6,6 +6,7 @@ import ./listing
 import ./packs { Place }
 import ./readings
 import ./shelf { Refused, Turn }
+import ./slots
 
 // Returns none if the file has been mended. Its bytes aren't kept, since a backlog of refused files
 // may be larger than memory.
@@ -42,6 +43,7 @@ pub fn shelve(
   station: Str,
   files: [Refused],
   trust_settle: Bool,
+  may_borrow: Bool,
   edit problems: List<LogLine>,
 ) -> List<Fate> {
   // A file is only offered for removal as the very bytes that have just been read from the shelf.
@@ -55,15 +57,17 @@ pub fn shelve(
 
   claim before inbox.remove_if_unchanged(_, _, _, is_trusted) { is_trusted == trust_settle }
 
-  places = shelf.add(out, turn, from, station, files, edit problems)
+  places = shelf.add(out, turn, from, station, files, edit problems, may_borrow)
   folders.check_in_place(out, out_path)
 
-  var fates = List<Fate>()
+  var fates = List<Fate>(), is_restocking = true
   for at, file in files {
     fates.push(match places[at] {
       some(place) => remove(from, out, file.path, place, trust_settle)
       none => :changed
     })
+
+    if is_restocking { is_restocking = slots.restock(out, edit problems) }
   }
 
   fates

@@ -1,4 +1,5 @@
 import clock { FakeRandom }
+import file_details
 import system { Disks, FakeDisk }
 import tasks
 import unix { FakeWatch, Watch }
@@ -122,4 +123,104 @@ test "whatever a full disk has been through, a full day merges" (loads: Loads, p
   send("oak", 60)
   _ = merge_on_full_disk(period)
   expect waiting("oak") == 0 and rows_of("oak") == 60
+}
+
+test "a tower that takes each slot the moment it's free gets no spare" {
+  start_archive()
+  for station in ["oak", "elm"] { send(station, 60) }
+  for number in 0..60 { Fs.files["in/fig/{number}.csv"] = copy "bad\n".bytes }
+  _ = tasks.sleep(1h)
+  _ = merge_on_full_disk(1)
+  for station in ["oak", "elm", "fig"] { expect waiting(station) == 0 }
+  expect rows_of("oak") == 60 and rows_of("elm") == 60
+}
+
+// An older dayfold held no folders, and remembered no inbox.
+fn make_archive_old() {
+  io.remove_tree("out/.spare-folders")
+  io.remove("out/inboxes.json")
+}
+
+test "an older archive on a full disk merges beside a tower, and gets its spares back" {
+  start_archive()
+  make_archive_old()
+  for station in ["oak", "elm"] { send(station, 60) }
+  expect merge_on_full_disk(each(10..40))
+  for station in ["oak", "elm"] { expect waiting(station) == 0 and rows_of(station) == 60 }
+  expect io.list_names("out/.spare-folders").size == 8 and io.exists("out/inboxes.json")
+
+  // The last to be borrowed is for lateness.json, and the tower may get the old one's slot.
+  expect io.list_names("out/.spare").size is 15 | 16
+}
+
+test "with no spares at all, replaced tables are cleared, and then a day merges" {
+  for value in 0..30 {
+    send("oak", 1, value: value)
+    expect merge_now()
+  }
+
+  make_archive_old()
+  io.remove_tree("out/.spare")
+  send("elm", 60)
+  expect not merge_on_full_disk(none, linger: 0s) and waiting("elm") == 60
+  expect merge_on_full_disk(none) and waiting("elm") == 0
+}
+
+test "a list that's saved in a spare keeps its mode, and no other file's bytes change" {
+  start_archive()
+  file_details.chmod("out/list.csv", 0o640)
+  file_details.make_hard_link("out/.spare/0", "backup")
+  io.open_to_write("out/.spare/1").add("x".repeat(10_000))
+  reader = io.open("out/list.csv")
+  earlier = reader.read_all()
+  send("oak", 60)
+  expect merge_on_full_disk(none) and rows_of("oak") == 60
+  expect file_details.metadata("out/list.csv", follow: false)?.mode == 0o640
+  expect io.read("backup").is_empty() and reader.read_all() == earlier
+}
+
+test "a disk that's out of bytes as well costs no spare file" {
+  send("oak", 1)
+  expect merge_now()
+  send("oak", 60, day: 2)
+  Fs.free_bytes = 10
+  expect not merge_on_full_disk(1) and Fs.free_bytes == 10
+  expect io.list_names("out/.spare").size == 16
+}
+
+// Publishes a reading, and then sends a conflict for it and a new station's day.
+fn publish_and_send_more() {
+  send("oak", 1)
+  expect merge_now()
+  if each(false, true) { make_archive_old() }
+  send("oak", 4, value: 1)
+  send("elm", 8)
+  io.sync_tree(".")
+}
+
+fn expect_each_listed_once() {
+  expect rows_of("oak") is 1 | 5 and rows_of("elm") is 0 | 8
+  _ = merge_on_full_disk(none)
+  expect rows_of("oak") == 5 and rows_of("elm") == 8 and waiting("oak") + waiting("elm") == 0
+}
+
+test "wherever a merge on a full disk loses power, each reading is listed once" {
+  set_time_limit(300s)
+  publish_and_send_more()
+  changes = each(0..=120)
+  Disk.power_loss_after = changes
+  has_finished = merge_on_full_disk(none) catch _ { false }
+  if changes == 120 { expect has_finished }  // So no change was left out.
+  Disk.restart(each(0..4))
+  expect_each_listed_once()
+}
+
+test "wherever a merge on a full disk is killed, each reading is listed once" {
+  set_time_limit(300s)
+  publish_and_send_more()
+  changes = each(0..=120)
+  Disk.snapshot_at = changes
+  expect merge_on_full_disk(none)
+  if changes == 120 { expect not Disk.has_snapshot() }  // So no change was left out.
+  with Fs, Disk, FileInfo, FileControl = Disk.at_snapshot() { expect_each_listed_once() }
 }
