@@ -1860,3 +1860,37 @@ test "an inbox is remembered whatever its name" with scenarios {
     expect_stopped("merge odd/oak out", "remembers")
   })
 }
+
+const list_header = "station,day,kind,rows,conflicts,sha256,path\n"
+const first_table = "tables/oak/2020/2020-01-01.f3d44894671dc573.csv"
+
+const first_entry =
+  "oak,2020-01-01,whole,1,0,f3d44894671dc57359143c637f0a376cb0ed0839439fd767be44830ececa570b,"
+    + "{first_table}\n"
+
+test "swapped folders are refused, and an archive in the inbox is left whole" with scenarios {
+  with_machine(() => {
+    scenarios.write_file("data/in/oak/2020-01-05/1430.csv", "2020-01-05T14:30:00Z,temp,21.5\n")
+    expect run_command("merge data/in out --now").exit_code == 0
+    scenarios.write_file("data/in/oak/2020-01-05/1431.csv", "2020-01-05T14:31:00Z,temp,21.6\n")
+    scenarios.write_file("data/in/elm/2020-01-05/1431.csv", "2020-01-05T14:31:00Z,temp,18.2\n")
+    expect_stopped("merge out data/in --shelve-after 0s", "archive")
+
+    scenarios.write_file("data/in/backup/list.csv", list_header + first_entry)
+    scenarios.write_file(
+      "data/in/backup/{first_table}",
+      "time,sensor,value,flag\n2020-01-01T10:00:00Z,temp,1,\n",
+    )
+    scenarios.write_file(
+      "data/in/elm/list.csv",
+      "time,sensor,value\n2020-01-05T14:32:00Z,temp,18.3\n",
+    )
+    result = run_command("merge ./data/in/ out --now --shelve-after 0s")
+    expect result.exit_code == 1 and result.stderr.contains("archive")
+    expect result.stdout.lines() == [
+      "elm 2020-01-05: whole table, 2 rows, 0 flagged",
+      "oak 2020-01-05: supplement table, 1 row, 0 flagged",
+    ]
+    expect files_in("data/in") == ["backup/list.csv", "backup/{first_table}"]
+  })
+}
