@@ -1894,3 +1894,53 @@ test "swapped folders are refused, and an archive in the inbox is left whole" wi
     expect files_in("data/in") == ["backup/list.csv", "backup/{first_table}"]
   })
 }
+
+// Puts an archive here, with its list last. It has each thing that a run takes from an inbox.
+fn put_archive(top: Path, header: Str) {
+  scenarios.write_file(
+    "{top}/tables/oak/2020/2020-01-01.f3d44894671dc573.csv",
+    "time,sensor,value,flag\n",
+  )
+  scenarios.write_file("{top}/tables/oak/notes.csv", line(4, 0))
+  scenarios.write_file("{top}/tables/oak/2021/gone", "")
+  scenarios.remove_file("{top}/tables/oak/2021/gone")
+  scenarios.write_file("{top}/list.csv", header)
+}
+
+test "wherever an archive is and whenever it comes, no run takes anything from it" with scenarios {
+  set_time_limit(120s)
+  with_machine(() => {
+    (place, inbox) = each(
+      ("top", "top"),
+      ("top", "top/tables"),
+      ("top", "top/tables/oak"),
+      ("top/station", "top"),
+      ("top/station/2027/old", "top"),
+    )
+    (top, is_below) = (system.any_path(place), place != "top")
+    header = each(list_header, list_header.trim_end(), "\u{feff}{list_header.trim_end()}\r\n")
+    scenarios.write_file("{system.any_path(inbox)}/.keep", "")
+    link(system.any_path(inbox), "in")
+
+    (command, comes_late) = each(
+      ("merge", false),
+      ("watch", false),
+      ("watch --rescan 7s", true),
+      ("watch --rescan 24h", true),
+    )
+    if not comes_late { put_archive(top, header) }
+    scenarios.wait(1m)
+    process = start_command("{command} in out --shelve-after 5s --linger 5s --settle 5s")
+    if comes_late {
+      scenarios.wait(1s)
+      put_archive(top, header)
+    }
+
+    before = (files_in(top), files_in(top, :folder))
+    scenarios.wait(1m)
+    expect (files_in(top), files_in(top, :folder)) == before
+    expect process.stderr().contains("archive") and process.stdout() == ""
+    expect process.exit_code() == if command != "merge" and is_below { none } else { some(1) }
+    if not is_below and not comes_late { expect not files_in(".", :folder).has("out") }
+  })
+}
