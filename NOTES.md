@@ -20,6 +20,7 @@ None.
 14. The shelf takes at most three slots for each station and day of shelving, and a few besides.
 15. `merge` never adds or replaces a table of a station or a day that `--station` or `--day` didn't pick, even while slots are short.
 16. No run uses an INBOX that holds, or lies inside, one that its archive remembers.
+17. No run takes a table or a list out of another archive.
 
 ## Other rules
 - A reading belongs to the UTC day of its own time, whatever its folder is called.
@@ -51,6 +52,8 @@ None.
 - `watch` ends if the pipe that its standard output goes to is closed.
 - Only one `watch` or `merge` at a time may use an inbox or an output folder, and neither folder may be inside the other.
 - An INBOX is remembered by any run that gets as far as looking through it, even if it's empty, and still counts after it has been removed. No file leaves it until it's remembered. If `OUT/inboxes.json` is damaged, `watch` and `merge` don't start.
+- A byte-order mark before the list's header doesn't hide an archive. A folder whose `list.csv` this user may not read counts as one if it has `tables`. The search above INBOX ends at a folder that this user may not enter.
+- An archive below INBOX is reported once in each `--rescan`, unless it's hidden or outside the station that `--station` picks. `watch` exits with 1 if INBOX comes to be an archive, or inside one.
 - `--shelve-after` counts from a file's kernel change time, so a restored file waits afresh. A time that's further than that in the future counts as old, as it does for merging.
 - The 60 files that a shortage of slots calls for are counted among those that could be shelved and are older than `--settle`.
 - A file that changes just after it's shelved stays in the inbox, and its earlier bytes stay on the shelf.

@@ -15,7 +15,7 @@ import ./readings { Reading }
 import ./slots
 import ./tables { Table }
 
-const list_name = "list.csv"
+pub const list_name = "list.csv"
 const history_name = "lateness.json"
 
 pub data Damaged { path: Text, why: Text }

@@ -4,6 +4,8 @@ import codec
 import file_details
 import io
 import unix
+import ./archive
+import ./other_archives
 
 // This differs once a file has been changed or replaced.
 pub data Stamp {
@@ -46,6 +48,7 @@ fn is_dated_folder(path: Str) -> Bool {
 
 pub data Search {
   empty_dated_folders: List<(Text, Moment)> = [],  // each with the time since when
+  archives: List<Text> = [],                       // which weren't looked into
   failures: List<io.Error> = [],                   // for the parts that couldn't be searched
 }
 
@@ -59,6 +62,11 @@ pub fn each_original(inbox: io.Folder, station: Text?, visit: fn(Str, Stamp)) ->
       metadata = file_details.metadata_in(inbox, path) else continue
       if metadata.kind is :folder {
         names = inbox.list_names(path)
+        if names.has(archive.list_name) and other_archives.is_archive(inbox, path) {
+          search.archives.push(path)
+          continue
+        }
+
         for name in names { paths.push("{path}/{name}") }
         if names.is_empty() and is_dated_folder(path) {
           search.empty_dated_folders.push((path, metadata.changed.moment()))

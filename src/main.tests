@@ -1393,9 +1393,9 @@ test "whenever a tower changes a refused file, what it wrote isn't lost" with sc
   set_time_limit(300s)
   with_machine(() => {
     send("oak/a.csv", "old\n")
-    (how, operation) = (each(Meddling.all), each(1..=170))
+    (how, operation) = (each(Meddling.all), each(1..=200))
     (_, meddled) = sim.pause_at_file_operation(operation, 1m, shelve_now, _ => meddle(how, "new\n"))
-    if operation == 170 { expect meddled is none }  // So no operation was left out.
+    if operation == 200 { expect meddled is none }  // So no operation was left out.
 
     _ = shelve_now()
     kept = shelved().map(file => file.1)
@@ -1942,5 +1942,43 @@ test "wherever an archive is and whenever it comes, no run takes anything from i
     expect process.stderr().contains("archive") and process.stdout() == ""
     expect process.exit_code() == if command != "merge" and is_below { none } else { some(1) }
     if not is_below and not comes_late { expect not files_in(".", :folder).has("out") }
+  })
+}
+
+test "the watcher merges beside an archive, and reports it once in each rescan" with scenarios {
+  with_machine(() => {
+    send("oak/list.csv", line(5, 0))
+    process = start_command("watch in out --rescan 1h")
+    scenarios.wait(1m)
+    put_archive("in/oak/backup", list_header)
+    for reports in 1..=2 {
+      scenarios.wait(50m)
+      expect process.stderr().count("is an archive") == reports
+    }
+
+    expect shown().map(as_sent) == [line(5, 0)] and process.exit_code() is none
+  })
+}
+
+test "a list.csv that can't be read protects tables, and holds up no tower" with scenarios {
+  with_machine(() => {
+    put_archive("in/backup", list_header)
+    for path in ["oak/list.csv", "oak/a.csv"] { send(path, line(5, 0)) }
+    scenarios.main_host().run_function(() => {
+      for name in ["backup", "oak"] {
+        file_details.chmod("in/{name}/list.csv", 0) catch e { panic("{e}") }
+      }
+    })
+
+    expect shelve_now().stdout == "oak 2027-01-05: whole table, 1 row, 0 flagged\n"
+    expect files_in("in/backup").size == 3 and files_in("in/oak") == ["list.csv"]
+  })
+}
+
+test "an INBOX inside its own OUT is refused as being in an archive" with scenarios {
+  with_machine(() => {
+    send("oak/a.csv", line(5, 0))
+    expect merge_now().exit_code == 0
+    expect_stopped("merge {each("out", "out/tables")} out", "is an archive")
   })
 }

@@ -11,6 +11,7 @@ import ./inbox { Stamp }
 import ./inboxes
 import ./lateness { History }
 import ./listing
+import ./other_archives
 import ./readings
 import ./schedule { Policy, Refusal }
 import ./shelf { Refused }
@@ -47,7 +48,7 @@ pub type Merger {
   backlog: Backlog = Backlog {},
   last_reported: Map<Text, MonotonicTime> = Map(),  // by station, for files that may be open
   put_off: Set<Text> = Set(),  // the files that aren't shelved until their next event or survey
-  known_damage: Set<Text> = Set(),  // what's been said of the shelf since the last survey
+  said: Set<Text> = Set(),  // what's been said of the shelf and of archives since the last survey
   pub readonly has_met_problem: Bool = false,
 }
 
@@ -63,9 +64,10 @@ pub CannotStart is Shown {
 }
 
 pub fn Merger.open(inbox_path: Path, out_path: Path, options: Options) -> Merger {
+  other_archives.check_inbox(inbox_path)
   real_inbox_path = io.real_path(inbox_path)
 
-  // This comes first, so that it's what is said even if a watcher has OUT.
+  // This comes before the locks, so that it's what is said even if a watcher has OUT.
   if io.exists(out_path) {
     _ = inboxes.check(io.Folder.open_to_read(out_path), real_inbox_path)
   }
@@ -104,11 +106,13 @@ fn lock(folder: io.Folder) -> io.Lock {
   }
 }
 
-// Fails if either folder has gone. A disk that merely doesn't answer may come back.
+// Fails if either folder has gone, or the inbox has become part of an archive. A disk that merely
+// doesn't answer may come back.
 pub fn Merger.check_folders(edit self) {
   {
     folders.check_in_place(@from, @inbox_path)
     folders.check_in_place(@out, @out_path)
+    other_archives.check_inbox(@inbox_path)
   } catch io.Error(e) {
     @report("{e}")
   }
@@ -119,7 +123,7 @@ pub fn Merger.check_folders(edit self) {
 pub fn Merger.survey(edit self) {
   earlier = replace(edit @backlog, Backlog {})
   @put_off.clear()
-  @known_damage.clear()
+  @said.clear()
   var unread = List<Text>()
   search = inbox.each_original(@from, @options.only_station, (path, stamp) => {
     if earlier.files.get(path) is some(known) and known.stamp == stamp {
@@ -132,6 +136,7 @@ pub fn Merger.survey(edit self) {
   }
 
   for failure in search.failures { @report("{failure}") }
+  for folder in search.archives { @report_archive(folder) }
 
   // Linux may come to tell about a file that hasn't changed.
   for path in @backlog.maybe_open() {
@@ -154,7 +159,37 @@ pub fn Merger.notice(edit self, path: Str) {
   stamp = inbox.stamp(@from, path) catch e { return @report("{e}") }
   if stamp == @backlog.files.get(path)?.stamp { return }
   _ = @backlog.files.swap_remove(path)
-  @take_in(path)
+  if stamp is not none and @is_outside_archives(inbox.folder_of(path)) { @take_in(path) }
+}
+
+// Returns those of the files' folders that are in no archive. One may have come since the survey.
+fn Merger.outside_archives(edit self, paths: [Text]) -> Set<Text> {
+  claim every folder in result { was_outside_archives(folder) }
+
+  var clear = Set<Text>()
+  for folder in Set.of(paths.map(path => copy inbox.folder_of(path))) {
+    if @is_outside_archives(folder) { clear.add(folder) }
+  }
+
+  clear
+}
+
+spec fn was_outside_archives(folder: Str) -> Bool {
+  other_archives.holding(_, folder) returned none
+}
+
+fn Merger.is_outside_archives(edit self, folder: Str) -> Bool {
+  found = other_archives.holding(@from, folder) catch e {
+    @report("{e}")
+    return false
+  }
+
+  if found is some(top) { @report_archive(top) }
+  found is none
+}
+
+fn Merger.report_archive(edit self, folder: Str) {
+  @report_once("{@from.name_of(folder)} is an archive, so it's left as it is")
 }
 
 fn Merger.take_in(edit self, path: Str) {
@@ -331,10 +366,17 @@ fn Merger.merge(edit self, batch: Batch) {
   // Nor is anything published until OUT has accepted this inbox.
   claim before folding.fold(originals: _) { inboxes.remember returned _ }
 
+  // Nothing is taken from an archive.
+  claim before folding.fold(originals: published) {
+    every original in published { was_outside_archives(inbox.folder_of(original.path)) }
+  }
+
   if not @options.picks(batch.station, batch.day) { return }
+  clear = @outside_archives(batch.paths)
   var originals = List<Original>()
   for path in batch.paths {
     _ = @backlog.files.swap_remove(path)
+    if not clear.has(inbox.folder_of(path)) { continue }
     original = @read(path) else continue
     {
       if @check_finished(path, original.stamp) { originals.push(original) }
@@ -411,9 +453,7 @@ fn Merger.try_shelve(edit self, station: Str, batch: [Refusal]) -> Int? {
     0
   }
 
-  for problem in damage {
-    if @known_damage.add("{problem}") { @report(problem) }
-  }
+  for problem in damage { @report_once(problem) }
 
   // Those that stay aren't tried over and over.
   if removed is not none {
@@ -451,12 +491,19 @@ fn Merger.shelve(edit self, station: Str, batch: [Refusal], edit damage: List<Lo
 
   claim before shelving.shelve(files: _) { inboxes.remember returned _ }
 
+  claim before shelving.shelve(files: shelved) {
+    every file in shelved { was_outside_archives(inbox.folder_of(file.path)) }
+  }
+
+  clear = @outside_archives(batch.map(due => due.path))
+  if clear.is_empty() { return 0 }
   inboxes.remember(@out, @real_inbox_path)
   may_borrow = @reserve().may_lend(shelf.slots_needed(@out), batch.size)
   shelf.prepare(@out, may_borrow)
   turn = try shelf.take_turn(@out, wait_for_restore)
   var files = List<Refused>(), stamps = List<Stamp>()
   for due in batch {
+    if not clear.has(inbox.folder_of(due.path)) { continue }
     {
       if shelving.read_refused(@from, due.path, due.stamp.size) is some(file) {
         if @check_finished(due.path, due.stamp) {
@@ -516,6 +563,10 @@ pub fn Merger.report_maybe_open(edit self, interval: Duration = 0s) {
     remedies: LogLine = "Run as the owner or as root on a local disk, or pass --trust-settle."
     @report("station {station} has {files} left in the inbox, {why}. {remedies}")
   }
+}
+
+fn Merger.report_once(edit self, problem: LogLine) {
+  if @said.add("{problem}") { @report(problem) }
 }
 
 fn Merger.report(edit self, problem: LogLine) {
