@@ -1982,3 +1982,29 @@ test "an INBOX inside its own OUT is refused as being in an archive" with scenar
     expect_stopped("merge {each("out", "out/tables")} out", "is an archive")
   })
 }
+
+// Publishes one reading for each of three days, and returns the list.
+fn publish_three_days(station: Str = "oak") -> List<u8> {
+  for day in 1..=3 {
+    send("{station}/{day}.csv", "2020-01-0{day}T10:00:00Z,temp,1\n")
+  }
+
+  expect merge_now().exit_code == 0
+  scenarios.read_file_bytes("out/list.csv") else panic("there's a list")
+}
+
+fn expect_damaged() {
+  for command in ["merge in out --now --linger 0s", "watch in out", "show out", "status out"] {
+    expect_stopped(command, "damaged")
+  }
+}
+
+test "a list that's cut inside a path, or has a line twice, is damaged" with scenarios {
+  with_machine(() => {
+    lines = publish_three_days().utf8_lossy().lines().map(one => "{one}\n")
+    cut = lines[..3].join("").trim_suffix("a68fe.csv\n")
+    scenarios.write_file("out/list.csv", each(copy cut, lines.join("") + lines[3]))
+    send("oak/late.csv", "2020-01-03T10:00:05Z,temp,1\n")
+    expect_damaged()
+  })
+}
