@@ -71,3 +71,58 @@ test "a day with many supplements keeps each reading once, through a repeat and 
   expect listed(out) == ["oak 5 whole 10"]
   expect read_table(out, read_list(out).entries[0]).readings == sent + [last]
 }
+
+// Returns a list of four tables. One station's name has a character that a cut can split.
+fn four_tables(out: io.Folder) -> Listing {
+  for station in ["café", "oak"] { _ = add(out, station, [at(5, 0)], 2) }
+  for one in [at(5, 1), at(6, 0)] { _ = add(out, "oak", [one], 2) }
+  read_list(out)
+}
+
+test "wherever a list is cut, it's damaged, unless that's at the end of a line" {
+  out = new_archive()
+  list = four_tables(out)
+  cut = list.encode().bytes[..each(0..=list.encode().size)]
+  out.save("list.csv", cut)
+  if cut.ends_with("\n") {
+    expect read_list(out).entries == list.entries[..cut.count(byte => byte == '\n') - 1]
+  } else {
+    expect read_list(out) fails Damaged { .. }
+  }
+}
+
+// A line is one of the four, perhaps with a cell from another.
+type Source = Int where 0 <= it <= 3
+type Splice = whole(Source) | one_cell(Source, cell: Cell, from: Source)
+type Cell = Int where 0 <= it <= 6
+type Splices = List<Splice> where it.size <= 4
+
+test "however a list's lines are mixed up, it's damaged or gives each table once, as its own" (
+  splices: Splices,
+) {
+  out = new_archive()
+  sound = four_tables(out)
+  lines = sound.encode().lines().map(line => line.split(',').map(cell => copy cell))
+  var text = "{lines[0].join(",")}\n"
+  for splice in splices {
+    cells = match splice {
+      :whole(line) => lines[line + 1]
+      :one_cell(line, cell, from) =>
+        List.filled_by(7, column => lines[1 + if column == cell { from } else { line }][column])
+    }
+
+    text.add("{cells.join(",")}\n")
+  }
+
+  out.save("list.csv", text)
+  list = read_list(out) catch Damaged(_) {
+    expect Set.of(splices).size < splices.size or splices.any(splice => splice is :one_cell(..))
+    return
+  }
+
+  tables = list.entries.map(entry => (entry.station, entry.day, entry.sha256, entry.path))
+  expect Set.of(tables).size == splices.size
+  for table in tables {
+    expect sound.entries.any(entry => table == (entry.station, entry.day, entry.sha256, entry.path))
+  }
+}
