@@ -21,6 +21,7 @@ None.
 15. `merge` never adds or replaces a table of a station or a day that `--station` or `--day` didn't pick, even while slots are short.
 16. No run uses an INBOX that holds, or lies inside, one that its archive remembers.
 17. No run takes a table or a list out of another archive.
+18. Nothing is merged into a damaged list.
 
 ## Other rules
 - A reading belongs to the UTC day of its own time, whatever its folder is called.
@@ -46,7 +47,7 @@ None.
 - Times are kept to the nanosecond, and a leap second counts as the next second.
 - The files of a station whose name isn't UTF-8 are refused.
 - An empty folder is removed only if it's below a station's and its name has just digits, `-`, `_` and `.`.
-- If a listed table is missing or damaged, its day's new files stay in the inbox, and other days go on. If the list is missing or damaged, nothing is merged.
+- If a listed table is missing or damaged, its day's new files stay in the inbox, and other days go on. If the list is missing or damaged, nothing is merged, and `watch` doesn't start. One that's running reports it and goes on shelving, and merges again once the list is mended.
 - An unlisted table with readings that no listed one has is kept and reported. Other people's files in `OUT` are left alone.
 - If OUT is moved or replaced, `watch` and `merge` remove no more originals and exit with 1. `watch` exits for INBOX too. Stop the watcher before you copy OUT, since the copy lacks what's merged after it was made.
 - `watch` ends if the pipe that its standard output goes to is closed.

@@ -42,13 +42,18 @@ pub fn prepare(out: io.Folder) {
 }
 
 pub fn read_list(out: io.Folder) -> Listing {
+  claim if succeeds { result.is_sound() }
   claim if succeeds {
     any io.Folder.read_text(_, path, _) returned text {
       path == list_name and Listing.decode(text) returns list and list == result
     }
   }
 
-  text = out.read_text(list_name)
+  // A cut may fall inside a character.
+  text = out.read_text(list_name) catch io.Error { reason: :not_utf8, .. } {
+    fail Damaged { path: out.name_of(list_name), why: "it isn't UTF-8" }
+  }
+
   Listing.decode(text) catch e { fail Damaged { path: out.name_of(list_name), why: "{e}" } }
 }
 
@@ -167,6 +172,13 @@ pub fn add(
       }
     }
   }
+
+  // Nothing is merged into a damaged list.
+  claim before save_table(_, _, _, _, _, _) {
+    last read_list returned earlier and earlier.is_sound()
+  }
+
+  claim before publish(_, _, _) { last read_list returned earlier and earlier.is_sound() }
 
   // No table is saved, and no line of the list changes, for another station or another day.
   claim before save_table(_, whose, day, _, _, _) { whose == station and has_day(arrived, day) }

@@ -34,6 +34,10 @@ pub fn folder_of(station: Str, day: time.Date) -> Text {
 }
 
 // A table is named after its contents, so a path from an older list never leads to other rows.
+fn path_of(station: Str, day: time.Date, sha256: Str) -> Text {
+  "{folder_of(station, day)}/{day}.{sha256.first_bytes(16)}.csv"
+}
+
 pub fn Entry.describing(station: Str, day: time.Date, kind: Kind, table: Table) -> Entry {
   claim result.station == station and result.day == day and result.kind == kind
 
@@ -44,7 +48,7 @@ pub fn Entry.describing(station: Str, day: time.Date, kind: Kind, table: Table) 
     kind,
     rows: table.readings.size,
     conflicts: table.rows().count(row => row.is_conflict),
-    path: "{folder_of(station, day)}/{day}.{sha256.first_bytes(16)}.csv",
+    path: path_of(station, day, sha256),
     sha256,
   }
 }
@@ -110,4 +114,46 @@ pub fn Listing.encode(self) -> Text {
   writer.take_text()
 }
 
-pub fn Listing.decode(text: Str) -> Listing { Listing { entries: csv.decode<Entry>(text, ',') } }
+pub type Flaw = cut_short | named_twice(Text) | wrong_path(Text)
+
+pub Flaw is Shown {
+  fn text(self) -> LogLine {
+    match self {
+      :cut_short => "its last line has no ending"
+      :named_twice(path) => "it names {path} twice"
+      :wrong_path(path) => "{path} isn't the path for its line's station, day and checksum"
+    }
+  }
+}
+
+pub fn Listing.decode(text: Str) -> Listing {
+  claim if succeeds { text.ends_with("\n") and result.is_sound() }
+
+  if not text.ends_with("\n") { fail Flaw.cut_short }
+  entries = csv.decode<Entry>(text, ',')
+  var named = Set<Str>()
+  for at, entry in entries {
+    invariant every done in entries[..at] { named.has(done.path) }
+    invariant every j in 0..at {
+      every i in 0..j { entries[i].path != entries[j].path }
+    }
+
+    if entry.path != path_of(entry.station, entry.day, entry.sha256) {
+      fail Flaw.wrong_path(entry.path)
+    }
+
+    if not named.add(entry.path) { fail Flaw.named_twice(entry.path) }
+  }
+
+  Listing { entries }
+}
+
+// Each line has its own table's path, and no table is named twice.
+pub spec fn Listing.is_sound(self) -> Bool {
+  (every entry in @entries {
+    entry.path == path_of(entry.station, entry.day, entry.sha256)
+  })
+    and every j in 0..@entries.size {
+      every i in 0..j { @entries[i].path != @entries[j].path }
+    }
+}

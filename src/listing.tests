@@ -6,7 +6,10 @@ fn entry(station: Str, instant: Str, kind: Kind) -> Entry {
 }
 
 test "any list is read back as it was written" (lines: List<(Text, Kind)>) {
-  entries = lines.map(((station, kind)) => entry(station, "2027-01-05T00:00:00Z", kind))
+  entries = List.filled_by(
+    lines.size,
+    at => entry(lines[at].0, "2027-01-05T00:00:00.{at.zero_pad(9)}Z", lines[at].1),
+  )
   expect Listing.decode(Listing { entries }.encode()).entries == entries
 }
 

@@ -1984,10 +1984,8 @@ test "an INBOX inside its own OUT is refused as being in an archive" with scenar
 }
 
 // Publishes one reading for each of three days, and returns the list.
-fn publish_three_days(station: Str = "oak") -> List<u8> {
-  for day in 1..=3 {
-    send("{station}/{day}.csv", "2020-01-0{day}T10:00:00Z,temp,1\n")
-  }
+fn publish_three_days() -> List<u8> {
+  for day in 1..=3 { send("oak/{day}.csv", "2020-01-0{day}T10:00:00Z,temp,1\n") }
 
   expect merge_now().exit_code == 0
   scenarios.read_file_bytes("out/list.csv") else panic("there's a list")
@@ -2006,5 +2004,23 @@ test "a list that's cut inside a path, or has a line twice, is damaged" with sce
     scenarios.write_file("out/list.csv", each(copy cut, lines.join("") + lines[3]))
     send("oak/late.csv", "2020-01-03T10:00:05Z,temp,1\n")
     expect_damaged()
+  })
+}
+
+test "the watcher merges nothing while its list is damaged" with scenarios {
+  with_machine(() => {
+    sound = publish_three_days()
+    process = start_command("watch in out")
+    scenarios.wait(1m)
+    cut = sound[..sound.size - 1]
+    scenarios.write_file("out/list.csv", cut)
+    send("oak/late.csv", "2020-01-03T10:00:05Z,temp,1\n")
+    scenarios.wait(1h)
+    expect process.stderr().contains("damaged") and files_in("in") == ["oak/late.csv"]
+    expect scenarios.read_file_bytes("out/list.csv") == cut and files_in("out/tables").size == 3
+
+    scenarios.write_file("out/list.csv", sound)
+    scenarios.wait(12m)
+    expect shown().size == 4 and files_in("in").is_empty()
   })
 }
