@@ -2024,3 +2024,28 @@ test "the watcher merges nothing while its list is damaged" with scenarios {
     expect shown().size == 4 and files_in("in").is_empty()
   })
 }
+
+test "a file with two stray quotes is refused and shelved, and one with proper quotes merges"
+    with scenarios {
+  with_machine(() => {
+    _ = publish_three_days()
+    quotes = """
+      2020-01-04T10:00:00Z,temp,20.1
+      2020-01-04T10:00:00Z,rain,"1
+      2020-01-04T10:01:00Z,rain,2
+      2020-01-04T10:02:00Z,rain,3"
+
+      """
+    send("oak/quotes.csv", quotes)
+    send("oak/late.csv", "2020-01-03T10:00:05Z,temp,1\n")
+    send("oak/note.csv", `2020-01-04T10:03:00Z,note,"wet, ""very"" wet"` + "\n")
+    result = shelve_now()
+    expect result.stdout.lines() == [
+      "oak 2020-01-03: supplement table, 1 row, 0 flagged",
+      "oak 2020-01-04: whole table, 1 row, 0 flagged",
+      "oak: 1 file shelved",
+    ]
+    expect result.exit_code == 1 and result.stderr.contains("is refused: line 2: ")
+    expect shelved() == [("oak/quotes.csv", quotes)]
+  })
+}
