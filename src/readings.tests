@@ -63,3 +63,24 @@ test "a time whose UTC year couldn't be read back from a table is refused" {
   instant = each("0000-01-01T00:00:00+01:00", "9999-12-31T23:59:59-04:00", "9999-12-31T23:59:60Z")
   expect parse("{instant},temp,1\n") fails Malformed { line: 1, problem: :bad_time }
 }
+
+// Quotes may be put around a line's sensor and value, or just on one side.
+data Quoting { quotes: [Bool; 4], follows_blank_line: Bool, has_cr: Bool }
+
+test "wherever quotes fall, each line is one reading, or the first bad one is named" (
+  lines: List<Quoting>,
+) {
+  var text = "", first_bad: Int? = none
+  for line in lines {
+    if line.follows_blank_line { text.add("\n") }
+    [a, b, c, d] =
+      line.quotes.map(is_there => if is_there { "\"" } else { "" }) else panic("there are four")
+    text.add("2027-01-05T14:30:00Z,{a}rain{b},{c}1{d}{if line.has_cr { "\r" } else { "" }}\n")
+    if first_bad is none and (a != b or c != d) { first_bad = text.count("\n") }
+  }
+
+  match first_bad {
+    some(number) => expect parse(text) fails Malformed(e) and e.line == number
+    none => expect parse(text).size == lines.size
+  }
+}
