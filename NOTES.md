@@ -44,6 +44,7 @@ None.
 - Empty dated folders are removed whatever `--day` picks, but only within the station that `--station` picks. Replaced tables are cleared, and unlisted ones reported, for all stations and days.
 - A file that keeps growing waits until it pauses, unless other files make its day due. One with no readings is removed with the day on which it arrived.
 - A kill may leave an original renamed to `held-….csv`. It's merged or shelved like any other, but makes no second entry if its bytes are on the shelf under a name in the same folder.
+- A carriage return alone doesn't end a line, so a quoted cell may hold one. Tables from an older dayfold may have cells that span lines, and keep them.
 - Times are kept to the nanosecond, and a leap second counts as the next second.
 - The files of a station whose name isn't UTF-8 are refused.
 - An empty folder is removed only if it's below a station's and its name has just digits, `-`, `_` and `.`.

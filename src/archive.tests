@@ -126,3 +126,10 @@ test "however a list's lines are mixed up, it's damaged or gives each table once
     expect sound.entries.any(entry => table == (entry.station, entry.day, entry.sha256, entry.path))
   }
 }
+
+test "a table with a value that spans lines still opens, and can be rewritten" {
+  out = new_archive()
+  swallowed = at(5, 0, "1\n2027-01-05T00:01:00Z,temp,2")
+  for one in [swallowed, at(5, 2)] { _ = add(out, "oak", [one], 0) }
+  expect read_together(out, read_list(out).entries).readings == [swallowed, at(5, 2)]
+}

@@ -24,6 +24,7 @@ pub table Problem | message: LogLine {
   not_utf8        | "it isn't UTF-8"
   cut_short       | "it has no line ending, so it may have been cut short"
   not_csv         | "it isn't CSV"
+  spans_lines     | "a quote isn't closed on its own line"
   wrong_cells     | "expected a time, a sensor and a value"
   bad_time        | "expected a time such as 2027-01-05T14:30:00Z"
   no_sensor       | "the sensor has no name"
@@ -35,6 +36,11 @@ pub Malformed is Shown {
 
 // Reads all of a tower's file or none of it, since the file can only be removed as a whole.
 pub fn parse(contents: [u8]) -> List<Reading> {
+  // No reading has swallowed the lines after it.
+  claim if succeeds {
+    every one in result { not one.sensor.has('\n') and not one.value.has('\n') }
+  }
+
   text = contents.utf8() else fail Malformed { line: first_bad_line(contents), problem: :not_utf8 }
 
   // An upload that broke off in the middle of 21.53 would otherwise pass for a reading of 21.
@@ -44,8 +50,19 @@ pub fn parse(contents: [u8]) -> List<Reading> {
 
   var rows = csv.reader(text, ','), readings = List<Reading>()
   loop {
-    has_row = rows.next() catch e { fail Malformed { line: e.line, problem: :not_csv } }
+    // A row's first cell that spans lines begins on the row's own first line.
+    has_row = rows.next() catch e {
+      fail Malformed {
+        line: rows.line,
+        problem: if e.line > rows.line { :spans_lines } else { :not_csv },
+      }
+    }
+
     if not has_row { return readings }
+    if rows.row.any(cell => cell.has('\n')) {
+      fail Malformed { line: rows.line, problem: :spans_lines }
+    }
+
     if rows.row is ["time", "sensor", "value"] { continue }
     readings.push(from_cells(rows.row) catch problem {
       fail Malformed { line: rows.line, problem }

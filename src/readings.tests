@@ -41,7 +41,7 @@ test "damage to a file never causes a panic" (position: u8, byte: u8) {
   _ = parse(contents) catch _ { [] }
 }
 
-test "every row is a reading, with its cells as they were written" (
+test "every row is a reading, with its cells as they were written, unless one spans lines" (
   cells: List<(Int, Sensor, Text)>,
 ) {
   sent = cells.map(((nanos, sensor, value)) => {
@@ -49,7 +49,11 @@ test "every row is a reading, with its cells as they were written" (
   })
 
   lines = sent.map(one => "{one.time},{quoted(one.sensor)},{quoted(one.value)}\n")
-  expect parse(lines.join("")) == sent
+  match sent.find_where(one => one.sensor.has('\n') or one.value.has('\n')) {
+    some(at) => expect parse(lines.join("")) fails Malformed(e)
+      and e == Malformed { line: at + 1, problem: :spans_lines }
+    none => expect parse(lines.join("")) == sent
+  }
 }
 
 fn quoted(cell: Str) -> Text { "\"{cell.replace("\"", "\"\"")}\"" }

@@ -19,7 +19,7 @@ def row(sensor, value, **since):
 
 
 sent = [row(sensor, str(n), seconds=n) for sensor in ["temp", "rain"] for n in range(86400)]
-sent += [row("note", 'wet,\n"very"', days=n) for n in range(1100)]
+sent += [row("note", 'wet,\r"very"', days=n) for n in range(1100)]
 rival = row("temp", "other", seconds=86399)
 merge(sent)
 merge([rival])
