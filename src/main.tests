@@ -2049,3 +2049,11 @@ test "a file with two stray quotes is refused and shelved, and one with proper q
     expect shelved() == [("oak/quotes.csv", quotes)]
   })
 }
+
+test "a folder above the working one that can't be entered stops nothing" with scenarios {
+  with_machine(() => {
+    send("oak/a.csv", line(5, 0))
+    scenarios.main_host().run_function(() => file_details.chmod("/", 0) catch e { panic("{e}") })
+    for _ in 0..2 { expect merge_now().exit_code == 0 }
+  })
+}

@@ -115,10 +115,14 @@ pub fn save_with<E>(
   }
 }
 
-// A file was synced, and durably renamed to this path.
+// The file that was opened to be written was emptied, synced, and durably renamed to this path.
 pub spec fn was_put_in_place(path: Str) -> Bool {
-  io.File.sync returned _
-    and any io.Folder.rename(_, _, to, durable, _) returned _ { to == path and durable }
+  io.File.resize(_, 0) returned _
+    and io.File.sync returned _
+    and last io.Folder.open_to_write(_, spare, _, _, _) returned _
+    and any io.Folder.rename(_, from, to, durable, _) returned _ {
+      from == spare and to == path and durable
+    }
 }
 
 fn save_in_spare<E>(out: io.Folder, path: Str, write: fn(io.File) fails E | io.Error) {
