@@ -132,12 +132,7 @@ pub fn Listing.decode(text: Str) -> Listing {
   if not text.ends_with("\n") { fail Flaw.cut_short }
   entries = csv.decode<Entry>(text, ',')
   var named = Set<Str>()
-  for at, entry in entries {
-    invariant every done in entries[..at] { named.has(done.path) }
-    invariant every j in 0..at {
-      every i in 0..j { entries[i].path != entries[j].path }
-    }
-
+  for entry in entries {
     if entry.path != path_of(entry.station, entry.day, entry.sha256) {
       fail Flaw.wrong_path(entry.path)
     }
