@@ -34,7 +34,7 @@ None.
 - `--linger` goes by the wall clock. Putting the clock forward shortens it, and so does a stall in saving the list that's followed by a kill. No reading is lost, but a slow reader finds a table missing and has to read the list again.
 - OUT may be on another disk. A shortage of slots is judged on the inbox's.
 - If OUT shares the inbox's disk, and that has no file slots left before the first start, a few have to be freed by hand. Spares that were lent aren't won back if the merged files can't be removed, or if the towers beat dayfold to every slot that it frees. No bytes are held spare.
-- On a full disk, a day or a shelving gets the spares if it removes at least twice as many files as it needs slots, which ten files of one day always do. Any other gets them only if it leaves half, and otherwise waits and is reported. `restore` gets none.
+- On a full disk, a day or a shelving gets the spares if it removes at least twice as many files as it needs slots, which ten files of one day always do, and there are enough. Any other gets them only if it leaves half, and otherwise waits and is reported. `restore` gets none.
 - A file arrives at its kernel change time, so a backlog that's copied in looks late, and its stations wait longer until newer days outweigh it.
 - A station with fewer than three merged days is taken to be 6 hours late. `OUT/lateness.json` can be deleted to learn afresh. If it's damaged, the program doesn't start.
 - Without `--day`, a file that spans several days stays until its last day is merged, and the days between its first and its last are published then.

@@ -102,15 +102,19 @@ pub fn save(out: io.Folder, path: Str, contents: [u8], may_borrow: Bool) {
   }
 }
 
-// Like `save`, for the bytes that `fill` adds. It may be called twice.
+// Like `save`, for the bytes that `fill` adds. Once it has been called, the file had a slot.
 pub fn save_with<E>(
   out: io.Folder,
   path: Str,
   may_borrow: Bool,
   fill: fn(fn([u8]) fails io.Error) fails E | io.Error,
 ) {
-  out.save_with(path, fill) catch io.Error(e) {
-    if not (may_borrow and e.reason is :full) { fail e }
+  var had_slot = false
+  out.save_with(path, add => {
+    had_slot = true
+    fill(add)
+  }) catch io.Error(e) {
+    if had_slot or not (may_borrow and e.reason is :full) { fail e }
     save_in_spare(out, path, file => fill(bytes => file.add(bytes)))
   }
 }
