@@ -1,47 +1,144 @@
 // Helpers for the tests that run the real main on a simulated machine, with folders in/ and out/.
+import file_details
 import io
 import system
-import server/scenarios { main_host, run_command }
+import tasks
+import time
+import server/scenarios { CommandResult, main_host, run_command, start_command }
 import ./archive
 import ./listing { Entry }
 import ./packs
 import ./shelf
 
+// Does something on the machine that has to succeed.
+pub fn on_machine<T, E: Shown>(action: concurrent fn() -> T fails E) -> T {
+  main_host().run_function(() => action() catch e { panic("{e}") })
+}
+
+// What the towers do
+
 pub fn line(day: Int, minute: Int, value: Str = "20") -> Text {
   "2027-01-{day.zero_pad(2)}T00:{minute.zero_pad(2)}:00Z,temp,{value}\n"
 }
 
+// Writes a file in place.
+pub fn send(path: Str, contents: Str) {
+  on_machine(() => {
+    inbox = io.Folder.open_or_create("in")
+    inbox.make_folders(path.cut_last('/').0)
+    file = inbox.open_to_write(path)
+    file.resize(0)
+    file.add(contents)
+    file.sync()
+  })
+}
+
+// Keeps a file open for three seconds, and then writes it and closes it.
+pub fn upload_slowly(contents: Str, path: Str = "oak/a.csv") {
+  on_machine(() => {
+    file = io.Folder.open_to_edit("in").open_to_write(path)
+    _ = tasks.sleep(3s)
+    file.write_at(0, contents)
+  })
+}
+
+// What a tower may do to oak/a.csv in the middle of a merge.
+pub type Meddling = append | overwrite | rename_over
+
+pub fn meddle(how: Meddling, contents: Str) {
+  on_machine(() => match how {
+    :append => io.open_to_write("in/oak/a.csv").add(contents)
+    :overwrite => io.open_to_write("in/oak/a.csv").write_at(0, contents)
+    :rename_over => io.save("in/oak/a.csv", contents)
+  })
+}
+
+// What people do
+
 // From now on, this user owns the files that are made, and runs the commands. Root is 0.
 pub fn become(user: Int) { main_host().edit_disk(disk => disk.user = user) }
 
-// Writes a file in place, as a tower does.
-pub fn send(path: Str, contents: Str) {
-  main_host().run_function(() => {
-    {
-      inbox = io.Folder.open_or_create("in")
-      inbox.make_folders(path.cut_last('/').0)
-      file = inbox.open_to_write(path)
-      file.resize(0)
-      file.add(contents)
-      file.sync()
-    } catch e {
-      panic("{e}")
+pub fn chmod(path: Path, mode: Int) { on_machine(() => file_details.chmod(path, mode)) }
+pub fn link(target: Path, at: Path) { on_machine(() => file_details.make_symlink(target, at)) }
+pub fn rename(from: Path, to: Path) { on_machine(() => io.rename(from, to)) }
+
+// Does what someone who moves a folder to a new disk does, and keeps the old one as NAME.old.
+pub fn replace_with_copy(name: Str) {
+  on_machine(() => {
+    here = io.Folder.open_to_edit(".")
+    here.rename(name, "{name}.old")
+    here.make_folders(name)
+    for entry in here.walk("{name}.old", enter: _ => true) {
+      if entry.stat.kind is :folder {
+        here.make_folders("{name}/{entry.name}")
+      } else {
+        here.copy_file("{name}.old/{entry.name}", "{name}/{entry.name}")
+      }
     }
   })
 }
 
+// Lets time pass until this long after the next midnight, and returns the day that has then ended.
+pub fn wait_past_midnight(by: Duration) -> time.Date {
+  today = time.date(Clock.now())
+  scenarios.wait(today.start_of_day() + 24h + by - Clock.now())
+  today
+}
+
+// Running dayfold
+
+pub fn merge_now() -> CommandResult { run_command("merge in out --now") }
+pub fn shelve_now() -> CommandResult { run_command("merge in out --now --shelve-after 0s") }
+
+// Returns the stations that get a table from a merge after this pause.
+pub fn merged_after(pause: Duration, options: Str = "") -> Text {
+  scenarios.wait(pause)
+  result = run_command("merge in out {options}".trim())
+  expect result.exit_code == 0
+  result.stdout.lines().map(merged => merged.cut(' ').0).join(" ")
+}
+
+// The command says this, prints nothing else, changes nothing and exits with 1.
+pub fn expect_stopped(command: Str, complaint: Str) {
+  before = everything()
+  process = start_command(command)
+  expect process.wait_for_exit(1m) == 1
+  expect process.stdout() == "" and process.stderr().contains(complaint)
+  expect everything() == before
+}
+
+pub fn expect_refusals(result: CommandResult, stdout: Str) {
+  expect result.exit_code == 1 and result.stdout == stdout and result.stderr.contains("refused")
+}
+
+// What's said of the files that Linux can't tell about.
+pub fn left_line(station: Str, files: Str) -> Text {
+  "station {station} has {files} left in the inbox, since Linux can't say whether an upload is "
+    + "still open. Run as the owner or as root on a local disk, or pass --trust-settle.\n"
+}
+
+// Looking at the outcome
+
 pub fn files_in(top: Path, kind: system.FileKind = :file) -> List<Text> {
-  main_host().run_function(() => {
-    entries = io.Folder.open_to_read(top).walk(enter: _ => true) catch e { panic("{e}") }
-    entries.filter(entry => entry.stat.kind == kind).map(entry => entry.name)
+  found = on_machine(() => io.Folder.open_to_read(top).walk(enter: _ => true))
+  found.filter(entry => entry.stat.kind == kind).map(entry => entry.name)
+}
+
+// Every folder on the machine, and every file with its bytes.
+fn everything() -> (List<Text>, List<(Text, List<u8>?)>) {
+  (files_in(".", :folder), files_in(".").map(path => (path, scenarios.read_file_bytes(path))))
+}
+
+// Returns the lines of all the files that are still in the inbox.
+pub fn waiting_lines() -> List<Text> {
+  files_in("in").flat_map(path => {
+    text = scenarios.read_file("in/{path}") else panic("it was just listed")
+    text.lines().map(one => "{one}\n")
   })
 }
 
 pub fn entries() -> List<Entry> {
-  main_host().run_function(() => {
-    list = archive.read_list(io.Folder.open_to_read("out")) catch e { panic("{e}") }
-    list.entries
-  })
+  on_machine(() => archive.read_list(io.Folder.open_to_read("out")).entries)
 }
 
 pub fn listed() -> List<Text> {
@@ -55,24 +152,22 @@ pub fn shown(options: Str = "") -> List<Text> {
   result.stdout.lines()[1..].map(row => copy row)
 }
 
-// Returns the lines of all the files that are still in the inbox.
-pub fn waiting_lines() -> List<Text> {
-  files_in("in").flat_map(path => {
-    text = scenarios.read_file("in/{path}") else panic("it was just listed")
-    text.lines().map(one => "{one}\n")
-  })
-}
+// Turns a row of oak's that's shown back into the line that was sent.
+pub fn as_sent(row: Str) -> Text { "{row.trim_prefix("oak,").cut_last(',').0}\n" }
 
 // Returns the path and the contents of each entry on the shelf, which has to be sound.
 pub fn shelved() -> List<(Text, Text)> {
-  main_host().run_function(() => {
-    {
-      out = io.Folder.open_to_read("out")
-      contents = shelf.read(out)
-      expect contents.problems.is_empty()
-      contents.places.map(place => (place.entry.path, packs.read(out, place).utf8_lossy()))
-    } catch e {
-      panic("{e}")
-    }
+  on_machine(() => {
+    out = io.Folder.open_to_read("out")
+    contents = shelf.read(out)
+    expect contents.problems.is_empty()
+    contents.places.map(place => (place.entry.path, packs.read(out, place).utf8_lossy()))
   })
+}
+
+// Returns the paths that `shelf` prints.
+pub fn on_shelf(options: Str = "") -> List<Text> {
+  result = run_command("shelf out {options}".trim())
+  expect result.exit_code == 0 and result.stdout.starts_with("path,bytes,reason\n")
+  result.stdout.lines()[1..].map(row => copy row.cut(',').0)
 }

@@ -5,10 +5,13 @@ import system
 import tasks
 import server/scenarios { CommandResult, run_command, start_command }
 import ./listing
-import ./machine { become, files_in, line, listed, send, shelved, shown, waiting_lines }
+import ./machine {
+  Meddling, as_sent, become, chmod, expect_refusals, expect_stopped, files_in, left_line, line,
+  link, listed, meddle, merge_now, merged_after, on_machine, on_shelf, rename, replace_with_copy,
+  send, shelve_now, shelved, shown, upload_slowly, wait_past_midnight, waiting_lines,
+}
 
 fn with_machine(scene: fn()) { scenarios.run(main, autostart: false, scene) }
-fn merge_now() -> CommandResult { run_command("merge in out --now") }
 
 test "files become a table for each station and day, and are removed" with scenarios {
   with_machine(() => {
@@ -45,10 +48,7 @@ test "a file that can't be removed is published and reported, and merge exits wi
     with scenarios {
   with_machine(() => {
     send("oak/a.csv", line(5, 0))
-    scenarios.main_host().run_function(() => {
-      file_details.chmod("in/oak", 0o555) catch e { panic("{e}") }
-    })
-
+    chmod("in/oak", 0o555)
     result = merge_now()
     expect result.exit_code == 1 and result.stderr.starts_with("can't remove in/oak/a.csv: ")
     expect files_in("in") == ["oak/a.csv"] and listed() == ["oak 2027-01-05 whole 1"]
@@ -233,21 +233,6 @@ test "the published rows match a simple model" (steps: Steps) with scenarios {
   })
 }
 
-// Lets time pass until this long after the next midnight, and returns the day that has then ended.
-fn wait_past_midnight(by: Duration) -> time.Date {
-  today = time.date(Clock.now())
-  scenarios.wait(today.start_of_day() + 24h + by - Clock.now())
-  today
-}
-
-// Returns the stations that get a table from a merge after this pause.
-fn merged_after(pause: Duration, options: Str = "") -> Text {
-  scenarios.wait(pause)
-  result = run_command("merge in out {options}".trim())
-  expect result.exit_code == 0
-  result.stdout.lines().map(merged => merged.cut(' ').0).join(" ")
-}
-
 test "each station's day is merged after the lateness that it has shown" with scenarios {
   with_machine(() => {
     for _ in 0..3 {
@@ -338,11 +323,6 @@ test "--trust-settle changes nothing for our own files, and isn't an option of s
     expect misused.exit_code == 2 and misused.stdout == ""
     expect misused.stderr.contains("--trust-settle")
   })
-}
-
-fn left_line(station: Str, files: Str) -> Text {
-  "station {station} has {files} left in the inbox, since Linux can't say whether an upload is "
-    + "still open. Run as the owner or as root on a local disk, or pass --trust-settle.\n"
 }
 
 test "another user's files are left and reported, until they're trusted or root merges them"
@@ -593,9 +573,6 @@ const rows_at_end: List<Text> = [
   "oak,2027-01-07T00:00:00Z,temp,20,",
 ]
 
-// Turns a row that's shown back into the line that was sent.
-fn as_sent(row: Str) -> Text { "{row.trim_prefix("oak,").cut_last(',').0}\n" }
-
 test "whatever fails in a merge, no reading is lost or listed twice" with scenarios {
   set_time_limit(300s)
   with_machine(() => {
@@ -630,21 +607,6 @@ test "a file's merge is all or nothing, even if its recovery is cut off too" wit
   })
 }
 
-// What a tower may do to oak/a.csv in the middle of a merge.
-type Meddling = append | overwrite | rename_over
-
-fn meddle(how: Meddling, contents: Str) {
-  scenarios.main_host().run_function(() => {
-    match how {
-      :append => io.open_to_write("in/oak/a.csv").add(contents)
-      :overwrite => io.open_to_write("in/oak/a.csv").write_at(0, contents)
-      :rename_over => io.save("in/oak/a.csv", contents)
-    } catch e {
-      panic("{e}")
-    }
-  })
-}
-
 test "whenever a tower changes a file, what it wrote is published" with scenarios {
   set_time_limit(300s)
   with_machine(() => {
@@ -660,19 +622,6 @@ test "whenever a tower changes a file, what it wrote is published" with scenario
       expect published == [line(5, 0)]
     } else {
       expect published == [line(5, 0), line(5, 1)] or (how != :append and published == [line(5, 1)])
-    }
-  })
-}
-
-// Keeps a file open for three seconds, and then writes it and closes it.
-fn upload_slowly(contents: Str, path: Str = "oak/a.csv") {
-  scenarios.main_host().run_function(() => {
-    {
-      file = io.Folder.open_to_edit("in").open_to_write(path)
-      _ = tasks.sleep(3s)
-      file.write_at(0, contents)
-    } catch e {
-      panic("{e}")
     }
   })
 }
@@ -818,9 +767,7 @@ fn send_as_root(station: Str, contents: Str) {
   become(0)
   send("{station}/.b.csv", contents)
   become(1000)
-  scenarios.main_host().run_function(() => {
-    io.rename("in/{station}/.b.csv", "in/{station}/b.csv") catch e { panic("{e}") }
-  })
+  rename("in/{station}/.b.csv", "in/{station}/b.csv")
 }
 
 test "the watcher reports another user's files once for each station and rescan" with scenarios {
@@ -847,10 +794,7 @@ test "the watcher reports another user's files once for each station and rescan"
     expect process.stderr() == said and files_in("in").size == 2
 
     become(0)
-    scenarios.main_host().run_function(() => {
-      file_details.chown("in/oak/a.csv", 1000, none) catch e { panic("{e}") }
-    })
-
+    on_machine(() => file_details.chown("in/oak/a.csv", 1000, none))
     become(1000)
     scenarios.wait(15m)
     expect files_in("in") == ["oak/b.csv"] and shown().size == 2
@@ -899,28 +843,8 @@ test "the watcher keeps other runs out of both folders, and stops if the inbox g
       expect run_command("merge {folders}").stderr.contains("another dayfold is using")
     }
 
-    scenarios.main_host().run_function(() => io.rename("in", "moved") catch e { panic("{e}") })
+    rename("in", "moved")
     expect process.wait_for_exit(1m) == 1 and process.stderr().contains("removed or moved")
-  })
-}
-
-// Does what someone who moves a folder to a new disk does, and keeps the old one as NAME.old.
-fn replace_with_copy(name: Str) {
-  scenarios.main_host().run_function(() => {
-    {
-      here = io.Folder.open_to_edit(".")
-      here.rename(name, "{name}.old")
-      here.make_folders(name)
-      for entry in here.walk("{name}.old", enter: _ => true) {
-        if entry.stat.kind is :folder {
-          here.make_folders("{name}/{entry.name}")
-        } else {
-          here.copy_file("{name}.old/{entry.name}", "{name}/{entry.name}")
-        }
-      }
-    } catch e {
-      panic("{e}")
-    }
   })
 }
 
@@ -952,8 +876,6 @@ test "whenever a folder is replaced, each reading is in the new inbox or the new
     expect shown().map(as_sent) == [line(5, 0), line(5, 1)]
   })
 }
-
-fn shelve_now() -> CommandResult { run_command("merge in out --now --shelve-after 0s") }
 
 test "a refused file is shelved once it has been unchanged for three days" with scenarios {
   with_machine(() => {
@@ -993,10 +915,7 @@ test "a file that's too large, unreadable or not named in UTF-8 isn't shelved" w
       send(path, "bad\n")
     }
 
-    scenarios.main_host().run_function(() => {
-      file_details.chmod("in/oak/private.csv", 0) catch e { panic("{e}") }
-    })
-
+    chmod("in/oak/private.csv", 0)
     send("oak/large.csv", "x".repeat(1_000_001))
     send("oak/largest.csv", "x".repeat(1_000_000))
     send("oak/small.csv", "x")
@@ -1021,10 +940,7 @@ test "another user's refused file is only shelved on trust, once it has settled"
 test "a refused file that can't be removed is reported, and isn't counted" with scenarios {
   with_machine(() => {
     send("oak/a.csv", "bad\n")
-    scenarios.main_host().run_function(() => {
-      file_details.chmod("in/oak", 0o555) catch e { panic("{e}") }
-    })
-
+    chmod("in/oak", 0o555)
     process = start_command("watch in out --shelve-after 0s")
     scenarios.wait(15m)
     expect process.stdout() == "" and process.stderr().count("can't remove in/oak/a.csv") == 2
@@ -1038,8 +954,8 @@ test "the watcher shelves a file when it's due, unless it's been opened again" w
     process = start_command("watch in out --shelve-after 1m --settle 1s --rescan 24h")
     scenarios.wait(59s)
     expect files_in("in").size == 2
-    scenarios.main_host().run_function(() => {
-      _upload = io.open_to_write("in/elm/a.csv") catch e { panic("{e}") }
+    on_machine(() => {
+      _upload = io.open_to_write("in/elm/a.csv")
       _ = tasks.sleep(1m)
     })
 
@@ -1047,13 +963,6 @@ test "the watcher shelves a file when it's due, unless it's been opened again" w
     scenarios.wait(2s)
     expect files_in("in").is_empty() and process.stderr().count("\n") == 2
   })
-}
-
-// Returns the paths that `shelf` prints.
-fn on_shelf(options: Str = "") -> List<Text> {
-  result = run_command("shelf out {options}".trim())
-  expect result.exit_code == 0 and result.stdout.starts_with("path,bytes,reason\n")
-  result.stdout.lines()[1..].map(row => copy row.cut(',').0)
 }
 
 test "the shelf is listed by its paths' bytes, and --under matches whole names" with scenarios {
@@ -1178,10 +1087,6 @@ test "refused files are shelved, listed, given back and mended" with scenarios {
   })
 }
 
-fn expect_refusals(result: CommandResult, stdout: Str) {
-  expect result.exit_code == 1 and result.stdout == stdout and result.stderr.contains("refused")
-}
-
 test "restore makes folders, counts a file that's there already, and frees the shelf's slots"
     with scenarios {
   with_machine(() => {
@@ -1194,12 +1099,6 @@ test "restore makes folders, counts a file that's there already, and frees the s
     expect run_command("restore out new/dir") == restored("2 files")
     expect scenarios.read_file("new/dir/oak/a/b/c.csv") == "bad\n" and files_in("new").size == 2
     expect files_in("out/shelf").is_empty()
-  })
-}
-
-fn link(target: Path, at: Path) {
-  scenarios.main_host().run_function(() => {
-    file_details.make_symlink(target, at) catch e { panic("{e}") }
   })
 }
 
@@ -1373,8 +1272,8 @@ test "the watcher merges while a restore has the shelf, and shelves afterward" w
     shelve_first(1)
     send("oak/a.csv", line(5, 0))
     (_, process) = tasks.all(
-      () => scenarios.main_host().run_function(() => {
-        _turn = shelf.take_turn(io.Folder.open_to_edit("out"), 0s) catch e { panic("{e}") }
+      () => on_machine(() => {
+        _turn = shelf.take_turn(io.Folder.open_to_edit("out"), 0s)
         _ = tasks.sleep(1m)
       }),
       () => {
@@ -1539,10 +1438,7 @@ test "--station leaves another's empty or unreadable folder alone" with scenario
     for station in ["oak", "elm", "fig"] { send("{station}/2027-01-05/a.csv", line(5, 0)) }
     expect merge_now().exit_code == 0
     for mode in [0, 0o755] {
-      scenarios.main_host().run_function(() => {
-        file_details.chmod("in/fig", mode) catch e { panic("{e}") }
-      })
-
+      chmod("in/fig", mode)
       expect run_command("merge in out --linger 0s --station oak") == CommandResult {}
     }
 
@@ -1751,20 +1647,6 @@ test "whatever fails in a picked day's merge, no reading is lost and no other ta
   })
 }
 
-// Every folder on the machine, and every file with its bytes.
-fn everything() -> (List<Text>, List<(Text, List<u8>?)>) {
-  (files_in(".", :folder), files_in(".").map(path => (path, scenarios.read_file_bytes(path))))
-}
-
-// The command says this, prints nothing else, changes nothing and exits with 1.
-fn expect_stopped(command: Str, complaint: Str) {
-  before = everything()
-  process = start_command(command)
-  expect process.wait_for_exit(1m) == 1
-  expect process.stdout() == "" and process.stderr().contains(complaint)
-  expect everything() == before
-}
-
 test "an INBOX that's a level too high is refused, and a folder of mended files isn't"
     with scenarios {
   with_machine(() => {
@@ -1839,7 +1721,7 @@ test "an inbox is remembered while it's empty, watched or moved, until it's forg
     expect_stopped("merge data out", "data/in")
     scenarios.main_host().kill()
 
-    scenarios.main_host().run_function(() => io.rename("data", "big") catch e { panic("{e}") })
+    rename("data", "big")
     link("big", "data")
     expect_stopped("merge big out", "data/in")
 
@@ -1964,12 +1846,7 @@ test "a list.csv that can't be read protects tables, and holds up no tower" with
   with_machine(() => {
     put_archive("in/backup", list_header)
     for path in ["oak/list.csv", "oak/a.csv"] { send(path, line(5, 0)) }
-    scenarios.main_host().run_function(() => {
-      for name in ["backup", "oak"] {
-        file_details.chmod("in/{name}/list.csv", 0) catch e { panic("{e}") }
-      }
-    })
-
+    for name in ["backup", "oak"] { chmod("in/{name}/list.csv", 0) }
     expect shelve_now().stdout == "oak 2027-01-05: whole table, 1 row, 0 flagged\n"
     expect files_in("in/backup").size == 3 and files_in("in/oak") == ["list.csv"]
   })
@@ -2053,7 +1930,7 @@ test "a file with two stray quotes is refused and shelved, and one with proper q
 test "a folder above the working one that can't be entered stops nothing" with scenarios {
   with_machine(() => {
     send("oak/a.csv", line(5, 0))
-    scenarios.main_host().run_function(() => file_details.chmod("/", 0) catch e { panic("{e}") })
+    chmod("/", 0)
     for _ in 0..2 { expect merge_now().exit_code == 0 }
   })
 }
