@@ -1,6 +1,7 @@
 // Helpers for the tests that run the real main on a simulated machine, with folders in/ and out/.
 import file_details
 import io
+import sim
 import system
 import tasks
 import time
@@ -9,6 +10,7 @@ import ./archive
 import ./listing { Entry }
 import ./packs
 import ./shelf
+import ./steps
 
 // Does something on the machine that has to succeed.
 pub fn on_machine<T, E: Shown>(action: concurrent fn() -> T fails E) -> T {
@@ -96,6 +98,39 @@ pub fn merged_after(pause: Duration, options: Str = "") -> Text {
   result = run_command("merge in out {options}".trim())
   expect result.exit_code == 0
   result.stdout.lines().map(merged => merged.cut(' ').0).join(" ")
+}
+
+// No command that's interrupted in a test makes this many calls to the disk.
+const most_calls = 360
+
+// Repeats the test for each of the command's file operations, with the command paused just before
+// that one while `meanwhile` runs. The second result is none in a run that had no pause.
+pub fn at_each_file_operation<T>(
+  command: Str,
+  meanwhile: concurrent fn() -> T,
+) -> (CommandResult, T?) {
+  var outcome: (CommandResult, T?) = (CommandResult {}, none)
+  steps.try_each(most_calls, done => {
+    outcome =
+      sim.pause_at_file_operation(done + 1, 1m, () => run_command(command), _ => meanwhile())
+    outcome.1 is not none
+  })
+
+  outcome
+}
+
+// Repeats the test for each of the command's calls to the disk, with that one failing.
+pub fn with_each_call_failing(command: Str) -> CommandResult {
+  var result = CommandResult {}
+  steps.try_each(most_calls, done => {
+    main_host().edit_disk(disk => disk.failing_calls = [done])
+    result = run_command(command)
+    var has_failed = false
+    main_host().edit_disk(disk => has_failed = replace(edit disk.failing_calls, []).is_empty())
+    has_failed
+  })
+
+  result
 }
 
 // The command says this, prints nothing else, changes nothing and exits with 1.

@@ -1,14 +1,14 @@
 import file_details
 import io
-import sim
 import system
 import tasks
 import server/scenarios { CommandResult, run_command, start_command }
 import ./listing
 import ./machine {
-  Meddling, as_sent, become, chmod, expect_refusals, expect_stopped, files_in, left_line, line,
-  link, listed, meddle, merge_now, merged_after, on_machine, on_shelf, rename, replace_with_copy,
-  send, shelve_now, shelved, shown, upload_slowly, wait_past_midnight, waiting_lines,
+  Meddling, as_sent, at_each_file_operation, become, chmod, expect_refusals, expect_stopped,
+  files_in, left_line, line, link, listed, meddle, merge_now, merged_after, on_machine, on_shelf,
+  rename, replace_with_copy, send, shelve_now, shelved, shown, upload_slowly, wait_past_midnight,
+  waiting_lines, with_each_call_failing,
 }
 
 fn with_machine(scene: fn()) { scenarios.run(main, autostart: false, scene) }
@@ -60,14 +60,7 @@ test "whichever call to the disk fails, merge exits with 1 if it complains or le
   set_time_limit(300s)
   with_machine(() => {
     send("oak/a.csv", line(5, 0))
-    calls = each(0..=360)
-    scenarios.main_host().edit_disk(disk => disk.failing_calls = [calls])
-    result = merge_now()
-    scenarios.main_host().edit_disk(disk => {
-      if calls == 360 { expect not disk.failing_calls.is_empty() }  // So no call was left out.
-      disk.failing_calls = []
-    })
-
+    result = with_each_call_failing("merge in out --now")
     expect result.exit_code == if result.stderr == "" { 0 } else { 1 }
     if result.exit_code == 0 { expect files_in("in").is_empty() }
   })
@@ -449,10 +442,7 @@ test "whenever Linux stops telling about a file, it's reported if it stays" with
   set_time_limit(300s)
   with_machine(() => {
     send("oak/a.csv", line(5, 0))
-    operation = each(1..=210)
-    (result, paused) = sim.pause_at_file_operation(operation, 1m, merge_now, _ => become(1000))
-    if operation == 210 { expect paused is none }  // So no operation was left out.
-
+    (result, _) = at_each_file_operation("merge in out --now", () => become(1000))
     if files_in("in").is_empty() {
       expect result.exit_code == 0 and result.stderr == "" and shown().size == 1
     } else {
@@ -611,11 +601,8 @@ test "whenever a tower changes a file, what it wrote is published" with scenario
   set_time_limit(300s)
   with_machine(() => {
     send("oak/a.csv", line(5, 0))
-    (how, operation) = (each(Meddling.all), each(1..=210))
-    (first, meddled) =
-      sim.pause_at_file_operation(operation, 1m, merge_now, _ => meddle(how, line(5, 1)))
-    if operation == 210 { expect meddled is none }  // So no operation was left out.
-
+    how = each(Meddling.all)
+    (first, meddled) = at_each_file_operation("merge in out --now", () => meddle(how, line(5, 1)))
     expect first.exit_code == 0 and merge_now().exit_code == 0 and files_in("in").is_empty()
     published = shown().map(as_sent)
     if meddled is none {
@@ -631,15 +618,13 @@ test "whenever an upload ends, what it had half written isn't published or refus
   with_machine(() => {
     // The tower is writing 19.5 over 21.5, or filling in a file whose size it has set.
     send("oak/a.csv", each(line(5, 0, "11.5"), line(5, 0, "1") + "\u{0}\u{0}\u{0}"))
-    operation = each(1..=150)
-    (_, (first, paused)) = tasks.all(
+    (_, (first, _)) = tasks.all(
       () => upload_slowly(line(5, 0, "19.5")),
       () => {
         _ = tasks.sleep(1s)
-        sim.pause_at_file_operation(operation, 1m, merge_now, _ => tasks.sleep(3s))
+        at_each_file_operation("merge in out --now", () => tasks.sleep(3s))
       },
     )
-    if operation == 150 { expect paused is none }  // So no operation was left out.
 
     expect first.exit_code == 0 and merge_now().exit_code == 0
     expect shown().map(as_sent) == [line(5, 0, "19.5")]
@@ -672,17 +657,10 @@ test "however long a merge stalls, a reader's tables outlast it" with scenarios 
     send("oak/a.csv", line(5, 0))
     expect merge_now().exit_code == 0
     send("oak/b.csv", line(5, 0, "21"))
-    operation = each(1..=250)
-    (result, seen) = sim.pause_at_file_operation(
-      operation,
-      10m,
-      () => run_command("merge in out --now --linger 2s"),
-      _ => {
-        scenarios.wait(3s)
-        machine.entries()
-      },
-    )
-    if operation == 250 { expect seen is none }  // So no operation was left out.
+    (result, seen) = at_each_file_operation("merge in out --now --linger 2s", () => {
+      scenarios.wait(3s)
+      machine.entries()
+    })
 
     expect result.exit_code == 0
     for entry in seen else [] { expect scenarios.read_file("out/{entry.path}") is not none }
@@ -867,11 +845,8 @@ test "whenever a folder is replaced, each reading is in the new inbox or the new
     send("oak/a.csv", line(5, 0))
     expect merge_now().exit_code == 0
     send("oak/b.csv", line(5, 1))
-    (folder, operation) = (each("in", "out"), each(1..=200))
-    (_, replaced) =
-      sim.pause_at_file_operation(operation, 1m, merge_now, _ => replace_with_copy(folder))
-    if operation == 200 { expect replaced is none }  // So no operation was left out.
-
+    folder = each("in", "out")
+    _ = at_each_file_operation("merge in out --now", () => replace_with_copy(folder))
     expect merge_now().exit_code == 0 and files_in("in").is_empty()
     expect shown().map(as_sent) == [line(5, 0), line(5, 1)]
   })
@@ -1227,11 +1202,7 @@ test "wherever shelving or restoring pauses, the other loses nothing" with scena
     send(refused_files[0].0, refused_files[0].1)  // So it's in both places.
     shelving = "merge in out --shelve-after 0s --linger 0s"
     (first, second) = each((shelving, "restore out in"), ("restore out in", shelving))
-    operation = each(1..=300)
-    (one, other) =
-      sim.pause_at_file_operation(operation, 1m, () => run_command(first), _ => run_command(second))
-    if operation == 300 { expect other is none }  // So no operation was left out.
-
+    (one, other) = at_each_file_operation(first, () => run_command(second))
     restore = if first == shelving { other } else { one }
     if restore is some(result) { expect result.exit_code == 0 }
     expect_none_lost()
@@ -1292,10 +1263,9 @@ test "whenever a tower changes a refused file, what it wrote isn't lost" with sc
   set_time_limit(300s)
   with_machine(() => {
     send("oak/a.csv", "old\n")
-    (how, operation) = (each(Meddling.all), each(1..=200))
-    (_, meddled) = sim.pause_at_file_operation(operation, 1m, shelve_now, _ => meddle(how, "new\n"))
-    if operation == 200 { expect meddled is none }  // So no operation was left out.
-
+    how = each(Meddling.all)
+    (_, meddled) =
+      at_each_file_operation("merge in out --now --shelve-after 0s", () => meddle(how, "new\n"))
     _ = shelve_now()
     kept = shelved().map(file => file.1)
     expect files_in("in").is_empty()
@@ -1313,11 +1283,11 @@ test "whenever OUT or the shelf is replaced, no refused file is lost" with scena
   set_time_limit(300s)
   with_machine(() => {
     shelve_first(2)
-    (folder, operation) = (each("out", "out/shelf"), each(1..=200))
-    (_, replaced) =
-      sim.pause_at_file_operation(operation, 1m, shelve_now, _ => replace_with_copy(folder))
-    if operation == 200 { expect replaced is none }  // So no operation was left out.
-
+    folder = each("out", "out/shelf")
+    _ = at_each_file_operation(
+      "merge in out --now --shelve-after 0s",
+      () => replace_with_copy(folder),
+    )
     expect_none_lost()
   })
 }
@@ -1383,15 +1353,7 @@ test "whenever DIR is replaced, each file is in the new one or on the shelf" wit
   with_machine(() => {
     shelve_first(3)
     scenarios.write_file("dir/.keep", "")
-    operation = each(1..=200)
-    (_, replaced) = sim.pause_at_file_operation(
-      operation,
-      1m,
-      () => run_command("restore out dir"),
-      _ => replace_with_copy("dir"),
-    )
-    if operation == 200 { expect replaced is none }  // So no operation was left out.
-
+    _ = at_each_file_operation("restore out dir", () => replace_with_copy("dir"))
     expect_none_lost()
   })
 }

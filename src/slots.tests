@@ -7,6 +7,7 @@ import ./archive
 import ./merger { Merger }
 import ./schedule { Policy }
 import ./small_disk { Slots, SmallDisk }
+import ./steps
 import ./watcher
 
 with Fs, Disk, Disks, FileInfo, FileControl = FakeDisk.new(),
@@ -204,13 +205,18 @@ fn expect_each_listed_once() {
   expect rows_of("oak") == 5 and rows_of("elm") == 8 and waiting("oak") + waiting("elm") == 0
 }
 
+// That merge makes fewer changes to the disk than this.
+const most_changes = 120
+
 test "wherever a merge on a full disk loses power, each reading is listed once" {
   set_time_limit(300s)
   publish_and_send_more()
-  changes = each(0..=120)
-  Disk.power_loss_after = changes
-  has_finished = merge_on_full_disk(none) catch _ { false }
-  if changes == 120 { expect has_finished }  // So no change was left out.
+  steps.try_each(most_changes, changes => {
+    Disk.power_loss_after = changes
+    has_finished = merge_on_full_disk(none) catch _ { false }
+    not has_finished
+  })
+
   Disk.restart(each(0..4))
   expect_each_listed_once()
 }
@@ -218,9 +224,11 @@ test "wherever a merge on a full disk loses power, each reading is listed once" 
 test "wherever a merge on a full disk is killed, each reading is listed once" {
   set_time_limit(300s)
   publish_and_send_more()
-  changes = each(0..=120)
-  Disk.snapshot_at = changes
-  expect merge_on_full_disk(none)
-  if changes == 120 { expect not Disk.has_snapshot() }  // So no change was left out.
+  steps.try_each(most_changes, changes => {
+    Disk.snapshot_at = changes
+    expect merge_on_full_disk(none)
+    Disk.has_snapshot()
+  })
+
   with Fs, Disk, FileInfo, FileControl = Disk.at_snapshot() { expect_each_listed_once() }
 }
