@@ -283,27 +283,25 @@ test "a file that spans midnight stays until both its days are published" with s
   })
 }
 
-test "--trust-settle changes nothing for our own files, and isn't an option of show"
-    with scenarios {
+test "a straggler becomes a supplement, and a late conflict rewrites the day" with scenarios {
   with_machine(() => {
+    merge = each("merge in out", "merge in out --trust-settle")  // The files are our own.
     send("oak/2020-01-05/1430.csv", "2020-01-05T14:30:00Z,temp,21.5\n")
     send("oak/2020-01-05/1431.csv", "time,sensor,value\n2020-01-05T14:31:00Z,temp,21.6\n")
-    expect run_command("merge in out --now --trust-settle")
+    expect run_command("{merge} --now")
       == CommandResult { stdout: "oak 2020-01-05: whole table, 2 rows, 0 flagged\n" }
 
-    supplement = "oak 2020-01-05: supplement table, 1 row, 0 flagged\n"
     send("oak/2020-01-05/1429.csv", "2020-01-05T14:29:00Z,temp,21.4\n")
-    expect merge_now() == CommandResult { stdout: supplement }
+    expect run_command("{merge} --now")
+      == CommandResult { stdout: "oak 2020-01-05: supplement table, 1 row, 0 flagged\n" }
 
     send("oak/2020-01-05/1430.csv", "2020-01-05T14:30:00Z,temp,35.0\n")
-    expect run_command("merge in out --trust-settle --settle 0s")
+    expect run_command("{merge} --settle 0s")
       == CommandResult { stdout: "oak 2020-01-05: whole table, 4 rows, 2 flagged\n" }
 
-    send("oak/2020-01-05/1432.csv", "2020-01-05T14:32:00Z,temp,21")
     send("oak/2020-01-05/1433.csv", "2020-01-05T14:33:00Z,temp,21.8\n")
-    result = run_command("merge in out --now --trust-settle")
-    expect result.exit_code == 1 and result.stdout == supplement
-    expect result.stderr.contains("refused")
+    expect run_command("{merge} --now")
+      == CommandResult { stdout: "oak 2020-01-05: supplement table, 1 row, 0 flagged\n" }
     expect shown() == [
       "oak,2020-01-05T14:29:00Z,temp,21.4,",
       "oak,2020-01-05T14:30:00Z,temp,21.5,conflict",
@@ -311,10 +309,25 @@ test "--trust-settle changes nothing for our own files, and isn't an option of s
       "oak,2020-01-05T14:31:00Z,temp,21.6,",
       "oak,2020-01-05T14:33:00Z,temp,21.8,",
     ]
+  })
+}
 
-    misused = run_command("show out --trust-settle")
-    expect misused.exit_code == 2 and misused.stdout == ""
-    expect misused.stderr.contains("--trust-settle")
+test "--trust-settle doesn't take a file that's cut short" with scenarios {
+  with_machine(() => {
+    send("oak/2020-01-05/1432.csv", "2020-01-05T14:32:00Z,temp,21")
+    send("oak/2020-01-05/1433.csv", "2020-01-05T14:33:00Z,temp,21.8\n")
+    result = run_command("merge in out --now --trust-settle")
+    expect_refusals(result, "oak 2020-01-05: whole table, 1 row, 0 flagged\n")
+    expect shown() == ["oak,2020-01-05T14:33:00Z,temp,21.8,"]
+  })
+}
+
+test "show doesn't take --trust-settle" with scenarios {
+  with_machine(() => {
+    result = run_command("show out --trust-settle")
+    expect result.exit_code == 2
+      and result.stdout == ""
+      and result.stderr.contains("--trust-settle")
   })
 }
 
@@ -1014,33 +1027,48 @@ test "a file in place of the shelf is reported, and merging goes on" with scenar
 
 fn restored(count: Str) -> CommandResult { CommandResult { stdout: "{count} restored\n" } }
 
-test "refused files are shelved, listed, given back and mended" with scenarios {
+const supplement_line = "oak 2020-01-05: supplement table, 1 row, 0 flagged\n"
+
+// Shelves three refused files beside good ones, and then two of their paths again. Oak's has new
+// bytes, and elm's the same.
+fn shelve_twice() {
+  send("oak/2020-01-05/1430.csv", "2020-01-05T14:30:00Z,temp,21.5\n")
+  send("oak/2020-01-05/1431.csv", "2020-01-05T14:31:00,temp,21.6\n")
+  send("oak/2020-01-06/0000.csv", "2020-01-06T00:00:00Z,temp,19.0\n2020-01-06T00:00:00Z,rain,0")
+  send("elm/2020-01-05/0900.csv", "nonsense\n")
+  expect_refusals(merge_now(), "oak 2020-01-05: whole table, 1 row, 0 flagged\n")
+
+  send("oak/2020-01-05/1432.csv", "2020-01-05T14:32:00Z,temp,21.7\n")
+  expect_refusals(shelve_now(), "{supplement_line}elm: 1 file shelved\noak: 2 files shelved\n")
+
+  send("oak/2020-01-05/1431.csv", "time,sensor,value\n2020-01-05T14:31:00Z,,21.6\n")
+  send("elm/2020-01-05/0900.csv", "nonsense\n")
+  again = run_command("merge in out --shelve-after 0s")
+  expect_refusals(again, "elm: 1 file shelved\noak: 1 file shelved\n")
+}
+
+const first_entries = """
+  elm/2020-01-05/0900.csv,9,"line 1: expected a time, a sensor and a value"
+  oak/2020-01-05/1431.csv,30,line 1: expected a time such as 2027-01-05T14:30:00Z
+  """
+
+const last_entries = """
+  oak/2020-01-05/1431.csv,45,line 2: the sensor has no name
+  oak/2020-01-06/0000.csv,58,"line 2: it has no line ending, so it may have been cut short"
+  """
+
+test "shelf gives each entry's size and reason, and the same path and bytes only once"
+    with scenarios {
   with_machine(() => {
-    send("oak/2020-01-05/1430.csv", "2020-01-05T14:30:00Z,temp,21.5\n")
-    send("oak/2020-01-05/1431.csv", "2020-01-05T14:31:00,temp,21.6\n")
-    send("oak/2020-01-06/0000.csv", "2020-01-06T00:00:00Z,temp,19.0\n2020-01-06T00:00:00Z,rain,0")
-    send("elm/2020-01-05/0900.csv", "nonsense\n")
-    expect_refusals(merge_now(), "oak 2020-01-05: whole table, 1 row, 0 flagged\n")
-
-    supplement = "oak 2020-01-05: supplement table, 1 row, 0 flagged\n"
-    send("oak/2020-01-05/1432.csv", "2020-01-05T14:32:00Z,temp,21.7\n")
-    expect_refusals(shelve_now(), "{supplement}elm: 1 file shelved\noak: 2 files shelved\n")
-
-    send("oak/2020-01-05/1431.csv", "time,sensor,value\n2020-01-05T14:31:00Z,,21.6\n")
-    send("elm/2020-01-05/0900.csv", "nonsense\n")
-    again = run_command("merge in out --shelve-after 0s")
-    expect_refusals(again, "elm: 1 file shelved\noak: 1 file shelved\n")
-
-    first_rows = """
-      elm/2020-01-05/0900.csv,9,"line 1: expected a time, a sensor and a value"
-      oak/2020-01-05/1431.csv,30,line 1: expected a time such as 2027-01-05T14:30:00Z
-      """
-    last_rows = """
-      oak/2020-01-05/1431.csv,45,line 2: the sensor has no name
-      oak/2020-01-06/0000.csv,58,"line 2: it has no line ending, so it may have been cut short"
-      """
+    shelve_twice()
     expect run_command("shelf out")
-      == CommandResult { stdout: "path,bytes,reason\n{first_rows}\n{last_rows}\n" }
+      == CommandResult { stdout: "path,bytes,reason\n{first_entries}\n{last_entries}\n" }
+  })
+}
+
+test "status counts each station's entries on the shelf, even if it has no table" with scenarios {
+  with_machine(() => {
+    shelve_twice()
     expect run_command("status out") == CommandResult {
       stdout: """
         station,days,last_day,supplements,rows,conflicts,usual_minutes_late,shelved
@@ -1049,16 +1077,22 @@ test "refused files are shelved, listed, given back and mended" with scenarios {
 
         """,
     }
+  })
+}
 
+test "of two entries at one path the earlier is restored, and merges once it's mended"
+    with scenarios {
+  with_machine(() => {
+    shelve_twice()
     result = run_command("restore out in --under oak/2020-01-05/")
     expect result.exit_code == 1 and result.stdout == "1 file restored\n"
     expect result.stderr.contains("1431.csv")
     expect waiting_lines() == ["2020-01-05T14:31:00,temp,21.6\n"]
 
     send("oak/2020-01-05/1431.csv", "2020-01-05T14:31:00Z,temp,21.6\n")
-    expect shelve_now() == CommandResult { stdout: supplement }
+    expect shelve_now() == CommandResult { stdout: supplement_line }
     expect run_command("shelf out --under oak")
-      == CommandResult { stdout: "path,bytes,reason\n{last_rows}\n" }
+      == CommandResult { stdout: "path,bytes,reason\n{last_entries}\n" }
   })
 }
 
@@ -1408,7 +1442,7 @@ test "--station leaves another's empty or unreadable folder alone" with scenario
   })
 }
 
-test "a merge can be narrowed to a station, a day or both" with scenarios {
+test "what one narrowed merge leaves is taken by a later one, and nothing twice" with scenarios {
   with_machine(() => {
     send("oak/2020-01-05/1430.csv", "2020-01-05T14:30:00Z,temp,21.5\n2020-01-05T14:30:00Z,rain,0\n")
     send("oak/2020-01-06/0100.csv", "2020-01-06T01:00:00+05:30,temp,20.2\n")
@@ -1435,8 +1469,6 @@ test "a merge can be narrowed to a station, a day or both" with scenarios {
       "elm 2020-01-06: whole table, 1 row, 0 flagged\nelm: 1 file shelved\n",
     )
 
-    misused = run_command("merge in out --now --day 2020-02-30")
-    expect misused.exit_code == 2 and misused.stdout == "" and misused.stderr.contains("--day")
     expect_refusals(
       shelve_now(),
       "oak 2020-01-06: whole table, 1 row, 0 flagged\n"
@@ -1450,6 +1482,15 @@ test "a merge can be narrowed to a station, a day or both" with scenarios {
       "oak,2020-01-05T19:30:00Z,temp,20.2,",
       "oak,2020-01-06T09:00:00Z,temp,19.0,",
     ]
+  })
+}
+
+test "--day takes only a day that exists" with scenarios {
+  with_machine(() => {
+    send("oak/a.csv", line(5, 0))
+    result = run_command("merge in out --now --day 2020-02-30")
+    expect result.exit_code == 2 and result.stdout == "" and result.stderr.contains("--day")
+    expect files_in("in") == ["oak/a.csv"]
   })
 }
 
@@ -1612,12 +1653,7 @@ test "whatever fails in a picked day's merge, no reading is lost and no other ta
 test "an INBOX that's a level too high is refused, and a folder of mended files isn't"
     with scenarios {
   with_machine(() => {
-    scenarios.write_file("data/in/oak/2020-01-05/1430.csv", "2020-01-05T14:30:00Z,temp,21.5\n")
-    expect run_command("merge data/in out --now")
-      == CommandResult { stdout: "oak 2020-01-05: whole table, 1 row, 0 flagged\n" }
-
-    scenarios.write_file("data/in/oak/2020-01-05/1431.csv", "2020-01-05T14:31:00Z,temp,21.6\n")
-    scenarios.write_file("data/in/elm/2020-01-05/1431.csv", "2020-01-05T14:31:00Z,temp,18.2\n")
+    use_data_in()
     expect_stopped("merge data out --now", "data/in")
 
     scenarios.write_file("mending/oak/2020-01-05/1432.csv", "2020-01-05T14:32:00Z,temp,21.7\n")
@@ -1712,14 +1748,26 @@ const first_entry =
   "oak,2020-01-01,whole,1,0,f3d44894671dc57359143c637f0a376cb0ed0839439fd767be44830ececa570b,"
     + "{first_table}\n"
 
-test "swapped folders are refused, and an archive in the inbox is left whole" with scenarios {
-  with_machine(() => {
-    scenarios.write_file("data/in/oak/2020-01-05/1430.csv", "2020-01-05T14:30:00Z,temp,21.5\n")
-    expect run_command("merge data/in out --now").exit_code == 0
-    scenarios.write_file("data/in/oak/2020-01-05/1431.csv", "2020-01-05T14:31:00Z,temp,21.6\n")
-    scenarios.write_file("data/in/elm/2020-01-05/1431.csv", "2020-01-05T14:31:00Z,temp,18.2\n")
-    expect_stopped("merge out data/in --shelve-after 0s", "archive")
+// Publishes a reading from the inbox data/in, and leaves two more waiting there.
+fn use_data_in() {
+  scenarios.write_file("data/in/oak/2020-01-05/1430.csv", "2020-01-05T14:30:00Z,temp,21.5\n")
+  expect run_command("merge data/in out --now")
+    == CommandResult { stdout: "oak 2020-01-05: whole table, 1 row, 0 flagged\n" }
 
+  scenarios.write_file("data/in/oak/2020-01-05/1431.csv", "2020-01-05T14:31:00Z,temp,21.6\n")
+  scenarios.write_file("data/in/elm/2020-01-05/1431.csv", "2020-01-05T14:31:00Z,temp,18.2\n")
+}
+
+test "swapped folders are refused" with scenarios {
+  with_machine(() => {
+    use_data_in()
+    expect_stopped("merge out data/in --shelve-after 0s", "archive")
+  })
+}
+
+test "an archive in the inbox is left whole, and a tower's own list.csv is merged" with scenarios {
+  with_machine(() => {
+    use_data_in()
     scenarios.write_file("data/in/backup/list.csv", list_header + first_entry)
     scenarios.write_file(
       "data/in/backup/{first_table}",
