@@ -1944,3 +1944,101 @@ test "a folder above the working one that can't be entered stops nothing" with s
     for _ in 0..2 { expect merge_now().exit_code == 0 }
   })
 }
+
+// Publishes two days from files that are spelled in several ways, beside some that are no
+// originals.
+fn publish_awkward_files() {
+  send(
+    "oak/2020-01-05/a.csv",
+    "\u{feff}time,sensor,value\r\n2020-01-05T10:00:00Z,temp,21.5\r\n"
+      + "2020-01-05T21:00:00-04:00,temp,19\r\n",
+  )
+  send(
+    "oak/2020-01-05/b.csv",
+    "2020-01-05T11:00:00+01:00,temp,21.50\n2020-01-05T10:00:00Z,temp,21.5\n"
+      + "2020-01-05T10:00:00.25Z,rain,\n",
+  )
+  send("oak/header.csv", "time,sensor,value\n")
+  for path in ["oak/.c.csv", "oak/d.csv.part", "top.csv"] {
+    scenarios.write_file("in/{path}", "bad")
+  }
+
+  expect merge_now() == CommandResult {
+    stdout: "oak 2020-01-05: whole table, 3 rows, 2 flagged\n"
+      + "oak 2020-01-06: whole table, 1 row, 0 flagged\n",
+  }
+}
+
+test "times are compared as instants and values as text, and only originals are read"
+    with scenarios {
+  with_machine(() => {
+    publish_awkward_files()
+    expect files_in("in") == ["oak/.c.csv", "oak/d.csv.part", "top.csv"]
+    expect run_command("show out --day 2020-01-05") == CommandResult {
+      stdout: """
+        station,time,sensor,value,flag
+        oak,2020-01-05T10:00:00Z,temp,21.5,conflict
+        oak,2020-01-05T10:00:00Z,temp,21.50,conflict
+        oak,2020-01-05T10:00:00.25Z,rain,,
+
+        """,
+    }
+  })
+}
+
+test "a day is rewritten if its late rows outnumber the rest, or pass --max-supplements"
+    with scenarios {
+  with_machine(() => {
+    publish_awkward_files()
+    send("oak/2020-01-05/e.csv", "2020-01-05T12:00:00Z,temp,22\n")
+    send("oak/2020-01-06/f.csv", "2020-01-06T02:00:00Z,temp,18\n2020-01-06T03:00:00Z,temp,17\n")
+    expect merge_now() == CommandResult {
+      stdout: "oak 2020-01-05: supplement table, 1 row, 0 flagged\n"
+        + "oak 2020-01-06: whole table, 3 rows, 0 flagged\n",
+    }
+
+    send("oak/2020-01-05/g.csv", "2020-01-05T13:00:00Z,temp,23\n")
+    send("oak/2020-01-06/h.csv", "2020-01-06T04:00:00Z,temp,16\n")
+    expect run_command("merge in out --now --max-supplements 1") == CommandResult {
+      stdout: "oak 2020-01-05: whole table, 5 rows, 2 flagged\n"
+        + "oak 2020-01-06: supplement table, 1 row, 0 flagged\n",
+    }
+  })
+}
+
+test "a table whose last value was altered is damaged, and holds up only its own day"
+    with scenarios {
+  with_machine(() => {
+    hour = List.filled_by(60, minute => "2020-01-07T09:{minute.zero_pad(2)}:00Z,temp,20\n")
+    send("oak/2020-01-07/hour.csv", hour.join(""))
+    send("oak/2020-01-08/a.csv", "2020-01-08T09:00:00Z,temp,20\n")
+    expect run_command("merge in out --now --day 2020-01-07")
+      == CommandResult { stdout: "oak 2020-01-07: whole table, 60 rows, 0 flagged\n" }
+
+    table = "out/tables/oak/2020/2020-01-07.821d0c771a574861.csv"
+    sound = scenarios.read_file(table) else panic("a table is named after its contents")
+    scenarios.write_file(table, sound.replace("09:59:00Z,temp,20", "09:59:00Z,temp,99"))
+    send("oak/2020-01-07/late.csv", "2020-01-07T10:00:00Z,temp,20\n")
+    result = merge_now()
+    expect result.exit_code == 1 and result.stderr.contains("damaged")
+    expect result.stdout == "oak 2020-01-08: whole table, 1 row, 0 flagged\n"
+    expect files_in("in") == ["oak/2020-01-07/late.csv"]
+  })
+}
+
+test "an INBOX that's a level too low is refused" with scenarios {
+  with_machine(() => {
+    send("oak/2027-01-05/a.csv", line(5, 0))
+    expect merge_now().exit_code == 0
+    send("oak/2027-01-05/b.csv", line(5, 1))
+    expect_stopped("merge in/oak out --now", "remembers")
+  })
+}
+
+test "a DIR inside OUT is refused even if the shelf is empty" with scenarios {
+  with_machine(() => {
+    send("oak/a.csv", line(5, 0))
+    expect merge_now().exit_code == 0
+    expect_stopped("restore out out/mending", "OUT")
+  })
+}
