@@ -2,47 +2,17 @@ import file_details
 import io
 import system
 import tasks
+import time
 import server/scenarios { CommandResult, run_command, start_command }
 import ./listing
-import ./machine {
+import ./end_to_end/machine {
   Meddling, as_sent, at_each_file_operation, become, chmod, expect_refusals, expect_stopped,
   files_in, left_line, line, link, listed, meddle, merge_now, merged_after, on_machine, on_shelf,
-  rename, replace_with_copy, send, shelve_now, shelved, shown, upload_slowly, wait_past_midnight,
-  waiting_lines, with_each_call_failing,
+  publish_three_days, rename, replace_with_copy, send, shelve_now, shelved, shown, upload_slowly,
+  use_data_in, wait_past_midnight, waiting_lines, with_each_call_failing,
 }
 
-fn with_machine(scene: fn()) { scenarios.run(main, autostart: false, scene) }
-
-test "files become a table for each station and day, and are removed" with scenarios {
-  with_machine(() => {
-    send("oak/2027-01-05/a.csv", line(5, 0))
-    send("oak/2027-01-05/b.csv", line(5, 1) + line(7, 0) + line(6, 0))
-    send("oak/2027-01-05/empty.csv", "")
-    send("oak/misfiled/c.csv", line(7, 1))
-    send("fig/2027/01/05/a.csv", line(5, 0) + line(5, 0, "21"))
-    expect merge_now() == CommandResult {
-      stdout: """
-        fig 2027-01-05: whole table, 2 rows, 2 flagged
-        oak 2027-01-05: whole table, 2 rows, 0 flagged
-        oak 2027-01-06: whole table, 1 row, 0 flagged
-        oak 2027-01-07: whole table, 2 rows, 0 flagged
-
-        """,
-    }
-
-    expect files_in("in").is_empty()
-  })
-}
-
-test "a malformed file is reported and left, and none of it is published" with scenarios {
-  with_machine(() => {
-    send("oak/a.csv", line(5, 0))
-    send("oak/b.csv", line(5, 1) + "2027-01-05T00:02:00Z,temp,2")
-    result = merge_now()
-    expect result.exit_code == 1 and result.stderr.contains("is refused: line 2: it has no line")
-    expect files_in("in") == ["oak/b.csv"] and listed() == ["oak 2027-01-05 whole 1"]
-  })
-}
+pub fn with_machine(scene: fn()) { scenarios.run(main, autostart: false, scene) }
 
 test "a file that can't be removed is published and reported, and merge exits with 1"
     with scenarios {
@@ -63,29 +33,6 @@ test "whichever call to the disk fails, merge exits with 1 if it complains or le
     result = with_each_call_failing("merge in out --now")
     expect result.exit_code == if result.stderr == "" { 0 } else { 1 }
     if result.exit_code == 0 { expect files_in("in").is_empty() }
-  })
-}
-
-test "a file is merged up to --max-file-mb, and refused beyond it" with scenarios {
-  with_machine(() => {
-    padding = "9".repeat(1_000_000 - line(5, 0, "").size)
-    send("oak/a.csv", line(5, 0, padding))
-    send("oak/b.csv", line(6, 0, "{padding}9"))
-    result = run_command("merge in out --now --max-file-mb 1")
-    expect result.exit_code == 1 and result.stderr.contains("larger than --max-file-mb")
-    expect files_in("in") == ["oak/b.csv"] and listed() == ["oak 2027-01-05 whole 1"]
-    expect merge_now().exit_code == 0 and files_in("in").is_empty()
-  })
-}
-
-test "a station's name can't break the list or the log" with scenarios {
-  with_machine(() => {
-    latin1 = system.decode_file_name(['c', 'a', 'f', 0xe9])
-    for station in [latin1, "café", "two\nlines"] { send("{station}/a.csv", line(5, 0)) }
-    result = merge_now()
-    expect result.stdout.lines().size == 2 and result.stderr.contains("name isn't UTF-8")
-    expect listed() == ["café 2027-01-05 whole 1", "two\nlines 2027-01-05 whole 1"]
-    expect files_in("in") == ["{latin1}/a.csv"]
   })
 }
 
@@ -138,93 +85,7 @@ test "the folders have to be apart, and the inbox has to exist" with scenarios {
   })
 }
 
-test "show puts a day's supplements in order, and can pick a station or a day" with scenarios {
-  with_machine(() => {
-    send("oak/a.csv", line(5, 1) + line(6, 0))
-    send("fig/a.csv", line(5, 0) + line(5, 0, "21"))
-    expect merge_now().exit_code == 0
-    send("oak/a.csv", line(5, 0))
-    expect merge_now().stdout.contains("supplement")
-    rows = [
-      "fig,2027-01-05T00:00:00Z,temp,20,conflict",
-      "fig,2027-01-05T00:00:00Z,temp,21,conflict",
-      "oak,2027-01-05T00:00:00Z,temp,20,",
-      "oak,2027-01-05T00:01:00Z,temp,20,",
-      "oak,2027-01-06T00:00:00Z,temp,20,",
-    ]
-    expect shown().join("\n") == rows.join("\n")
-    expect shown("--station oak --day 2027-01-05").join("\n") == rows[2..4].join("\n")
-  })
-}
-
 type Few = Int where 0 <= it <= 2
-data Sent { station: Few, day: Few, minute: Few, value: Few }
-type Step = upload(name: Few, rows: Rows) | merge | pick(station: Few?, day: Few?)
-type Rows = List<Sent> where it.size <= 4
-type Steps = List<Step> where it.size <= 12
-
-// Works out what a reader should see, from the spec's words.
-fn model(accepted: [Sent]) -> List<Text> {
-  rows = Set.of(accepted).map(one => {
-    has_rival = accepted.any(other => other != one and Sent { ..other, value: one.value } == one)
-    flag = if has_rival { "conflict" } else { "" }
-    "s{one.station},2027-01-0{one.day + 1}T00:0{one.minute}:00Z,temp,{one.value},{flag}"
-  })
-
-  rows.sorted()
-}
-
-// The files with no readings arrive on a day that's never picked.
-fn pick_in_model(
-  edit waiting: Map<Text, List<Sent>>,
-  edit accepted: List<Sent>,
-  station: Few?,
-  day: Few?,
-) {
-  var sources = List<Text>()
-  for path, rows in waiting {
-    if station is some(number) and not path.starts_with("s{number}/") { continue }
-    picked = rows.filter(one => day is none or day == one.day)
-    accepted.extend(picked)
-    if day is none or not picked.is_empty() { sources.push(path) }
-  }
-
-  waiting.retain((path, rows) => not (sources.has(path) and rows.all(one => accepted.has(one))))
-}
-
-test "the published rows match a simple model" (steps: Steps) with scenarios {
-  set_time_limit(120s)
-  with_machine(() => {
-    send("s0/empty.csv", "")
-    var accepted = List<Sent>(), waiting = Map<Text, List<Sent>>()
-    waiting["s0/empty.csv"] = []
-    for step in steps + [Step.merge] {
-      match step {
-        :upload(name, rows) => {
-          for station in 0..=2 {
-            own = rows.filter(one => one.station == station)
-            text = own.map(one => line(one.day + 1, one.minute, "{one.value}")).join("")
-            send("s{station}/{name}.csv", text)
-            waiting["s{station}/{name}.csv"] = own
-          }
-        }
-        :merge => {
-          expect run_command("merge in out --now --max-supplements 1").exit_code == 0
-          for _, rows in waiting { accepted.extend(rows) }
-          waiting.clear()
-          expect shown() == model(accepted) and files_in("in").is_empty()
-        }
-        :pick(station, day) => {
-          only = (station.map(number => " --station s{number}") else "")
-            + (day.map(number => " --day 2027-01-0{number + 1}") else "")
-          expect run_command("merge in out --now --max-supplements 1{only}").exit_code == 0
-          pick_in_model(edit waiting, edit accepted, station, day)
-          expect shown() == model(accepted) and files_in("in").sorted() == waiting.keys().sorted()
-        }
-      }
-    }
-  })
-}
 
 test "each station's day is merged after the lateness that it has shown" with scenarios {
   with_machine(() => {
@@ -280,45 +141,6 @@ test "a file that spans midnight stays until both its days are published" with s
     scenarios.wait(24h)
     expect run_command("merge in out").exit_code == 0
     expect listed() == ["oak {day} whole 1", "oak {today} whole 1"] and files_in("in").is_empty()
-  })
-}
-
-test "a straggler becomes a supplement, and a late conflict rewrites the day" with scenarios {
-  with_machine(() => {
-    merge = each("merge in out", "merge in out --trust-settle")  // The files are our own.
-    send("oak/2020-01-05/1430.csv", "2020-01-05T14:30:00Z,temp,21.5\n")
-    send("oak/2020-01-05/1431.csv", "time,sensor,value\n2020-01-05T14:31:00Z,temp,21.6\n")
-    expect run_command("{merge} --now")
-      == CommandResult { stdout: "oak 2020-01-05: whole table, 2 rows, 0 flagged\n" }
-
-    send("oak/2020-01-05/1429.csv", "2020-01-05T14:29:00Z,temp,21.4\n")
-    expect run_command("{merge} --now")
-      == CommandResult { stdout: "oak 2020-01-05: supplement table, 1 row, 0 flagged\n" }
-
-    send("oak/2020-01-05/1430.csv", "2020-01-05T14:30:00Z,temp,35.0\n")
-    expect run_command("{merge} --settle 0s")
-      == CommandResult { stdout: "oak 2020-01-05: whole table, 4 rows, 2 flagged\n" }
-
-    send("oak/2020-01-05/1433.csv", "2020-01-05T14:33:00Z,temp,21.8\n")
-    expect run_command("{merge} --now")
-      == CommandResult { stdout: "oak 2020-01-05: supplement table, 1 row, 0 flagged\n" }
-    expect shown() == [
-      "oak,2020-01-05T14:29:00Z,temp,21.4,",
-      "oak,2020-01-05T14:30:00Z,temp,21.5,conflict",
-      "oak,2020-01-05T14:30:00Z,temp,35.0,conflict",
-      "oak,2020-01-05T14:31:00Z,temp,21.6,",
-      "oak,2020-01-05T14:33:00Z,temp,21.8,",
-    ]
-  })
-}
-
-test "--trust-settle doesn't take a file that's cut short" with scenarios {
-  with_machine(() => {
-    send("oak/2020-01-05/1432.csv", "2020-01-05T14:32:00Z,temp,21")
-    send("oak/2020-01-05/1433.csv", "2020-01-05T14:33:00Z,temp,21.8\n")
-    result = run_command("merge in out --now --trust-settle")
-    expect_refusals(result, "oak 2020-01-05: whole table, 1 row, 0 flagged\n")
-    expect shown() == ["oak,2020-01-05T14:33:00Z,temp,21.8,"]
   })
 }
 
@@ -721,35 +543,6 @@ test "the watcher merges a day when it's due, and absorbs stragglers weeks later
     scenarios.wait(49h)
     expect files_in("out/tables").size == 1 and files_in("in", :folder) == ["oak"]
     expect process.exit_code() is none and process.stderr() == ""
-  })
-}
-
-test "the watcher reports a bad file once, and takes it when it's mended" with scenarios {
-  with_machine(() => {
-    send("oak/a.csv", "nonsense\n")
-    process = start_command("watch in out")
-    scenarios.wait(1h)
-    expect process.stderr().count("is refused") == 1
-    send("oak/a.csv", line(5, 0))
-    scenarios.wait(12m)
-    expect listed() == ["oak 2027-01-05 whole 1"]
-  })
-}
-
-test "the watcher takes a file that's mended to the same size, even with no event" with scenarios {
-  with_machine(() => {
-    send("oak/a.csv", "2020-01-05T14:30:00?,temp,21.5\n")
-    if each(true, false) {
-      scenarios.main_host().edit_disk(disk => disk.max_watches = 0)
-    }
-
-    how = each(Meddling.overwrite, :rename_over)
-    process = start_command("watch in out --settle 1s --rescan 10m")
-    scenarios.wait(1m)
-    expect process.stderr().count("is refused") == 1
-    meddle(how, "2020-01-05T14:30:00Z,temp,21.5\n")
-    scenarios.wait(10m)
-    expect shown() == ["oak,2020-01-05T14:30:00Z,temp,21.5,"] and files_in("in").is_empty()
   })
 }
 
@@ -1748,16 +1541,6 @@ const first_entry =
   "oak,2020-01-01,whole,1,0,f3d44894671dc57359143c637f0a376cb0ed0839439fd767be44830ececa570b,"
     + "{first_table}\n"
 
-// Publishes a reading from the inbox data/in, and leaves two more waiting there.
-fn use_data_in() {
-  scenarios.write_file("data/in/oak/2020-01-05/1430.csv", "2020-01-05T14:30:00Z,temp,21.5\n")
-  expect run_command("merge data/in out --now")
-    == CommandResult { stdout: "oak 2020-01-05: whole table, 1 row, 0 flagged\n" }
-
-  scenarios.write_file("data/in/oak/2020-01-05/1431.csv", "2020-01-05T14:31:00Z,temp,21.6\n")
-  scenarios.write_file("data/in/elm/2020-01-05/1431.csv", "2020-01-05T14:31:00Z,temp,18.2\n")
-}
-
 test "swapped folders are refused" with scenarios {
   with_machine(() => {
     use_data_in()
@@ -1870,14 +1653,6 @@ test "an INBOX inside its own OUT is refused as being in an archive" with scenar
   })
 }
 
-// Publishes one reading for each of three days, and returns the list.
-fn publish_three_days() -> List<u8> {
-  for day in 1..=3 { send("oak/{day}.csv", "2020-01-0{day}T10:00:00Z,temp,1\n") }
-
-  expect merge_now().exit_code == 0
-  scenarios.read_file_bytes("out/list.csv") else panic("there's a list")
-}
-
 fn expect_damaged() {
   for command in ["merge in out --now --linger 0s", "watch in out", "show out", "status out"] {
     expect_stopped(command, "damaged")
@@ -1912,97 +1687,11 @@ test "the watcher merges nothing while its list is damaged" with scenarios {
   })
 }
 
-test "a file with two stray quotes is refused and shelved, and one with proper quotes merges"
-    with scenarios {
-  with_machine(() => {
-    _ = publish_three_days()
-    quotes = """
-      2020-01-04T10:00:00Z,temp,20.1
-      2020-01-04T10:00:00Z,rain,"1
-      2020-01-04T10:01:00Z,rain,2
-      2020-01-04T10:02:00Z,rain,3"
-
-      """
-    send("oak/quotes.csv", quotes)
-    send("oak/late.csv", "2020-01-03T10:00:05Z,temp,1\n")
-    send("oak/note.csv", `2020-01-04T10:03:00Z,note,"wet, ""very"" wet"` + "\n")
-    result = shelve_now()
-    expect result.stdout.lines() == [
-      "oak 2020-01-03: supplement table, 1 row, 0 flagged",
-      "oak 2020-01-04: whole table, 1 row, 0 flagged",
-      "oak: 1 file shelved",
-    ]
-    expect result.exit_code == 1 and result.stderr.contains("is refused: line 2: ")
-    expect shelved() == [("oak/quotes.csv", quotes)]
-  })
-}
-
 test "a folder above the working one that can't be entered stops nothing" with scenarios {
   with_machine(() => {
     send("oak/a.csv", line(5, 0))
     chmod("/", 0)
     for _ in 0..2 { expect merge_now().exit_code == 0 }
-  })
-}
-
-// Publishes two days from files that are spelled in several ways, beside some that are no
-// originals.
-fn publish_awkward_files() {
-  send(
-    "oak/2020-01-05/a.csv",
-    "\u{feff}time,sensor,value\r\n2020-01-05T10:00:00Z,temp,21.5\r\n"
-      + "2020-01-05T21:00:00-04:00,temp,19\r\n",
-  )
-  send(
-    "oak/2020-01-05/b.csv",
-    "2020-01-05T11:00:00+01:00,temp,21.50\n2020-01-05T10:00:00Z,temp,21.5\n"
-      + "2020-01-05T10:00:00.25Z,rain,\n",
-  )
-  send("oak/header.csv", "time,sensor,value\n")
-  for path in ["oak/.c.csv", "oak/d.csv.part", "top.csv"] {
-    scenarios.write_file("in/{path}", "bad")
-  }
-
-  expect merge_now() == CommandResult {
-    stdout: "oak 2020-01-05: whole table, 3 rows, 2 flagged\n"
-      + "oak 2020-01-06: whole table, 1 row, 0 flagged\n",
-  }
-}
-
-test "times are compared as instants and values as text, and only originals are read"
-    with scenarios {
-  with_machine(() => {
-    publish_awkward_files()
-    expect files_in("in") == ["oak/.c.csv", "oak/d.csv.part", "top.csv"]
-    expect run_command("show out --day 2020-01-05") == CommandResult {
-      stdout: """
-        station,time,sensor,value,flag
-        oak,2020-01-05T10:00:00Z,temp,21.5,conflict
-        oak,2020-01-05T10:00:00Z,temp,21.50,conflict
-        oak,2020-01-05T10:00:00.25Z,rain,,
-
-        """,
-    }
-  })
-}
-
-test "a day is rewritten if its late rows outnumber the rest, or pass --max-supplements"
-    with scenarios {
-  with_machine(() => {
-    publish_awkward_files()
-    send("oak/2020-01-05/e.csv", "2020-01-05T12:00:00Z,temp,22\n")
-    send("oak/2020-01-06/f.csv", "2020-01-06T02:00:00Z,temp,18\n2020-01-06T03:00:00Z,temp,17\n")
-    expect merge_now() == CommandResult {
-      stdout: "oak 2020-01-05: supplement table, 1 row, 0 flagged\n"
-        + "oak 2020-01-06: whole table, 3 rows, 0 flagged\n",
-    }
-
-    send("oak/2020-01-05/g.csv", "2020-01-05T13:00:00Z,temp,23\n")
-    send("oak/2020-01-06/h.csv", "2020-01-06T04:00:00Z,temp,16\n")
-    expect run_command("merge in out --now --max-supplements 1") == CommandResult {
-      stdout: "oak 2020-01-05: whole table, 5 rows, 2 flagged\n"
-        + "oak 2020-01-06: supplement table, 1 row, 0 flagged\n",
-    }
   })
 }
 

@@ -4,7 +4,7 @@ import system { FakeDisk }
 import tasks
 import time
 import unix { DiskSpace, FileInfo }
-import ./machine
+import ./end_to_end/machine
 import ./small_disk { Slots, SmallDisk }
 
 with Fs, Disk, FileInfo, FileControl = FakeDisk.new(), Random = FakeRandom.new()

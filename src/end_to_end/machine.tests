@@ -6,11 +6,11 @@ import system
 import tasks
 import time
 import server/scenarios { CommandResult, main_host, run_command, start_command }
-import ./archive
-import ./listing { Entry }
-import ./packs
-import ./shelf
-import ./steps
+import ../archive
+import ../listing { Entry }
+import ../packs
+import ../shelf
+import ../steps
 
 // Does something on the machine that has to succeed.
 pub fn on_machine<T, E: Shown>(action: concurrent fn() -> T fails E) -> T {
@@ -150,6 +150,26 @@ pub fn expect_refusals(result: CommandResult, stdout: Str) {
 pub fn left_line(station: Str, files: Str) -> Text {
   "station {station} has {files} left in the inbox, since Linux can't say whether an upload is "
     + "still open. Run as the owner or as root on a local disk, or pass --trust-settle.\n"
+}
+
+// Starting points
+
+// Publishes a reading from the inbox data/in, and leaves two more waiting there.
+pub fn use_data_in() {
+  scenarios.write_file("data/in/oak/2020-01-05/1430.csv", "2020-01-05T14:30:00Z,temp,21.5\n")
+  expect run_command("merge data/in out --now")
+    == CommandResult { stdout: "oak 2020-01-05: whole table, 1 row, 0 flagged\n" }
+
+  scenarios.write_file("data/in/oak/2020-01-05/1431.csv", "2020-01-05T14:31:00Z,temp,21.6\n")
+  scenarios.write_file("data/in/elm/2020-01-05/1431.csv", "2020-01-05T14:31:00Z,temp,18.2\n")
+}
+
+// Publishes one reading for each of three days, and returns the list.
+pub fn publish_three_days() -> List<u8> {
+  for day in 1..=3 { send("oak/{day}.csv", "2020-01-0{day}T10:00:00Z,temp,1\n") }
+
+  expect merge_now().exit_code == 0
+  scenarios.read_file_bytes("out/list.csv") else panic("there's a list")
 }
 
 // Looking at the outcome
