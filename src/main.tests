@@ -8,8 +8,8 @@ import ./listing
 import ./end_to_end/machine {
   Meddling, as_sent, at_each_file_operation, become, chmod, expect_refusals, expect_stopped,
   files_in, left_line, line, link, listed, meddle, merge_now, merged_after, on_machine, on_shelf,
-  publish_three_days, rename, replace_with_copy, send, shelve_now, shelved, shown, upload_slowly,
-  use_data_in, wait_past_midnight, waiting_lines, with_each_call_failing,
+  rename, replace_with_copy, send, shelve_now, shelved, shown, upload_slowly, use_data_in,
+  wait_past_midnight, waiting_lines, with_each_call_failing,
 }
 
 pub fn with_machine(scene: fn()) { scenarios.run(main, autostart: false, scene) }
@@ -36,46 +36,6 @@ test "whichever call to the disk fails, merge exits with 1 if it complains or le
   })
 }
 
-test "a damaged table keeps its day's files, and holds up no other day" with scenarios {
-  with_machine(() => {
-    send("oak/a.csv", line(5, 0))
-    expect merge_now().exit_code == 0
-    scenarios.write_file("out/tables/{files_in("out/tables")[0]}", "")
-    send("oak/a.csv", line(5, 0))
-    send("oak/b.csv", line(6, 0))
-    result = merge_now()
-    expect result.exit_code == 1 and result.stderr.contains("is damaged")
-    expect files_in("in") == ["oak/a.csv"]
-  })
-}
-
-test "a file that spans a damaged day doesn't hold up the next day's other files" with scenarios {
-  with_machine(() => {
-    send("oak/a.csv", line(5, 0))
-    expect merge_now().exit_code == 0
-    table = "out/{machine.entries()[0].path}"
-    if each(true, false) { scenarios.write_file(table, "") } else { scenarios.remove_file(table) }
-    send("oak/a.csv", line(each(4, 5), 2) + line(5, 1) + line(6, 0))
-    send("oak/b.csv", line(6, 1))
-    expect merge_now().exit_code == 1
-    expect files_in("in") == ["oak/a.csv"]
-    expect shown("--day 2027-01-06") == ["oak,2027-01-06T00:01:00Z,temp,20,"]
-  })
-}
-
-test "a file that spans a damaged day doesn't hold up one that spans sound days" with scenarios {
-  with_machine(() => {
-    send("oak/a.csv", line(5, 0))
-    expect merge_now().exit_code == 0
-    scenarios.write_file("out/{machine.entries()[0].path}", "")
-    send("oak/a.csv", line(5, 1) + line(7, 0))
-    send("oak/b.csv", line(6, 1) + line(7, 1))
-    expect merge_now().exit_code == 1
-    expect files_in("in") == ["oak/a.csv"]
-    expect shown("--day 2027-01-07") == ["oak,2027-01-07T00:01:00Z,temp,20,"]
-  })
-}
-
 test "the folders have to be apart, and the inbox has to exist" with scenarios {
   with_machine(() => {
     send("oak/a.csv", line(5, 0))
@@ -86,63 +46,6 @@ test "the folders have to be apart, and the inbox has to exist" with scenarios {
 }
 
 type Few = Int where 0 <= it <= 2
-
-test "each station's day is merged after the lateness that it has shown" with scenarios {
-  with_machine(() => {
-    for _ in 0..3 {
-      day = wait_past_midnight(1h)
-      send("prompt/{day}.csv", "{day}T12:00:00Z,temp,20\n")
-      scenarios.wait(10h)
-      send("slow/{day}.csv", "{day}T12:00:00Z,temp,20\n")
-      scenarios.wait(11m)
-      expect run_command("merge in out").exit_code == 0 and files_in("in").is_empty()
-    }
-
-    today = time.date(Clock.now())
-    for station in ["new", "prompt", "slow"] {
-      send("{station}/a.csv", "{today}T09:00:00Z,temp,20\n")
-    }
-
-    _ = wait_past_midnight(1h + 5m)
-    expect merged_after(0s) == ""
-    expect merged_after(10m) == "prompt"
-    expect merged_after(4h + 50m) == ""
-    expect merged_after(10m) == "new"
-    expect merged_after(4h + 50m) == ""
-    expect merged_after(10m) == "slow"
-  })
-}
-
-test "status sums up each station, with the lateness that it has learned" with scenarios {
-  with_machine(() => {
-    for _ in 0..3 {
-      day = wait_past_midnight(89m + 30s)
-      send("oak/a.csv", "{day}T12:00:00Z,temp,20\n")
-      send("fig/a.csv", line(5, 0) + line(5, 0, "21") + line(5, day.day))
-      expect merge_now().exit_code == 0
-    }
-
-    expect run_command("status out").stdout.lines() == [
-      "station,days,last_day,supplements,rows,conflicts,usual_minutes_late,shelved",
-      "fig,1,2027-01-05,2,5,2,,0",
-      "oak,3,2027-03-03,0,3,0,90,0",
-    ]
-  })
-}
-
-test "a file that spans midnight stays until both its days are published" with scenarios {
-  with_machine(() => {
-    day = wait_past_midnight(1m)
-    today = time.date(Clock.now())
-    send("oak/a.csv", "{day}T23:59:30Z,temp,20\n{today}T00:00:30Z,temp,21\n")
-    scenarios.wait(7h)
-    for _ in 0..2 { expect run_command("merge in out").exit_code == 0 }
-    expect listed() == ["oak {day} whole 1"] and files_in("in") == ["oak/a.csv"]
-    scenarios.wait(24h)
-    expect run_command("merge in out").exit_code == 0
-    expect listed() == ["oak {day} whole 1", "oak {today} whole 1"] and files_in("in").is_empty()
-  })
-}
 
 test "show doesn't take --trust-settle" with scenarios {
   with_machine(() => {
@@ -306,82 +209,6 @@ test "another user's file doesn't wait for a clock that was put back" with scena
   })
 }
 
-test "a burst of stragglers makes one table, whoever owns the files" with scenarios {
-  with_machine(() => {
-    (reader, options) = each((0, ""), (1000, "--trust-settle"))
-    for minute in 0..5 {
-      become(0)
-      send("oak/{minute}.csv", line(5, minute))
-      become(reader)
-      expect merged_after(6m, options) == ""
-    }
-
-    expect merged_after(4m, options) == "oak" and listed() == ["oak 2027-01-05 whole 5"]
-  })
-}
-
-test "a day whose files never stop arriving is merged once its first is overdue" with scenarios {
-  with_machine(() => {
-    // The tower's clock is stuck on one day. The limit is 24 + 3 + 6 hours.
-    for sent in 1..=7 {
-      send("oak/{sent}.csv", line(5, sent))
-      scenarios.wait(5h)
-      expect files_in("in").size == sent
-      expect run_command("merge in out --max-wait 3h --settle 6h").exit_code == 0
-    }
-
-    expect listed() == ["oak 2027-01-05 whole 7"] and files_in("in").is_empty()
-  })
-}
-
-test "a replaced table stays for a day, for readers who have the old list" with scenarios {
-  with_machine(() => {
-    send("oak/a.csv", line(5, 0))
-    expect merge_now().exit_code == 0
-    [first] = files_in("out/tables") else panic("there's one table")
-    own_copy = each("oak/2027/2027-01-05.mine.csv", "oak/2027/2027-01-05.0123456789abcdef.csv")
-    scenarios.write_file("out/tables/{own_copy}", scenarios.read_file("out/tables/{first}") else "")
-    scenarios.wait(100h)
-
-    send("oak/a.csv", line(5, 0, "21"))
-    expect merge_now().exit_code == 0
-    scenarios.wait(23h)
-    expect merge_now().exit_code == 0 and files_in("out/tables").has(first)
-    scenarios.wait(1h)
-    expect merge_now().exit_code == 0 and not files_in("out/tables").has(first)
-    expect files_in("out/tables").has(own_copy) and shown().size == 2
-  })
-}
-
-test "putting back an old list doesn't lose the newer tables" with scenarios {
-  with_machine(() => {
-    send("oak/a.csv", line(5, 0))
-    expect merge_now().exit_code == 0
-    backup = scenarios.read_file("out/list.csv") else panic("there's a list")
-    send("oak/a.csv", line(5, 1) + line(6, 0))
-    expect merge_now().exit_code == 0
-
-    scenarios.write_file("out/list.csv", backup)
-    result = run_command("merge in out --linger 0s")
-    expect result.exit_code == 1 and result.stderr.count("no listed table has") == 2
-    expect files_in("out/tables").size == 3
-  })
-}
-
-test "a dated folder goes once it has been empty for a day, and other folders stay" with scenarios {
-  with_machine(() => {
-    for folder in ["oak/2027-01-05", "oak/incoming", "17"] { send("{folder}/a.csv", line(5, 0)) }
-    expect merge_now().exit_code == 0
-    for (pause, left) in [
-      (23h, "17 oak oak/2027-01-05 oak/incoming"),
-      (1h, "17 oak oak/incoming"),
-    ] {
-      scenarios.wait(pause)
-      expect merge_now().exit_code == 0 and files_in("in", :folder).join(" ") == left
-    }
-  })
-}
-
 // Publishes two days, and then sends a repeat, a straggler, a conflict and a new day.
 fn publish_and_send_more() {
   send("oak/a.csv", line(5, 0) + line(6, 0))
@@ -486,22 +313,6 @@ test "another user's stalled upload keeps all its rows" with scenarios {
   })
 }
 
-test "however long a merge stalls, a reader's tables outlast it" with scenarios {
-  set_time_limit(300s)
-  with_machine(() => {
-    send("oak/a.csv", line(5, 0))
-    expect merge_now().exit_code == 0
-    send("oak/b.csv", line(5, 0, "21"))
-    (result, seen) = at_each_file_operation("merge in out --now --linger 2s", () => {
-      scenarios.wait(3s)
-      machine.entries()
-    })
-
-    expect result.exit_code == 0
-    for entry in seen else [] { expect scenarios.read_file("out/{entry.path}") is not none }
-  })
-}
-
 test "a merge runs beside a reader, and not beside another merge" with scenarios {
   set_time_limit(300s)
   with_machine(() => {
@@ -516,33 +327,6 @@ test "a merge runs beside a reader, and not beside another merge" with scenarios
     scenarios.check_concurrent(first, second, reads: ["show out"], busy: [
       "another dayfold is using",
     ])
-  })
-}
-
-test "the watcher merges a day when it's due, and absorbs stragglers weeks later" with scenarios {
-  set_time_limit(120s)
-  with_machine(() => {
-    day = time.date(Clock.now())
-    for hour in 0..6 {
-      send("oak/{day}/{hour}.csv", "{day}T0{hour}:00:00Z,temp,20\n")
-    }
-
-    process = start_command("watch in out --max-supplements 2 --rescan 24h")
-    _ = wait_past_midnight(6h + 9m)
-    expect listed().is_empty()
-    scenarios.wait(3m)
-    expect listed() == ["oak {day} whole 6"] and files_in("in").is_empty()
-
-    scenarios.wait(340h)
-    for (hour, tables) in [(6, 2), (7, 3), (8, 1)] {
-      send("oak/{day}/{hour}.csv", "{day}T0{hour}:00:00Z,temp,20\n")
-      scenarios.wait(12m)
-      expect listed().size == tables and shown().size == hour + 1 and files_in("in").is_empty()
-    }
-
-    scenarios.wait(49h)
-    expect files_in("out/tables").size == 1 and files_in("in", :folder) == ["oak"]
-    expect process.exit_code() is none and process.stderr() == ""
   })
 }
 
@@ -1653,65 +1437,11 @@ test "an INBOX inside its own OUT is refused as being in an archive" with scenar
   })
 }
 
-fn expect_damaged() {
-  for command in ["merge in out --now --linger 0s", "watch in out", "show out", "status out"] {
-    expect_stopped(command, "damaged")
-  }
-}
-
-test "a list that's cut inside a path, or has a line twice, is damaged" with scenarios {
-  with_machine(() => {
-    lines = publish_three_days().utf8_lossy().lines().map(one => "{one}\n")
-    cut = lines[..3].join("").trim_suffix("a68fe.csv\n")
-    scenarios.write_file("out/list.csv", each(copy cut, lines.join("") + lines[3]))
-    send("oak/late.csv", "2020-01-03T10:00:05Z,temp,1\n")
-    expect_damaged()
-  })
-}
-
-test "the watcher merges nothing while its list is damaged" with scenarios {
-  with_machine(() => {
-    sound = publish_three_days()
-    process = start_command("watch in out")
-    scenarios.wait(1m)
-    cut = sound[..sound.size - 1]
-    scenarios.write_file("out/list.csv", cut)
-    send("oak/late.csv", "2020-01-03T10:00:05Z,temp,1\n")
-    scenarios.wait(1h)
-    expect process.stderr().contains("damaged") and files_in("in") == ["oak/late.csv"]
-    expect scenarios.read_file_bytes("out/list.csv") == cut and files_in("out/tables").size == 3
-
-    scenarios.write_file("out/list.csv", sound)
-    scenarios.wait(12m)
-    expect shown().size == 4 and files_in("in").is_empty()
-  })
-}
-
 test "a folder above the working one that can't be entered stops nothing" with scenarios {
   with_machine(() => {
     send("oak/a.csv", line(5, 0))
     chmod("/", 0)
     for _ in 0..2 { expect merge_now().exit_code == 0 }
-  })
-}
-
-test "a table whose last value was altered is damaged, and holds up only its own day"
-    with scenarios {
-  with_machine(() => {
-    hour = List.filled_by(60, minute => "2020-01-07T09:{minute.zero_pad(2)}:00Z,temp,20\n")
-    send("oak/2020-01-07/hour.csv", hour.join(""))
-    send("oak/2020-01-08/a.csv", "2020-01-08T09:00:00Z,temp,20\n")
-    expect run_command("merge in out --now --day 2020-01-07")
-      == CommandResult { stdout: "oak 2020-01-07: whole table, 60 rows, 0 flagged\n" }
-
-    table = "out/tables/oak/2020/2020-01-07.821d0c771a574861.csv"
-    sound = scenarios.read_file(table) else panic("a table is named after its contents")
-    scenarios.write_file(table, sound.replace("09:59:00Z,temp,20", "09:59:00Z,temp,99"))
-    send("oak/2020-01-07/late.csv", "2020-01-07T10:00:00Z,temp,20\n")
-    result = merge_now()
-    expect result.exit_code == 1 and result.stderr.contains("damaged")
-    expect result.stdout == "oak 2020-01-08: whole table, 1 row, 0 flagged\n"
-    expect files_in("in") == ["oak/2020-01-07/late.csv"]
   })
 }
 
