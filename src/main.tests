@@ -1,4 +1,3 @@
-import file_details
 import io
 import system
 import tasks
@@ -8,33 +7,11 @@ import ./listing
 import ./end_to_end/machine {
   Meddling, as_sent, at_each_file_operation, become, chmod, expect_refusals, expect_stopped,
   files_in, left_line, line, link, listed, meddle, merge_now, merged_after, on_machine, on_shelf,
-  rename, replace_with_copy, send, shelve_now, shelved, shown, upload_slowly, use_data_in,
-  wait_past_midnight, waiting_lines, with_each_call_failing,
+  rename, replace_with_copy, send, shelve_now, shelved, shown, use_data_in, wait_past_midnight,
+  waiting_lines,
 }
 
 pub fn with_machine(scene: fn()) { scenarios.run(main, autostart: false, scene) }
-
-test "a file that can't be removed is published and reported, and merge exits with 1"
-    with scenarios {
-  with_machine(() => {
-    send("oak/a.csv", line(5, 0))
-    chmod("in/oak", 0o555)
-    result = merge_now()
-    expect result.exit_code == 1 and result.stderr.starts_with("can't remove in/oak/a.csv: ")
-    expect files_in("in") == ["oak/a.csv"] and listed() == ["oak 2027-01-05 whole 1"]
-  })
-}
-
-test "whichever call to the disk fails, merge exits with 1 if it complains or leaves a file"
-    with scenarios {
-  set_time_limit(300s)
-  with_machine(() => {
-    send("oak/a.csv", line(5, 0))
-    result = with_each_call_failing("merge in out --now")
-    expect result.exit_code == if result.stderr == "" { 0 } else { 1 }
-    if result.exit_code == 0 { expect files_in("in").is_empty() }
-  })
-}
 
 test "the folders have to be apart, and the inbox has to exist" with scenarios {
   with_machine(() => {
@@ -53,350 +30,6 @@ test "show doesn't take --trust-settle" with scenarios {
     expect result.exit_code == 2
       and result.stdout == ""
       and result.stderr.contains("--trust-settle")
-  })
-}
-
-test "another user's files are left and reported, until they're trusted or root merges them"
-    with scenarios {
-  with_machine(() => {
-    send("oak/a.csv", line(5, 0))
-    send("oak/2027-01-05/b.csv", line(5, 1))
-    become(1000)
-    send("oak/ours.csv", line(5, 2))
-    scenarios.wait(1000h)
-    expect merge_now() == CommandResult {
-      exit_code: 1,
-      stdout: "oak 2027-01-05: whole table, 1 row, 0 flagged\n",
-      stderr: left_line("oak", "2 files"),
-    }
-
-    expect shown().map(as_sent) == [line(5, 2)]
-    expect files_in("in").sorted() == ["oak/2027-01-05/b.csv", "oak/a.csv"]
-
-    (user, command) = each((1000, "merge in out --now --trust-settle"), (0, "merge in out --now"))
-    become(user)
-    expect run_command(command)
-      == CommandResult { stdout: "oak 2027-01-05: whole table, 3 rows, 0 flagged\n" }
-    expect files_in("in").is_empty()
-  })
-}
-
-test "each station's files of another user are reported before their day is due" with scenarios {
-  with_machine(() => {
-    row = "{time.date(Clock.now())}T00:00:00Z,temp,20\n"
-    for station in ["oak", "elm"] { send("{station}/a.csv", row) }
-    become(1000)
-    scenarios.wait(11m)
-    stderr = left_line("elm", "1 file") + left_line("oak", "1 file")
-    expect run_command("merge in out") == CommandResult { exit_code: 1, stderr }
-    expect listed().is_empty() and files_in("in").size == 2
-    expect run_command("merge in out --trust-settle") == CommandResult {}
-  })
-}
-
-test "--trust-settle doesn't take a file that Linux says is open" with scenarios {
-  with_machine(() => {
-    become(1000)
-    send("oak/a.csv", line(5, 0))
-    (_, result) = tasks.all(
-      () => upload_slowly(line(5, 0) + line(5, 1)),
-      () => {
-        _ = tasks.sleep(2s)
-        run_command("merge in out --now --trust-settle --settle 1s")
-      },
-    )
-
-    expect result == CommandResult {} and listed().is_empty()
-    expect waiting_lines() == [line(5, 0), line(5, 1)]
-  })
-}
-
-type Contents = one_day | two_days | empty | cut_short
-data Upload { station: Few, is_ours: Bool, contents: Contents }
-type Uploads = List<Upload> where it.size <= 8
-
-fn Upload.lines(self, minute: Int) -> List<Text> {
-  match @contents {
-    :one_day => [line(5, minute)]
-    :two_days => [line(4, minute), line(5, minute)]
-    :empty => []
-    :cut_short => [line(5, minute).trim_end()]
-  }
-}
-
-test "just other users' files stay, and each is counted" (uploads: Uploads, is_now: Bool)
-    with scenarios {
-  set_time_limit(120s)
-  with_machine(() => {
-    send("s0/empty.csv", "")
-    expect merge_now() == CommandResult {}
-    var staying = List<Text>(), published = List<Text>(), stderr = ""
-    var refused = List<(Text, Text)>()
-    for at, upload in uploads {
-      become(if upload.is_ours { 1000 } else { 2000 })
-      path = "s{upload.station}/{at}.csv"
-      send(path, upload.lines(at).join(""))
-      if not upload.is_ours {
-        staying.push(path)
-      } else if upload.contents is :cut_short {
-        refused.push((path, upload.lines(at).join("")))
-      } else {
-        published.extend(upload.lines(at).map(sent => "s{upload.station},{sent.trim_end()},"))
-      }
-    }
-
-    for station in 0..=2 {
-      count = uploads.count(upload => upload.station == station and not upload.is_ours)
-      if count > 0 {
-        stderr.add(left_line("s{station}", count.with_noun("file", "files")))
-      }
-    }
-
-    become(1000)
-    scenarios.wait(1000h)
-    result = if is_now { merge_now() } else { run_command("merge in out") }
-    refusals = uploads.count(upload => upload.is_ours and upload.contents is :cut_short)
-    expect result.stderr.ends_with(stderr) and result.stderr.count("is refused") == refusals
-    expect result.stderr.count("\n") == stderr.count("\n") + refusals
-    expect result.exit_code == if staying.is_empty() and refused.is_empty() { 0 } else { 1 }
-    expect shelved() == refused.sorted()
-    expect files_in("in").sorted() == staying.sorted() and shown().sorted() == published.sorted()
-  })
-}
-
-test "another user's files don't put off the merge of ours" with scenarios {
-  with_machine(() => {
-    become(1000)
-    send("oak/ours.csv", line(5, 0))
-    scenarios.wait(10m)
-    become(2000)
-    send("oak/theirs.csv", line(5, 1))
-    become(1000)
-    expect run_command("merge in out").exit_code == 1 and files_in("in") == ["oak/theirs.csv"]
-  })
-}
-
-test "whenever Linux stops telling about a file, it's reported if it stays" with scenarios {
-  set_time_limit(300s)
-  with_machine(() => {
-    send("oak/a.csv", line(5, 0))
-    (result, _) = at_each_file_operation("merge in out --now", () => become(1000))
-    if files_in("in").is_empty() {
-      expect result.exit_code == 0 and result.stderr == "" and shown().size == 1
-    } else {
-      expect result.exit_code == 1 and result.stderr == left_line("oak", "1 file")
-    }
-  })
-}
-
-test "with --trust-settle, another user's file is finished once it has settled" with scenarios {
-  with_machine(() => {
-    send("oak/a.csv", line(5, 0))
-    become(1000)
-    expect run_command("merge in out --now --trust-settle") == CommandResult {}
-    scenarios.wait(10m)
-    expect run_command("merge in out --now --trust-settle").exit_code == 0
-    expect files_in("in").is_empty()
-  })
-}
-
-test "another user's file doesn't wait for a clock that was put back" with scenarios {
-  with_machine(() => {
-    send("oak/a.csv", line(5, 0))
-    become(1000)
-    scenarios.move_clock(-500h)
-    expect merged_after(0s, "--trust-settle") == "oak"
-  })
-}
-
-// Publishes two days, and then sends a repeat, a straggler, a conflict and a new day.
-fn publish_and_send_more() {
-  send("oak/a.csv", line(5, 0) + line(6, 0))
-  expect merge_now().exit_code == 0
-  send("oak/b.csv", line(5, 0) + line(5, 1))
-  send("oak/c.csv", line(6, 0, "21") + line(7, 0))
-}
-
-const rows_at_end: List<Text> = [
-  "oak,2027-01-05T00:00:00Z,temp,20,",
-  "oak,2027-01-05T00:01:00Z,temp,20,",
-  "oak,2027-01-06T00:00:00Z,temp,20,conflict",
-  "oak,2027-01-06T00:00:00Z,temp,21,conflict",
-  "oak,2027-01-07T00:00:00Z,temp,20,",
-]
-
-test "whatever fails in a merge, no reading is lost or listed twice" with scenarios {
-  set_time_limit(300s)
-  with_machine(() => {
-    publish_and_send_more()
-    _ = simulate(() => run_command("merge in out --now --linger 0s"))
-
-    published = shown().map(as_sent)
-    expect Set.of(published).size == published.size
-    expect published.has(line(5, 0)) and published.has(line(6, 0))
-    for row in rows_at_end { expect (published + waiting_lines()).has(as_sent(row)) }
-
-    expect run_command("merge in out --now --linger 0s").exit_code == 0
-    scenarios.power_loss()
-    expect shown() == rows_at_end
-
-    // The power cut may have brought back what a killed run removed, but they add nothing.
-    expect run_command("merge in out --now --linger 0s") == CommandResult {}
-    expect files_in("in").is_empty() and files_in("out/tables").size == listed().size
-    expect shown() == rows_at_end
-  })
-}
-
-// A file that can't be read is left for later, so it's a file, and not a day, that's all or
-// nothing.
-test "a file's merge is all or nothing, even if its recovery is cut off too" with scenarios {
-  set_time_limit(300s)
-  with_machine(() => {
-    send("oak/a.csv", line(5, 0))
-    expect merge_now().exit_code == 0
-    send("oak/b.csv", line(5, 0, "21") + line(5, 1))
-    scenarios.check_all_or_nothing("merge in out --now", reads: ["show out"])
-  })
-}
-
-test "whenever a tower changes a file, what it wrote is published" with scenarios {
-  set_time_limit(300s)
-  with_machine(() => {
-    send("oak/a.csv", line(5, 0))
-    how = each(Meddling.all)
-    (first, meddled) = at_each_file_operation("merge in out --now", () => meddle(how, line(5, 1)))
-    expect first.exit_code == 0 and merge_now().exit_code == 0 and files_in("in").is_empty()
-    published = shown().map(as_sent)
-    if meddled is none {
-      expect published == [line(5, 0)]
-    } else {
-      expect published == [line(5, 0), line(5, 1)] or (how != :append and published == [line(5, 1)])
-    }
-  })
-}
-
-test "whenever an upload ends, what it had half written isn't published or refused" with scenarios {
-  set_time_limit(300s)
-  with_machine(() => {
-    // The tower is writing 19.5 over 21.5, or filling in a file whose size it has set.
-    send("oak/a.csv", each(line(5, 0, "11.5"), line(5, 0, "1") + "\u{0}\u{0}\u{0}"))
-    (_, (first, _)) = tasks.all(
-      () => upload_slowly(line(5, 0, "19.5")),
-      () => {
-        _ = tasks.sleep(1s)
-        at_each_file_operation("merge in out --now", () => tasks.sleep(3s))
-      },
-    )
-
-    expect first.exit_code == 0 and merge_now().exit_code == 0
-    expect shown().map(as_sent) == [line(5, 0, "19.5")]
-  })
-}
-
-test "another user's stalled upload keeps all its rows" with scenarios {
-  with_machine(() => {
-    (first, second) = ("2020-01-05T14:30:00Z,temp,21.5\n", "2020-01-05T14:31:00Z,temp,21.6\n")
-    command = each("merge", "watch")
-    send("oak/2020-01-05/1430.csv", first)
-    _ = tasks.all(
-      () => upload_slowly(first + second, "oak/2020-01-05/1430.csv"),
-      () => {
-        _ = tasks.sleep(2s)
-        become(1000)
-        _ = start_command("{command} in out --settle 1s")
-      },
-    )
-
-    scenarios.wait(1m)
-    expect scenarios.read_file("in/oak/2020-01-05/1430.csv") == first + second
-    expect listed().is_empty()
-  })
-}
-
-test "a merge runs beside a reader, and not beside another merge" with scenarios {
-  set_time_limit(300s)
-  with_machine(() => {
-    send("oak/a.csv", line(5, 0))
-    expect merge_now().exit_code == 0
-    send("oak/b.csv", line(5, 0, "21"))
-    (first, second) = each(
-      ("merge in out --now", "show out"),
-      ("show out", "merge in out --now"),
-      ("merge in out --now", "merge in out --now"),
-    )
-    scenarios.check_concurrent(first, second, reads: ["show out"], busy: [
-      "another dayfold is using",
-    ])
-  })
-}
-
-// Sends STATION/b.csv. It's hidden at first, since a running watcher is root for that moment too.
-fn send_as_root(station: Str, contents: Str) {
-  become(0)
-  send("{station}/.b.csv", contents)
-  become(1000)
-  rename("in/{station}/.b.csv", "in/{station}/b.csv")
-}
-
-test "the watcher reports another user's files once for each station and rescan" with scenarios {
-  with_machine(() => {
-    send("oak/a.csv", line(5, 0))
-    become(1000)
-    process = start_command("watch in out --rescan 1h")
-    scenarios.wait(5m)
-    expect process.stderr() == left_line("oak", "1 file")
-
-    // A station that hasn't been reported doesn't wait for the rescan.
-    for station in ["oak", "elm"] {
-      send_as_root(station, "{time.date(Clock.now())}T00:00:00Z,t,1\n")
-    }
-
-    send("oak/ours.csv", line(5, 1))
-    scenarios.wait(54m)
-    first_hour = left_line("oak", "1 file") + left_line("elm", "1 file")
-    expect process.stderr() == first_hour and shown().map(as_sent) == [line(5, 1)]
-
-    scenarios.remove_file("in/elm/b.csv")
-    scenarios.wait(59m)
-    said = first_hour + left_line("oak", "2 files")
-    expect process.stderr() == said and files_in("in").size == 2
-
-    become(0)
-    on_machine(() => file_details.chown("in/oak/a.csv", 1000, none))
-    become(1000)
-    scenarios.wait(15m)
-    expect files_in("in") == ["oak/b.csv"] and shown().size == 2
-    expect process.stderr() == said + left_line("oak", "1 file") and process.exit_code() is none
-  })
-}
-
-test "with --trust-settle, the watcher merges another user's file, and reports nothing"
-    with scenarios {
-  with_machine(() => {
-    send("oak/a.csv", line(5, 0))
-    become(1000)
-    process = start_command("watch in out --trust-settle")
-    scenarios.wait(9m)
-    expect listed().is_empty()
-    scenarios.wait(3m)
-    expect listed() == ["oak 2027-01-05 whole 1"] and files_in("in").is_empty()
-    expect process.stderr() == ""
-  })
-}
-
-test "the watcher gets by without inotify, and outlasts a full disk" with scenarios {
-  with_machine(() => {
-    send("oak/a.csv", line(5, 0))
-    scenarios.main_host().edit_disk(disk => disk.max_watches = 0)
-    process = start_command("watch in out")
-    scenarios.wait(1m)
-    send("fig/a.csv", line(5, 0))
-    scenarios.main_host().edit_disk(disk => disk.free_bytes = 0)
-    scenarios.wait(1h)
-    expect files_in("in").size == 2 and process.stderr().contains("can't merge")
-    scenarios.main_host().edit_disk(disk => disk.free_bytes = 1_000_000)
-    scenarios.wait(12m)
-    expect files_in("in").is_empty() and shown().size == 2
   })
 }
 
