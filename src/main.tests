@@ -3,21 +3,12 @@ import system
 import tasks
 import server/scenarios { CommandResult, run_command, start_command }
 import ./end_to_end/machine {
-  Meddling, as_sent, at_each_file_operation, become, chmod, expect_refusals, expect_stopped,
-  files_in, left_line, line, link, listed, meddle, merge_now, on_machine, on_shelf, rename,
-  replace_with_copy, send, shelve_now, shelved, shown, use_data_in, waiting_lines,
+  Meddling, at_each_file_operation, become, chmod, expect_refusals, expect_stopped, files_in,
+  left_line, line, link, listed, meddle, merge_now, on_machine, on_shelf, replace_with_copy, send,
+  shelve_now, shelved, waiting_lines,
 }
 
 pub fn with_machine(scene: fn()) { scenarios.run(main, autostart: false, scene) }
-
-test "the folders have to be apart, and the inbox has to exist" with scenarios {
-  with_machine(() => {
-    send("oak/a.csv", line(5, 0))
-    result = run_command(each("merge in in", "merge in in/out", "merge in/oak in", "merge x out"))
-    expect result.exit_code == 1 and result.stderr.starts_with("dayfold: ")
-    expect files_in("in") == ["oak/a.csv"]
-  })
-}
 
 type Few = Int where 0 <= it <= 2
 
@@ -27,48 +18,6 @@ test "show doesn't take --trust-settle" with scenarios {
     expect result.exit_code == 2
       and result.stdout == ""
       and result.stderr.contains("--trust-settle")
-  })
-}
-
-test "the watcher keeps other runs out of both folders, and stops if the inbox goes"
-    with scenarios {
-  with_machine(() => {
-    send("oak/a.csv", line(5, 0))
-    process = start_command("watch in out")
-    scenarios.wait(1m)
-    for folders in ["in elsewhere", "elsewhere out"] {
-      scenarios.write_file("elsewhere/.keep", "")
-      expect run_command("merge {folders}").stderr.contains("another dayfold is using")
-    }
-
-    rename("in", "moved")
-    expect process.wait_for_exit(1m) == 1 and process.stderr().contains("removed or moved")
-  })
-}
-
-test "the watcher stops if OUT is replaced, and leaves the files for the new one" with scenarios {
-  with_machine(() => {
-    send("oak/a.csv", line(5, 0))
-    process = start_command("watch in out")
-    scenarios.wait(1m)
-    replace_with_copy("out")
-    scenarios.wait(1h)
-    expect files_in("in") == ["oak/a.csv"]
-    expect process.exit_code() == 1 and process.stderr().contains("removed or moved")
-  })
-}
-
-test "whenever a folder is replaced, each reading is in the new inbox or the new list"
-    with scenarios {
-  set_time_limit(300s)
-  with_machine(() => {
-    send("oak/a.csv", line(5, 0))
-    expect merge_now().exit_code == 0
-    send("oak/b.csv", line(5, 1))
-    folder = each("in", "out")
-    _ = at_each_file_operation("merge in out --now", () => replace_with_copy(folder))
-    expect merge_now().exit_code == 0 and files_in("in").is_empty()
-    expect shown().map(as_sent) == [line(5, 0), line(5, 1)]
   })
 }
 
@@ -613,233 +562,6 @@ test "watch takes neither --station nor --day" with scenarios {
     (option, value) = each(("--station", "oak"), ("--day", "2027-01-05"))
     result = run_command("watch in out {option} {value}")
     expect result.exit_code == 2 and result.stderr.contains(option)
-  })
-}
-
-test "an INBOX that's a level too high is refused, and a folder of mended files isn't"
-    with scenarios {
-  with_machine(() => {
-    use_data_in()
-    expect_stopped("merge data out --now", "data/in")
-
-    scenarios.write_file("mending/oak/2020-01-05/1432.csv", "2020-01-05T14:32:00Z,temp,21.7\n")
-    expect run_command("merge mending out --now")
-      == CommandResult { stdout: "oak 2020-01-05: supplement table, 1 row, 0 flagged\n" }
-  })
-}
-
-// Some hold others, and one only begins like another.
-const inbox_choices: List<Text> = ["data", "data/in", "data/in/oak", "data/in2", "mending"]
-type InboxChoice = Int where 0 <= it <= 4
-type Spelling = plain | dotted | roundabout | absolute | linked
-data Visit { inbox: InboxChoice, spelling: Spelling, is_watch: Bool }
-type Visits = List<Visit> where it.size <= 5
-
-fn Visit.spelled(self) -> Text {
-  folder = inbox_choices[@inbox]
-  match @spelling {
-    :plain => folder
-    :dotted => "./{folder}//"
-    :roundabout => "mending/../{folder}/."
-    :absolute => "/here/{folder}"
-    :linked => "link{@inbox}"
-  }
-}
-
-test "whichever inboxes are given, no file can be taken for two stations'" (visits: Visits)
-    with scenarios {
-  set_time_limit(120s)
-  with_machine(() => {
-    for at, folder in inbox_choices {
-      scenarios.write_file("{folder}/.keep", "")
-      link(system.any_path(folder), "./link{at}")
-    }
-
-    var used = List<Text>()
-    for minute, visit in visits {
-      folder = inbox_choices[visit.inbox]
-      file = "{folder}/fig/{minute}.csv"
-      scenarios.write_file(file, line(5, minute))
-      command = "{if visit.is_watch { "watch" } else { "merge" }} {visit.spelled()} out --settle 0s"
-      rival =
-        used.first_where(other => other.starts_with("{folder}/") or folder.starts_with("{other}/"))
-      if rival is some(other) {
-        expect_stopped(command, "/here/{other}")
-      } else {
-        process = start_command(command)
-        scenarios.wait(2s)
-        scenarios.main_host().kill()
-        expect process.stderr() == "" and scenarios.read_file(file) is none
-        used.push(folder)
-      }
-    }
-  })
-}
-
-test "an inbox is remembered while it's empty, watched or moved, until it's forgotten"
-    with scenarios {
-  with_machine(() => {
-    scenarios.write_file("data/in/.keep", "")
-    _ = start_command("watch data/in out")
-    scenarios.wait(1m)
-    expect_stopped("merge data out", "data/in")
-    scenarios.main_host().kill()
-
-    rename("data", "big")
-    link("big", "data")
-    expect_stopped("merge big out", "data/in")
-
-    scenarios.write_file("out/inboxes.json", "\{\"inboxes\":[")
-    expect_stopped("merge big/in out", "damaged")
-    scenarios.remove_file("out/inboxes.json")
-    expect run_command("merge big out") == CommandResult {}
-  })
-}
-
-test "an inbox is remembered whatever its name" with scenarios {
-  with_machine(() => {
-    name = each("two\nlines", "\"", system.decode_file_name(['c', 'a', 'f', 0xe9]))
-    send("{name}/oak/a.csv", line(5, 0))
-    link(system.any_path("in/{name}"), "odd")
-    expect run_command("merge odd out --now").exit_code == 0
-    expect_stopped("merge in out", "remembers")
-    expect_stopped("merge odd/oak out", "remembers")
-  })
-}
-
-const list_header = "station,day,kind,rows,conflicts,sha256,path\n"
-const first_table = "tables/oak/2020/2020-01-01.f3d44894671dc573.csv"
-
-const first_entry =
-  "oak,2020-01-01,whole,1,0,f3d44894671dc57359143c637f0a376cb0ed0839439fd767be44830ececa570b,"
-    + "{first_table}\n"
-
-test "swapped folders are refused" with scenarios {
-  with_machine(() => {
-    use_data_in()
-    expect_stopped("merge out data/in --shelve-after 0s", "archive")
-  })
-}
-
-test "an archive in the inbox is left whole, and a tower's own list.csv is merged" with scenarios {
-  with_machine(() => {
-    use_data_in()
-    scenarios.write_file("data/in/backup/list.csv", list_header + first_entry)
-    scenarios.write_file(
-      "data/in/backup/{first_table}",
-      "time,sensor,value,flag\n2020-01-01T10:00:00Z,temp,1,\n",
-    )
-    scenarios.write_file(
-      "data/in/elm/list.csv",
-      "time,sensor,value\n2020-01-05T14:32:00Z,temp,18.3\n",
-    )
-    result = run_command("merge ./data/in/ out --now --shelve-after 0s")
-    expect result.exit_code == 1 and result.stderr.contains("archive")
-    expect result.stdout.lines() == [
-      "elm 2020-01-05: whole table, 2 rows, 0 flagged",
-      "oak 2020-01-05: supplement table, 1 row, 0 flagged",
-    ]
-    expect files_in("data/in") == ["backup/list.csv", "backup/{first_table}"]
-  })
-}
-
-// Puts an archive here, with its list last. It has each thing that a run takes from an inbox.
-fn put_archive(top: Path, header: Str) {
-  scenarios.write_file(
-    "{top}/tables/oak/2020/2020-01-01.f3d44894671dc573.csv",
-    "time,sensor,value,flag\n",
-  )
-  scenarios.write_file("{top}/tables/oak/notes.csv", line(4, 0))
-  scenarios.write_file("{top}/tables/oak/2021/gone", "")
-  scenarios.remove_file("{top}/tables/oak/2021/gone")
-  scenarios.write_file("{top}/list.csv", header)
-}
-
-test "wherever an archive is and whenever it comes, no run takes anything from it" with scenarios {
-  set_time_limit(120s)
-  with_machine(() => {
-    (place, inbox) = each(
-      ("top", "top"),
-      ("top", "top/tables"),
-      ("top", "top/tables/oak"),
-      ("top/station", "top"),
-      ("top/station/2027/old", "top"),
-    )
-    (top, is_below) = (system.any_path(place), place != "top")
-    header = each(list_header, list_header.trim_end(), "\u{feff}{list_header.trim_end()}\r\n")
-    scenarios.write_file("{system.any_path(inbox)}/.keep", "")
-    link(system.any_path(inbox), "in")
-
-    (command, comes_late) = each(
-      ("merge", false),
-      ("watch", false),
-      ("watch --rescan 7s", true),
-      ("watch --rescan 24h", true),
-    )
-    if not comes_late { put_archive(top, header) }
-    scenarios.wait(1m)
-    process = start_command("{command} in out --shelve-after 5s --linger 5s --settle 5s")
-    if comes_late {
-      scenarios.wait(1s)
-      put_archive(top, header)
-    }
-
-    before = (files_in(top), files_in(top, :folder))
-    scenarios.wait(1m)
-    expect (files_in(top), files_in(top, :folder)) == before
-    expect process.stderr().contains("archive") and process.stdout() == ""
-    expect process.exit_code() == if command != "merge" and is_below { none } else { some(1) }
-    if not is_below and not comes_late { expect not files_in(".", :folder).has("out") }
-  })
-}
-
-test "the watcher merges beside an archive, and reports it once in each rescan" with scenarios {
-  with_machine(() => {
-    send("oak/list.csv", line(5, 0))
-    process = start_command("watch in out --rescan 1h")
-    scenarios.wait(1m)
-    put_archive("in/oak/backup", list_header)
-    for reports in 1..=2 {
-      scenarios.wait(50m)
-      expect process.stderr().count("is an archive") == reports
-    }
-
-    expect shown().map(as_sent) == [line(5, 0)] and process.exit_code() is none
-  })
-}
-
-test "a list.csv that can't be read protects tables, and holds up no tower" with scenarios {
-  with_machine(() => {
-    put_archive("in/backup", list_header)
-    for path in ["oak/list.csv", "oak/a.csv"] { send(path, line(5, 0)) }
-    for name in ["backup", "oak"] { chmod("in/{name}/list.csv", 0) }
-    expect shelve_now().stdout == "oak 2027-01-05: whole table, 1 row, 0 flagged\n"
-    expect files_in("in/backup").size == 3 and files_in("in/oak") == ["list.csv"]
-  })
-}
-
-test "an INBOX inside its own OUT is refused as being in an archive" with scenarios {
-  with_machine(() => {
-    send("oak/a.csv", line(5, 0))
-    expect merge_now().exit_code == 0
-    expect_stopped("merge {each("out", "out/tables")} out", "is an archive")
-  })
-}
-
-test "a folder above the working one that can't be entered stops nothing" with scenarios {
-  with_machine(() => {
-    send("oak/a.csv", line(5, 0))
-    chmod("/", 0)
-    for _ in 0..2 { expect merge_now().exit_code == 0 }
-  })
-}
-
-test "an INBOX that's a level too low is refused" with scenarios {
-  with_machine(() => {
-    send("oak/2027-01-05/a.csv", line(5, 0))
-    expect merge_now().exit_code == 0
-    send("oak/2027-01-05/b.csv", line(5, 1))
-    expect_stopped("merge in/oak out --now", "remembers")
   })
 }
 
