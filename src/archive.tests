@@ -1,13 +1,8 @@
 import system { FakeDisk }
+import ./fixtures { open_archive }
 import ./samples { reading }
 
 with Fs, Disk, FileInfo, FileControl = FakeDisk.new()
-
-fn new_archive() -> io.Folder {
-  out = io.Folder.open_or_create("out")
-  prepare(out)
-  out
-}
 
 fn at(day: Int, minute: Int, value: Str = "20") -> Reading {
   reading("2027-01-0{day}T00:0{minute}:00Z", "temp", value)
@@ -18,7 +13,7 @@ fn listed(out: io.Folder) -> List<Text> {
 }
 
 test "the list describes a table, and says where it is" {
-  out = new_archive()
+  out = open_archive()
   _ = add(out, "oak, north", [at(5, 1), at(5, 0), at(5, 0, "21")], 2)
   [entry] = read_list(out).entries else panic("there's one table")
   sum = listing.checksum(out.read(entry.path))
@@ -30,7 +25,7 @@ test "the list describes a table, and says where it is" {
 }
 
 test "supplements are merged again when enough collect, and other days are left alone" {
-  out = new_archive()
+  out = open_archive()
   _ = add(out, "oak", [at(6, 0), at(5, 0)], 2)
   _ = add(out, "fig", [at(5, 0)], 2)
   for minute in 1..=2 { _ = add(out, "oak", [at(5, minute)], 2) }
@@ -44,7 +39,7 @@ test "supplements are merged again when enough collect, and other days are left 
 }
 
 test "nothing is added to a day whose table was altered" {
-  out = new_archive()
+  out = open_archive()
   path = add(out, "oak", [at(5, 0)], 2)[0].path
   out.save(path, out.read_text(path).replace(",20,", ",99,"))
   expect add(out, "oak", [at(5, 1)], 2) fails Damaged { .. }
@@ -52,7 +47,7 @@ test "nothing is added to a day whose table was altered" {
 }
 
 test "a list that's lost or damaged isn't started again" {
-  out = new_archive()
+  out = open_archive()
   _ = add(out, "oak", [at(5, 0)], 2)
   out.save("list.csv", each("", "station,day\n"))
   expect prepare(out) fails Damaged { .. }
@@ -61,7 +56,7 @@ test "a list that's lost or damaged isn't started again" {
 }
 
 test "a day with many supplements keeps each reading once, through a repeat and a rewrite" {
-  out = new_archive()
+  out = open_archive()
   sent = List.filled_by(9, minute => at(5, minute))
   for one in sent { _ = add(out, "oak", [one], 8) }
   expect listed(out).size == 9 and add(out, "oak", sent, 8).is_empty()
@@ -80,7 +75,7 @@ fn four_tables(out: io.Folder) -> Listing {
 }
 
 test "wherever a list is cut, it's damaged, unless that's at the end of a line" {
-  out = new_archive()
+  out = open_archive()
   list = four_tables(out)
   cut = list.encode().bytes[..each(0..=list.encode().size)]
   out.save("list.csv", cut)
@@ -100,7 +95,7 @@ type Splices = List<Splice> where it.size <= 4
 test "however a list's lines are mixed up, it's damaged or gives each table once, as its own" (
   splices: Splices,
 ) {
-  out = new_archive()
+  out = open_archive()
   sound = four_tables(out)
   lines = sound.encode().lines().map(line => line.split(',').map(cell => copy cell))
   var text = "{lines[0].join(",")}\n"
@@ -128,7 +123,7 @@ test "however a list's lines are mixed up, it's damaged or gives each table once
 }
 
 test "a table with a value that spans lines still opens, and can be rewritten" {
-  out = new_archive()
+  out = open_archive()
   swallowed = at(5, 0, "1\n2027-01-05T00:01:00Z,temp,2")
   for one in [swallowed, at(5, 2)] { _ = add(out, "oak", [one], 0) }
   expect read_together(out, read_list(out).entries).readings == [swallowed, at(5, 2)]

@@ -1,7 +1,8 @@
 // The command line. The tests of what the commands do are in end_to_end/, with a file for each
 // rule.
 import server/scenarios { run_command }
-import ./end_to_end/machine { files_in, line, send }
+import ./end_to_end/machine { files_in, send }
+import ./samples { line }
 
 with scenarios
 

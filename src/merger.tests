@@ -2,45 +2,25 @@ import clock { FakeRandom }
 import file_details
 import system { FakeDisk }
 import tasks
-import time
 import unix { DiskSpace, FileInfo }
-import ./end_to_end/machine
+import ./fixtures {
+  count_shelved, entries, january, send, send_days, send_minutes, send_refused, surveyed, today,
+  waiting,
+}
+import ./samples { line }
 import ./small_disk { Slots, SmallDisk }
 
 with Fs, Disk, FileInfo, FileControl = FakeDisk.new(), Random = FakeRandom.new()
 
-fn send_today(station: Str, count: Int) {
-  for minute in 0..count {
-    row = "{time.date(Clock.now())}T00:{minute.zero_pad(2)}:00Z,temp,20\n"
-    Fs.files["in/{station}/{minute}.csv"] = copy row.bytes
-  }
-}
-
-fn surveyed(only_station: Text? = none, only_day: time.Date? = none) -> Merger {
-  policy = Policy { settle: 10m, max_wait: 72h }
-  var work = Merger.open("in", "out", Options {
-    policy,
-    max_supplements: 4,
-    linger: 24h,
-    min_free_slots: 5,
-    max_file_mb: 1,
-    only_station,
-    only_day,
-  })
-
-  work.survey()
-  work
-}
-
 test "while file slots are short, a day is merged early if that frees enough of them" {
-  send_today("oak", 60)
-  send_today("fig", 59)
+  send_minutes("oak", 60, today())
+  send_minutes("fig", 59, today())
   var work = surveyed()
   (files, files_free, left) = each((1000, 50, 60), (0, 0, 60), (1000, 49, 0))
   space = DiskSpace { total: 1, free: 1, available: 1, files, files_free }
   FileInfo.disk_space.answer_next(:ok(space))
   work.merge_due()
-  expect io.list_names("in/oak").size == left and io.list_names("in/fig").size == 59
+  expect waiting("oak") == left and waiting("fig") == 59
 }
 
 // One of INBOX and OUT is on a disk with no free slots, and the other's has plenty.
@@ -70,15 +50,15 @@ TwoDisks is FileInfo {
 }
 
 test "a shortage of slots is judged on the inbox's disk, and not on OUT's" {
-  send_today("oak", 60)
+  send_minutes("oak", 60, today())
   var work = surveyed()
   (short, left) = each(("in", 0), ("out", 60))
   with FileInfo = TwoDisks { short } { work.merge_due() }
-  expect io.list_names("in/oak").size == left
+  expect waiting("oak") == left
 }
 
 fn send_as_another_user(count: Int) {
-  send_today("oak", count)
+  send_minutes("oak", count, today())
   for name in io.list_names("in/oak") { file_details.chown("in/oak/{name}", 2000, none) }
   Fs.user = 1000
 }
@@ -90,7 +70,7 @@ test "a shortage of slots doesn't get another user's files merged" {
   space = DiskSpace { total: 1, free: 1, available: 1, files: 1000, files_free: 0 }
   FileInfo.disk_space.answer_next(:ok(space))
   work.merge_due()
-  expect io.list_names("in/oak").size == 60 and archive.read_list(work.out).entries.is_empty()
+  expect waiting("oak") == 60 and entries().is_empty()
 }
 
 test "a survey takes a file that hasn't changed, once Linux can tell about it" {
@@ -100,21 +80,17 @@ test "a survey takes a file that hasn't changed, once Linux can tell about it" {
     Fs.user = user
     work.survey()
     work.merge_all()
-    expect io.list_names("in/oak").size == left and work.backlog.maybe_open().size == left
+    expect waiting("oak") == left and work.backlog.maybe_open().size == left
   }
 }
 
 test "a full disk is merged in the room that the spare files held" {
-  send_today("oak", 3)
+  send_minutes("oak", 3, today())
   var work = surveyed()
   spares = io.list_names("out/.spare")
   with Slots = small_disk.full(), FileInfo, Disk, Fs = SmallDisk {} { work.merge_all() }
   expect not work.has_met_problem and io.list_names("in/oak").is_empty()
   expect io.list_names("out/.spare") == spares
-}
-
-fn send_days(path: Str, days: [Int]) {
-  Fs.files["in/{path}"] = days.map(day => machine.line(day, 0)).join("").into_bytes()
 }
 
 fn merge_with_no_free_slots(is_now: Bool) {
@@ -127,9 +103,9 @@ fn merge_with_no_free_slots(is_now: Bool) {
 
 test "a file of more days than there are spare slots doesn't use them up" {
   send_days("oak/outage.csv", List.filled_by(20, at => at + 1))
-  for number in 0..60 { send_days("oak/{number}.csv", [21]) }
+  send_minutes("oak", 60, january(21))
   merge_with_no_free_slots(each(true, false))
-  expect io.list_names("in/oak").size == 0
+  expect waiting("oak") == 0
 }
 
 type LastDay = Int where 29 <= it <= 31
@@ -141,9 +117,9 @@ test "one full day frees the slots for all else that waits" (spans: Spans, full:
     send_days("oak/span-{at}.csv", List.filled_by(count, back => last - back))
   }
 
-  for number in 0..60 { send_days("oak/{number}.csv", [full]) }
+  send_minutes("oak", 60, january(full))
   merge_with_no_free_slots(false)
-  expect io.list_names("in/oak").size == 0
+  expect waiting("oak") == 0
 }
 
 test "a file that's still open is neither published nor refused" {
@@ -152,12 +128,12 @@ test "a file that's still open is neither published nor refused" {
   upload.add("2027-01-05T00:00:00Z,temp,2{each("", "0\n")}")
   var work = surveyed()
   work.merge_all()
-  expect not work.has_met_problem and archive.read_list(work.out).entries.is_empty()
+  expect not work.has_met_problem and entries().is_empty()
   upload.sync()
 }
 
 test "a survey reads a refused file again once it's been mended in place" {
-  Fs.files["in/oak/a.csv"] = copy "2027-01-05T00:00:00Z,temp,2".bytes
+  send("oak/a.csv", "2027-01-05T00:00:00Z,temp,2")
   var work = surveyed()
   expect work.has_met_problem
   io.open_to_write("in/oak/a.csv").add("0\n")
@@ -167,19 +143,19 @@ test "a survey reads a refused file again once it's been mended in place" {
 }
 
 test "a file that spans two days needs no survey to be merged with the second" {
-  rows = "2027-01-05T00:00:00Z,temp,20\n{time.date(Clock.now())}T00:00:00Z,temp,20\n"
-  Fs.files["in/oak/a.csv"] = copy rows.bytes
+  rows = "2027-01-05T00:00:00Z,temp,20\n{today()}T00:00:00Z,temp,20\n"
+  send("oak/a.csv", rows)
   var work = surveyed()
   for (pause, left) in [(1h, 1), (30h, 0)] {
     _ = tasks.sleep(pause)
     work.merge_due()
-    expect io.list_names("in/oak").size == left
-    expect archive.read_list(work.out).entries.size == 2 - left
+    expect waiting("oak") == left
+    expect entries().size == 2 - left
   }
 }
 
 test "a damaged record of lateness stops a start, until it's deleted" {
-  send_today("oak", 1)
+  send_minutes("oak", 1, today())
   Fs.files["out/lateness.json"] = copy "nonsense".bytes
   expect surveyed() fails archive.Damaged { .. }
   io.remove("out/lateness.json")
@@ -191,32 +167,23 @@ type Days = List<Day> where 1 <= it.size <= 3
 type Files = List<Days> where it.size <= 6
 
 test "a file stays only if one of its own days is damaged" (files: Files, damaged: Days) {
-  for day in 1..=4 {
-    Fs.files["in/oak/{day}.csv"] = copy machine.line(day, 59).bytes
-  }
+  for day in 1..=4 { send_days("oak/{day}.csv", [day], minute: 59) }
 
   var work = surveyed()
   work.merge_all()
-  for entry in archive.read_list(work.out).entries {
-    if damaged.any(day => day == entry.day.day) { work.out.save(entry.path, "") }
+  for entry in entries() {
+    if damaged.any(day => day == entry.day.day) { Fs.files["out/{entry.path}"] = [] }
   }
 
   var staying = List<Text>()
   for at, days in files {
-    Fs.files["in/oak/{at}.csv"] = days.map(day => machine.line(day, at)).join("").into_bytes()
+    send_days("oak/{at}.csv", days, minute: at)
     if days.any(day => damaged.has(day)) { staying.push("{at}.csv") }
   }
 
   work.survey()
   work.merge_all()
   expect io.list_names("in/oak") == staying
-}
-
-fn send_refused(folder: Str, count: Int) {
-  io.make_folders("in")
-  inbox = io.Folder.open_to_edit("in")
-  inbox.make_folders(folder)
-  for number in 0..count { inbox.save("{folder}/{number}.csv", "bad\n") }
 }
 
 test "while slots are short, a station's settled refused files are shelved if there are 60" {
@@ -232,45 +199,42 @@ test "while slots are short, a station's settled refused files are shelved if th
   FileInfo.disk_space.answer_next(:ok(space))
   if each(true, false) { work.merge_all() } else { work.merge_due() }
   for (folder, count) in [("a", left), ("b", left), ("new", 1)] {
-    expect work.from.list_names("oak/{folder}").size == count
+    expect waiting("oak/{folder}") == count
   }
 
-  expect io.list_names("in/fig/a").size == 59
+  expect waiting("fig/a") == 59
 }
 
 test "refused files are shelved on a full disk, in the room that the spare files held" {
   send_refused("oak", 60)
   merge_with_no_free_slots(each(true, false))
-  expect io.list_names("in/oak").is_empty()
-    and shelf.read(io.Folder.open_to_read("out")).places.size == 60
+  expect io.list_names("in/oak").is_empty() and count_shelved() == 60
   expect io.list_names("out/.spare").size == 16
 }
 
 test "a refused file that changes unseen, after it came due, isn't shelved" {
-  Fs.files["in/oak/a.csv"] = copy "2027-01-05T00:00:00?,temp,20\n".bytes
+  send("oak/a.csv", "2027-01-05T00:00:00?,temp,20\n")
   var work = surveyed()
   _ = tasks.sleep(72h)
   io.open_to_write("in/oak/a.csv").write_at(19, each("Z", "!"))
   work.merge_all()
-  expect io.list_names("in/oak") == ["a.csv"] and shelf.read(work.out).places.is_empty()
+  expect io.list_names("in/oak") == ["a.csv"] and count_shelved() == 0
 }
 
 test "a shortage of slots hastens the picked day, in one table, and takes nothing else" {
   for station in ["oak", "fig"] {
-    send_today(station, 60)
+    send_minutes(station, 60, today())
     send_refused("{station}/bad", 60)
-    for number in 0..60 { send_days("{station}/old/{number}.csv", [5]) }
+    send_minutes("{station}/old", 60, january(5))
   }
 
-  today = time.date(Clock.now())
-  Fs.files["in/oak/span.csv"] = "{machine.line(6, 0)}{today}T01:00:00Z,temp,20\n".into_bytes()
+  send("oak/span.csv", "{line(6, 0)}{today()}T01:00:00Z,temp,20\n")
   _ = tasks.sleep(10m)
-  var work = surveyed("oak", today)
+  var work = surveyed(Options { ..fixtures.options(), only_station: "oak", only_day: today() })
   space = DiskSpace { total: 1, free: 1, available: 1, files: 1000, files_free: 0 }
   FileInfo.disk_space.answer_next(:ok(space))
   if each(true, false) { work.merge_all() } else { work.merge_due() }
-  expect archive.read_list(work.out).entries is [only] and only.is_for("oak", today)
-  expect io.list_names("in/oak") == ["bad", "old", "span.csv"]
-    and io.list_names("in/fig").size == 62
-  expect shelf.read(work.out).places.is_empty()
+  expect entries() is [only] and only.is_for("oak", today())
+  expect io.list_names("in/oak") == ["bad", "old", "span.csv"] and waiting("fig") == 62
+  expect count_shelved() == 0
 }

@@ -4,8 +4,7 @@ import system { Disks, FakeDisk }
 import tasks
 import unix { FakeWatch, Watch }
 import ./archive
-import ./merger { Merger }
-import ./schedule { Policy }
+import ./fixtures { january, merge_now, send, send_days, send_minutes, waiting }
 import ./small_disk { Slots, SmallDisk }
 import ./steps
 import ./watcher
@@ -14,49 +13,24 @@ with Fs, Disk, Disks, FileInfo, FileControl = FakeDisk.new(),
   Watch = FakeWatch.new(),
   Random = FakeRandom.new()
 
-fn open(linger: Duration = 24h) -> Merger {
-  policy = Policy { settle: 10m, max_wait: 72h }
-  options = merger.Options { policy, max_supplements: 4, linger, min_free_slots: 5, max_file_mb: 1 }
-  Merger.open("in", "out", options)
-}
-
-// Does what `merge --now` does, and returns whether that met no problem.
-fn merge_now(linger: Duration = 24h) -> Bool {
-  var work = open(linger)
-  work.survey()
-  work.merge_all()
-  work.sweep()
-  not work.has_met_problem
-}
-
 fn start_archive() {
   io.make_folders("in")
   expect merge_now()
 }
 
-fn send(station: Str, count: Int, day: Int = 1, value: Int = 0) {
-  for minute in 0..count {
-    time = "{(minute / 60).zero_pad(2)}:{(minute % 60).zero_pad(2)}"
-    row = "2020-01-{day.zero_pad(2)}T{time}:00Z,temp,{value}\n"
-    Fs.files["in/{station}/{day}-{minute}.csv"] = row.into_bytes()
-  }
-}
-
-fn waiting(station: Str) -> Int { io.list_names("in/{station}").size }
-
 fn rows_of(station: Str) -> Int {
   out = io.Folder.open_to_read("out")
-  entries = archive.read_list(out).entries.filter(entry => entry.station == station)
+  entries = fixtures.entries().filter(entry => entry.station == station)
   entries.sum(entry => archive.read_table(out, entry).readings.size)
 }
 
 test "on a full disk, two full days are merged while a tower keeps retrying" {
   start_archive()
-  for station in ["oak", "elm"] { send(station, 100) }
+  for station in ["oak", "elm"] { send_minutes(station, 100) }
   is_watch = each(false, true)
   with Slots = small_disk.full(tower_period: 50), FileInfo, Disk, Fs = SmallDisk {} {
     if is_watch {
-      var work = open()
+      var work = fixtures.start()
       _ = tasks.race(
         () => watcher.run(edit work, 1m, 10m) catch e { panic("{e}") },
         () => _ = tasks.sleep(1m),
@@ -71,20 +45,20 @@ test "on a full disk, two full days are merged while a tower keeps retrying" {
 
 test "on a full disk, replaced tables are cleared" {
   for value in 0..30 {
-    send("oak", 1, value: value)
+    send_minutes("oak", 1, value: value)
     expect merge_now()
   }
 
-  expect io.list_names("out/tables/oak/2020").size == 30
+  expect io.list_names("out/tables/oak/2027").size == 30
   with Slots = small_disk.full(), FileInfo, Disk, Fs = SmallDisk {} { expect merge_now(linger: 0s) }
-  expect io.list_names("out/tables/oak/2020").size == 1 and rows_of("oak") == 30
+  expect io.list_names("out/tables/oak/2027").size == 1 and rows_of("oak") == 30
 }
 
 test "on a full disk, ten new stations' small days don't keep a full day from merging" {
   start_archive()
-  for number in 0..10 { send("s{number}", 1) }
+  for number in 0..10 { send_minutes("s{number}", 1) }
   with Slots = small_disk.full(), FileInfo, Disk, Fs = SmallDisk {} { expect not merge_now() }
-  send("oak", 100)
+  send_minutes("oak", 100)
   with Slots = small_disk.full(), FileInfo, Disk, Fs = SmallDisk {} { _ = merge_now() }
   expect waiting("oak") == 0 and rows_of("oak") == 100
 }
@@ -108,28 +82,26 @@ test "whatever a full disk has been through, a full day merges" (loads: Loads, p
   start_archive()
   for at, load in loads + [Load.merge] {
     match load {
-      :days(station, day, files) => send("s{station}", files, day, at)
-      :outage(station, days) => {
-        rows = List.filled_by(days, day => "2020-01-{(day + 1).zero_pad(2)}T23:00:00Z,temp,1\n")
-        Fs.files["in/s{station}/outage.csv"] = rows.join("").into_bytes()
-      }
+      :days(station, day, files) => send_minutes("s{station}", files, january(day), at)
+      :outage(station, days) =>
+        send_days("s{station}/outage.csv", List.filled_by(days, day => day + 1), minute: 59)
       :refused(station) => {
-        Fs.files["in/s{station}/bad.csv"] = copy "bad {at}\n".bytes
+        send("s{station}/bad.csv", "bad {at}\n")
         _ = tasks.sleep(72h)
       }
       :merge => _ = merge_on_full_disk(period)
     }
   }
 
-  send("oak", 60)
+  send_minutes("oak", 60)
   _ = merge_on_full_disk(period)
   expect waiting("oak") == 0 and rows_of("oak") == 60
 }
 
 test "a tower that takes each slot the moment it's free gets no spare" {
   start_archive()
-  for station in ["oak", "elm"] { send(station, 60) }
-  for number in 0..60 { Fs.files["in/fig/{number}.csv"] = copy "bad\n".bytes }
+  for station in ["oak", "elm"] { send_minutes(station, 60) }
+  for number in 0..60 { send("fig/{number}.csv", "bad\n") }
   _ = tasks.sleep(1h)
   _ = merge_on_full_disk(1)
   for station in ["oak", "elm", "fig"] { expect waiting(station) == 0 }
@@ -145,7 +117,7 @@ fn make_archive_old() {
 test "an older archive on a full disk merges beside a tower, and gets its spares back" {
   start_archive()
   make_archive_old()
-  for station in ["oak", "elm"] { send(station, 60) }
+  for station in ["oak", "elm"] { send_minutes(station, 60) }
   expect merge_on_full_disk(each(10..40))
   for station in ["oak", "elm"] { expect waiting(station) == 0 and rows_of(station) == 60 }
   expect io.list_names("out/.spare-folders").size == 8 and io.exists("out/inboxes.json")
@@ -156,13 +128,13 @@ test "an older archive on a full disk merges beside a tower, and gets its spares
 
 test "with no spares at all, replaced tables are cleared, and then a day merges" {
   for value in 0..30 {
-    send("oak", 1, value: value)
+    send_minutes("oak", 1, value: value)
     expect merge_now()
   }
 
   make_archive_old()
   io.remove_tree("out/.spare")
-  send("elm", 60)
+  send_minutes("elm", 60)
   expect not merge_on_full_disk(none, linger: 0s) and waiting("elm") == 60
   expect merge_on_full_disk(none) and waiting("elm") == 0
 }
@@ -174,16 +146,16 @@ test "a list that's saved in a spare keeps its mode, and no other file's bytes c
   io.open_to_write("out/.spare/1").add("x".repeat(10_000))
   reader = io.open("out/list.csv")
   earlier = reader.read_all()
-  send("oak", 60)
+  send_minutes("oak", 60)
   expect merge_on_full_disk(none) and rows_of("oak") == 60
   expect file_details.metadata("out/list.csv", follow: false)?.mode == 0o640
   expect io.read("backup").is_empty() and reader.read_all() == earlier
 }
 
 test "a disk that's out of bytes as well costs no spare file" {
-  send("oak", 1)
+  send_minutes("oak", 1)
   expect merge_now()
-  send("oak", 60, day: 2)
+  send_minutes("oak", 60, day: january(2))
   Fs.free_bytes = 10
   expect not merge_on_full_disk(1) and Fs.free_bytes == 10
   expect io.list_names("out/.spare").size == 16
@@ -191,11 +163,11 @@ test "a disk that's out of bytes as well costs no spare file" {
 
 // Publishes a reading, and then sends a conflict for it and a new station's day.
 fn publish_and_send_more() {
-  send("oak", 1)
+  send_minutes("oak", 1)
   expect merge_now()
   if each(false, true) { make_archive_old() }
-  send("oak", 4, value: 1)
-  send("elm", 8)
+  send_minutes("oak", 4, value: 1)
+  send_minutes("elm", 8)
   io.sync_tree(".")
 }
 

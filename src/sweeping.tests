@@ -1,14 +1,9 @@
 import system { FakeDisk }
 import tasks
+import ./fixtures { open_archive }
 import ./samples
 
 with Fs, Disk, FileInfo, FileControl = FakeDisk.new()
-
-fn open_archive() -> io.Folder {
-  out = io.Folder.open_or_create("out")
-  archive.prepare(out)
-  out
-}
 
 fn add(out: io.Folder, minute: Int, value: Str = "20", station: Str = "oak") {
   _ = archive.add(out, station, [samples.reading("2027-01-05T00:0{minute}:00Z", "temp", value)], 2)

@@ -2,7 +2,7 @@ import clock { FakeRandom }
 import io
 import system { Disks, FakeDisk }
 import unix { FakeWatch, Watch }
-import ./schedule { Policy }
+import ./fixtures { send }
 
 with Fs, Disk, Disks, FileInfo, FileControl = FakeDisk.new(),
   Watch = FakeWatch.new(),
@@ -13,16 +13,7 @@ const row = "2027-01-05T00:00:00Z,temp,20\n"
 // Runs a scene beside a watcher that has made its first survey, and whose next is a day away.
 fn while_watching(scene: concurrent fn() fails io.Error) {
   io.make_folders("in/oak")
-  policy = Policy { settle: 10m, max_wait: 72h }
-  options = merger.Options {
-    policy,
-    max_supplements: 4,
-    linger: 24h,
-    min_free_slots: 5,
-    max_file_mb: 1,
-  }
-
-  var work = Merger.open("in", "out", options)
+  var work = fixtures.start()
   _ = tasks.race(
     () => run(edit work, 1m, 24h) catch e { panic("{e}") },
     () => {
@@ -39,7 +30,7 @@ fn is_merged_soon() -> Bool {
 
 test "the inbox is surveyed as soon as events have been lost" {
   while_watching(() => {
-    Fs.files["in/oak/a.csv"] = copy row.bytes  // This makes no event.
+    send("oak/a.csv", row)  // This makes no event.
     expect not is_merged_soon()
     Watch.emit(-1, :events_lost, false, 0, [])
     expect is_merged_soon()
@@ -48,7 +39,7 @@ test "the inbox is surveyed as soon as events have been lost" {
 
 test "the inbox is surveyed if events can't be read" {
   while_watching(() => {
-    Fs.files["in/oak/a.csv"] = copy row.bytes
+    send("oak/a.csv", row)
     Watch.read.answer_next(:failed(:busy))
     expect is_merged_soon()
   })
@@ -69,7 +60,7 @@ test "extra surveys don't repeat the report of a file that Linux can't tell abou
 
 test "the regular survey finds a file that no event reported" {
   while_watching(() => {
-    Fs.files["in/oak/a.csv"] = copy row.bytes
+    send("oak/a.csv", row)
     _ = tasks.sleep(24h - 15m)
     expect not is_merged_soon()
     expect is_merged_soon()

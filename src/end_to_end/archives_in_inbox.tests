@@ -2,9 +2,9 @@
 import system
 import server/scenarios { run_command, start_command }
 import ../main { with_machine }
+import ../samples { line }
 import ./machine {
-  as_sent, chmod, expect_stopped, files_in, line, link, merge_now, send, shelve_now, shown,
-  use_data_in,
+  as_sent, chmod, expect_stopped, files_in, link, merge_now, send, shelve_now, shown, use_data_in,
 }
 
 with scenarios

@@ -1,7 +1,8 @@
 // A damaged table holds up its own day, and a damaged list every merge.
 import server/scenarios { CommandResult, run_command, start_command }
 import ../main { with_machine }
-import ./machine { expect_stopped, files_in, line, merge_now, publish_three_days, send, shown }
+import ../samples { line }
+import ./machine { expect_stopped, files_in, merge_now, publish_three_days, send, shown }
 
 with scenarios
 

@@ -1,7 +1,8 @@
 // A damaged part of the shelf is reported and left as it is, and holds up nothing else.
 import server/scenarios { run_command, start_command }
 import ../main { with_machine }
-import ./machine { files_in, line, merge_now, send, shelve_now }
+import ../samples { line }
+import ./machine { files_in, merge_now, send, shelve_now }
 
 with scenarios
 

@@ -2,8 +2,9 @@
 import time
 import server/scenarios { run_command, start_command }
 import ../main { with_machine }
+import ../samples { line }
 import ./machine {
-  become, files_in, line, listed, merge_now, merged_after, send, shown, wait_past_midnight,
+  become, files_in, listed, merge_now, merged_after, send, shown, wait_past_midnight,
 }
 
 with scenarios

@@ -4,9 +4,9 @@ import system
 import tasks
 import server/scenarios { CommandResult, run_command, start_command }
 import ../main { with_machine }
+import ../samples { line }
 import ./machine {
-  become, chmod, files_in, left_line, line, listed, merge_now, on_machine, send, shelve_now,
-  shelved,
+  become, chmod, files_in, left_line, listed, merge_now, on_machine, send, shelve_now, shelved,
 }
 
 with scenarios

@@ -1,9 +1,9 @@
 // INBOX and OUT have to be apart, used by one run at a time, and stay where they are.
 import server/scenarios { run_command, start_command }
 import ../main { with_machine }
+import ../samples { line }
 import ./machine {
-  as_sent, at_each_file_operation, files_in, line, merge_now, rename, replace_with_copy, send,
-  shown,
+  as_sent, at_each_file_operation, files_in, merge_now, rename, replace_with_copy, send, shown,
 }
 
 with scenarios

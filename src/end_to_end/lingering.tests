@@ -1,7 +1,8 @@
 // Replaced tables and empty dated folders stay for --linger, and are then cleared.
 import server/scenarios { run_command }
 import ../main { with_machine }
-import ./machine { at_each_file_operation, files_in, line, merge_now, send, shown }
+import ../samples { line }
+import ./machine { at_each_file_operation, files_in, merge_now, send, shown }
 
 with scenarios
 

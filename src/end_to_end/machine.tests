@@ -19,10 +19,6 @@ pub fn on_machine<T, E: Shown>(action: concurrent fn() -> T fails E) -> T {
 
 // What the towers do
 
-pub fn line(day: Int, minute: Int, value: Str = "20") -> Text {
-  "2027-01-{day.zero_pad(2)}T00:{minute.zero_pad(2)}:00Z,temp,{value}\n"
-}
-
 // Writes a file in place.
 pub fn send(path: Str, contents: Str) {
   on_machine(() => {

@@ -1,9 +1,9 @@
 // Each reading is listed exactly once, and each problem is reported, whatever fails in a merge.
 import server/scenarios { CommandResult, run_command, start_command }
 import ../main { with_machine }
+import ../samples { line }
 import ./machine {
-  as_sent, chmod, files_in, line, listed, merge_now, send, shown, waiting_lines,
-  with_each_call_failing,
+  as_sent, chmod, files_in, listed, merge_now, send, shown, waiting_lines, with_each_call_failing,
 }
 
 with scenarios

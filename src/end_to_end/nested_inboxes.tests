@@ -2,7 +2,8 @@
 import system
 import server/scenarios { CommandResult, run_command, start_command }
 import ../main { with_machine }
-import ./machine { expect_stopped, line, link, merge_now, rename, send, use_data_in }
+import ../samples { line }
+import ./machine { expect_stopped, link, merge_now, rename, send, use_data_in }
 
 with scenarios
 

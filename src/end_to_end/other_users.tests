@@ -3,10 +3,10 @@ import file_details
 import time
 import server/scenarios { CommandResult, run_command, start_command }
 import ../main { with_machine }
-import ../samples { Choice }
+import ../samples { Choice, line }
 import ./machine {
-  as_sent, at_each_file_operation, become, files_in, left_line, line, listed, merge_now,
-  merged_after, on_machine, rename, send, shelved, shown,
+  as_sent, at_each_file_operation, become, files_in, left_line, listed, merge_now, merged_after,
+  on_machine, rename, send, shelved, shown,
 }
 
 with scenarios

@@ -3,8 +3,9 @@ import time
 import server/scenarios { CommandResult, run_command }
 import ../listing
 import ../main { with_machine }
+import ../samples { line }
 import ./machine {
-  as_sent, become, chmod, expect_refusals, files_in, left_line, line, link, listed, merge_now,
+  as_sent, become, chmod, expect_refusals, files_in, left_line, link, listed, merge_now,
   merged_after, send, shelve_now, shelved, shown, wait_past_midnight, waiting_lines,
 }
 

@@ -1,8 +1,9 @@
 // Which files are refused, and what happens when they're mended in the inbox.
 import server/scenarios { run_command, start_command }
 import ../main { with_machine }
+import ../samples { line }
 import ./machine {
-  Meddling, expect_refusals, files_in, line, listed, meddle, merge_now, publish_three_days, send,
+  Meddling, expect_refusals, files_in, listed, meddle, merge_now, publish_three_days, send,
   shelve_now, shelved, shown,
 }
 

@@ -1,10 +1,10 @@
 // What the shelf lists, and what `restore` gives back.
 import server/scenarios { CommandResult, run_command }
 import ../main { with_machine }
-import ../samples { Choice }
+import ../samples { Choice, line }
 import ./machine {
-  expect_refusals, expect_stopped, files_in, line, link, merge_now, on_shelf, send, shelve_now,
-  shelved, waiting_lines,
+  expect_refusals, expect_stopped, files_in, link, merge_now, on_shelf, send, shelve_now, shelved,
+  waiting_lines,
 }
 
 with scenarios

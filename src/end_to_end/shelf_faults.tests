@@ -3,9 +3,10 @@ import io
 import tasks
 import server/scenarios { run_command, start_command }
 import ../main { with_machine }
+import ../samples { line }
 import ../shelf
 import ./machine {
-  Meddling, at_each_file_operation, files_in, line, listed, meddle, merge_now, on_machine,
+  Meddling, at_each_file_operation, files_in, listed, meddle, merge_now, on_machine,
   replace_with_copy, send, shelve_now, shelved,
 }
 

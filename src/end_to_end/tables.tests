@@ -2,8 +2,8 @@
 import system
 import server/scenarios { CommandResult, run_command }
 import ../main { with_machine }
-import ../samples { Choice }
-import ./machine { files_in, line, listed, merge_now, send, shown }
+import ../samples { Choice, line }
+import ./machine { files_in, listed, merge_now, send, shown }
 
 with scenarios
 

@@ -2,9 +2,10 @@
 import tasks
 import server/scenarios { CommandResult, run_command, start_command }
 import ../main { with_machine }
+import ../samples { line }
 import ./machine {
-  Meddling, as_sent, at_each_file_operation, become, files_in, line, listed, meddle, merge_now,
-  send, shown, upload_slowly, waiting_lines,
+  Meddling, as_sent, at_each_file_operation, become, files_in, listed, meddle, merge_now, send,
+  shown, upload_slowly, waiting_lines,
 }
 
 with scenarios
