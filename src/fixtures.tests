@@ -1,4 +1,5 @@
 // Helpers for the tests that call the modules themselves, on a FakeDisk with folders in/ and out/.
+import file_details
 import io
 import system { FakeDisk }
 import time
@@ -34,6 +35,13 @@ pub fn send_refused(folder: Str, count: Int) {
   inbox = io.Folder.open_or_create("in")
   inbox.make_folders(folder)
   for number in 0..count { inbox.save("{folder}/{number}.csv", "bad\n") }
+}
+
+// From now on, Linux can't say whether these files of oak's are open.
+pub fn send_as_another_user(count: Int) {
+  send_minutes("oak", count, today())
+  for name in io.list_names("in/oak") { file_details.chown("in/oak/{name}", 2000, none) }
+  Fs.user = 1000
 }
 
 pub fn open_archive() -> io.Folder {

@@ -1,19 +1,59 @@
 // A disk with few file slots, which wraps a FakeDisk. That only counts bytes.
-import system { At, FakeDisk, FileAccess, FolderAccess, OpenFile, OpenMode, Overwrite }
+import system { At, Disks, FakeDisk, FileAccess, FolderAccess, OpenFile, OpenMode, Overwrite }
+import tasks
 import unix { DiskSpace, FileInfo }
+import ./fixtures
+import ./merger { Merger }
+import ./watcher
 
 with Fs, Disk, FileInfo, FileControl = FakeDisk.new()
 
+// What the disk has room for, from when a job begins on it.
+pub data Room {
+  free: Int,
+  total: Int = 1000,          // 0 is a disk that doesn't count its slots
+  folder: Text = "in",        // any other is said to be on a disk with plenty
+  tower_period: Int? = none,  // a tower takes every free slot each time so many calls were made
+}
+
+pub fn full(tower_period: Int? = none) -> Room { Room { free: 0, tower_period } }
+
+pub type Job = merge_due | merge_all | watch_for_a_minute
+
+// Has a merger that's already open do a job on the small disk.
+pub fn Room.run(self, edit work: Merger, job: Job) {
+  with Slots = @counter(), FileInfo, Disk, Fs = SmallDisk { room: self } {
+    match job {
+      :merge_due => work.merge_due()
+      :merge_all => work.merge_all()
+      :watch_for_a_minute => _ = tasks.race(
+        () => watcher.run(edit work, 1m, 10m) catch e { panic("{e}") },
+        () => _ = tasks.sleep(1m),
+      )
+    }
+  }
+}
+
+// Does all of `merge --now` on the small disk, and returns whether that met no problem.
+pub fn Room.merge_now(self, linger: Duration = 24h) -> Bool {
+  with Slots = @counter(), FileInfo, Disk, Fs = SmallDisk { room: self } {
+    fixtures.merge_now(linger)
+  }
+}
+
 fn slots_in_use() -> Int { Fs.files.size + Fs.folders.size }
 
-pub port Slots {
+port Slots {
   free(in_use: Int) -> Int
 }
 
-// A tower with a backlog takes every free slot each time `tower_period` calls have been made.
-pub shared type Capacity { slots: Int, tower_period: Int?, calls: Int = 0 }
+shared type Counter { slots: Int, tower_period: Int?, calls: Int = 0 }
 
-pub Capacity is Slots {
+fn Room.counter(self) -> Counter {
+  Counter { slots: slots_in_use() + @free, tower_period: @tower_period }
+}
+
+Counter is Slots {
   fn free(edit self, in_use: Int) -> Int {
     @calls += 1
     if @tower_period is some(period) and @calls % period == 0 { @slots = min(@slots, in_use) }
@@ -21,16 +61,11 @@ pub Capacity is Slots {
   }
 }
 
-// From now on, no slot is free.
-pub fn full(tower_period: Int? = none) -> Capacity {
-  Capacity { slots: slots_in_use(), tower_period }
-}
-
-pub data SmallDisk {}
+data SmallDisk { room: Room }
 
 fn has_room() -> Bool { Slots.free(slots_in_use()) > 0 }
 
-pub SmallDisk is Fs {
+SmallDisk is Fs {
   fn mkdir(self, at: At, access: FolderAccess) -> Fs.mkdir {
     if not has_room() and Fs.stat_path(at) is :failed(:missing) { return :failed(:full) }
     Fs.mkdir(at, access)
@@ -43,7 +78,7 @@ pub SmallDisk is Fs {
   forward begin, read, write, list, list_with_stat, stat_path, prefetch, rename, remove
 }
 
-pub SmallDisk is Disk {
+SmallDisk is Disk {
   fn open(self, at: At, mode: OpenMode, access: FileAccess) -> Disk.open {
     may_create = mode is :open_or_create | :create_new
     if not has_room() and may_create and Disk.open(at, :read, access) is :failed(:missing) {
@@ -86,10 +121,16 @@ pub SmallDisk is Disk {
     real_path
 }
 
-pub SmallDisk is FileInfo {
-  fn disk_space(self, _path: Path) -> FileInfo.disk_space {
-    files_free = Slots.free(slots_in_use())
-    :ok(DiskSpace { total: 1, free: 1, available: 1, files: 1_000_000, files_free })
+SmallDisk is FileInfo {
+  fn disk_space(self, path: Path) -> FileInfo.disk_space {
+    files = @room.total
+    files_free = if "{path}" == @room.folder {
+      min(Slots.free(slots_in_use()), files)
+    } else {
+      files
+    }
+
+    :ok(DiskSpace { total: 1, free: 1, available: 1, files, files_free })
   }
 
   forward stat,

@@ -1,13 +1,18 @@
+// Merging and shelving on a disk with no free slots. Each job begins with none, as if the towers
+// had taken all that the last one freed.
 import clock { FakeRandom }
 import file_details
+import io
 import system { Disks, FakeDisk }
 import tasks
 import unix { FakeWatch, Watch }
 import ./archive
-import ./fixtures { january, merge_now, send, send_days, send_minutes, waiting }
-import ./small_disk { Slots, SmallDisk }
+import ./fixtures {
+  count_shelved, january, merge_now, send, send_days, send_minutes, send_refused, surveyed, today,
+  waiting,
+}
+import ./small_disk { Job, full }
 import ./steps
-import ./watcher
 
 with Fs, Disk, Disks, FileInfo, FileControl = FakeDisk.new(),
   Watch = FakeWatch.new(),
@@ -24,20 +29,38 @@ fn rows_of(station: Str) -> Int {
   entries.sum(entry => archive.read_table(out, entry).readings.size)
 }
 
+// By then the files have settled.
+fn run_an_hour_later(job: Job) {
+  var work = surveyed()
+  _ = tasks.sleep(1h)
+  full().run(edit work, job)
+}
+
+test "a full disk is merged in spares, and they're all replaced" {
+  send_minutes("oak", 3, today())
+  var work = surveyed()
+  spares = io.list_names("out/.spare")
+  full().run(edit work, :merge_all)
+  expect not work.has_met_problem and io.list_names("in/oak").is_empty()
+  expect io.list_names("out/.spare") == spares
+}
+
+test "refused files are shelved in a spare, and it's replaced" {
+  send_refused("oak", 60)
+  run_an_hour_later(each(:merge_all, :merge_due))
+  expect io.list_names("in/oak").is_empty() and count_shelved() == 60
+  expect io.list_names("out/.spare").size == 16
+}
+
 test "on a full disk, two full days are merged while a tower keeps retrying" {
   start_archive()
   for station in ["oak", "elm"] { send_minutes(station, 100) }
-  is_watch = each(false, true)
-  with Slots = small_disk.full(tower_period: 50), FileInfo, Disk, Fs = SmallDisk {} {
-    if is_watch {
-      var work = fixtures.start()
-      _ = tasks.race(
-        () => watcher.run(edit work, 1m, 10m) catch e { panic("{e}") },
-        () => _ = tasks.sleep(1m),
-      )
-    } else {
-      _ = merge_now()
-    }
+  disk = full(tower_period: 50)
+  if each(false, true) {
+    var work = fixtures.start()
+    disk.run(edit work, :watch_for_a_minute)
+  } else {
+    _ = disk.merge_now()
   }
 
   for station in ["oak", "elm"] { expect waiting(station) == 0 and rows_of(station) == 100 }
@@ -50,17 +73,38 @@ test "on a full disk, replaced tables are cleared" {
   }
 
   expect io.list_names("out/tables/oak/2027").size == 30
-  with Slots = small_disk.full(), FileInfo, Disk, Fs = SmallDisk {} { expect merge_now(linger: 0s) }
+  expect full().merge_now(linger: 0s)
   expect io.list_names("out/tables/oak/2027").size == 1 and rows_of("oak") == 30
 }
 
 test "on a full disk, ten new stations' small days don't keep a full day from merging" {
   start_archive()
   for number in 0..10 { send_minutes("s{number}", 1) }
-  with Slots = small_disk.full(), FileInfo, Disk, Fs = SmallDisk {} { expect not merge_now() }
+  expect not full().merge_now()
   send_minutes("oak", 100)
-  with Slots = small_disk.full(), FileInfo, Disk, Fs = SmallDisk {} { _ = merge_now() }
+  _ = full().merge_now()
   expect waiting("oak") == 0 and rows_of("oak") == 100
+}
+
+test "a file of more days than there are spare slots doesn't use them up" {
+  send_days("oak/outage.csv", List.filled_by(20, at => at + 1))
+  send_minutes("oak", 60, january(21))
+  run_an_hour_later(each(:merge_all, :merge_due))
+  expect waiting("oak") == 0
+}
+
+type LastDay = Int where 29 <= it <= 31
+type DayCount = Int where 1 <= it <= 29
+type Spans = List<(LastDay, DayCount)> where it.size <= 4
+
+test "one full day frees the slots for all else that waits" (spans: Spans, full: LastDay) {
+  for at, (last, count) in spans {
+    send_days("oak/span-{at}.csv", List.filled_by(count, back => last - back))
+  }
+
+  send_minutes("oak", 60, january(full))
+  run_an_hour_later(:merge_due)
+  expect waiting("oak") == 0
 }
 
 type Station = Int where 0 <= it <= 9
@@ -69,13 +113,6 @@ type Files = Int where 1 <= it <= 12
 type Load = days(Station, Day, Files) | outage(Station, Day) | refused(Station) | merge
 type Loads = List<Load> where it.size <= 16
 type Period = Int where 20 <= it <= 100
-
-// The towers take every slot that a run leaves free.
-fn merge_on_full_disk(tower_period: Int?, linger: Duration = 24h) -> Bool {
-  with Slots = small_disk.full(tower_period), FileInfo, Disk, Fs = SmallDisk {} {
-    merge_now(linger)
-  }
-}
 
 test "whatever a full disk has been through, a full day merges" (loads: Loads, period: Period?) {
   set_time_limit(120s)
@@ -89,12 +126,12 @@ test "whatever a full disk has been through, a full day merges" (loads: Loads, p
         send("s{station}/bad.csv", "bad {at}\n")
         _ = tasks.sleep(72h)
       }
-      :merge => _ = merge_on_full_disk(period)
+      :merge => _ = full(period).merge_now()
     }
   }
 
   send_minutes("oak", 60)
-  _ = merge_on_full_disk(period)
+  _ = full(period).merge_now()
   expect waiting("oak") == 0 and rows_of("oak") == 60
 }
 
@@ -103,7 +140,7 @@ test "a tower that takes each slot the moment it's free gets no spare" {
   for station in ["oak", "elm"] { send_minutes(station, 60) }
   for number in 0..60 { send("fig/{number}.csv", "bad\n") }
   _ = tasks.sleep(1h)
-  _ = merge_on_full_disk(1)
+  _ = full(tower_period: 1).merge_now()
   for station in ["oak", "elm", "fig"] { expect waiting(station) == 0 }
   expect rows_of("oak") == 60 and rows_of("elm") == 60
 }
@@ -118,7 +155,7 @@ test "an older archive on a full disk merges beside a tower, and gets its spares
   start_archive()
   make_archive_old()
   for station in ["oak", "elm"] { send_minutes(station, 60) }
-  expect merge_on_full_disk(each(10..40))
+  expect full(tower_period: each(10..40)).merge_now()
   for station in ["oak", "elm"] { expect waiting(station) == 0 and rows_of(station) == 60 }
   expect io.list_names("out/.spare-folders").size == 8 and io.exists("out/inboxes.json")
 
@@ -135,8 +172,8 @@ test "with no spares at all, replaced tables are cleared, and then a day merges"
   make_archive_old()
   io.remove_tree("out/.spare")
   send_minutes("elm", 60)
-  expect not merge_on_full_disk(none, linger: 0s) and waiting("elm") == 60
-  expect merge_on_full_disk(none) and waiting("elm") == 0
+  expect not full().merge_now(linger: 0s) and waiting("elm") == 60
+  expect full().merge_now() and waiting("elm") == 0
 }
 
 test "a list that's saved in a spare keeps its mode, and no other file's bytes change" {
@@ -147,7 +184,7 @@ test "a list that's saved in a spare keeps its mode, and no other file's bytes c
   reader = io.open("out/list.csv")
   earlier = reader.read_all()
   send_minutes("oak", 60)
-  expect merge_on_full_disk(none) and rows_of("oak") == 60
+  expect full().merge_now() and rows_of("oak") == 60
   expect file_details.metadata("out/list.csv", follow: false)?.mode == 0o640
   expect io.read("backup").is_empty() and reader.read_all() == earlier
 }
@@ -157,7 +194,7 @@ test "a disk that's out of bytes as well costs no spare file" {
   expect merge_now()
   send_minutes("oak", 60, day: january(2))
   Fs.free_bytes = 10
-  expect not merge_on_full_disk(1) and Fs.free_bytes == 10
+  expect not full(tower_period: 1).merge_now() and Fs.free_bytes == 10
   expect io.list_names("out/.spare").size == 16
 }
 
@@ -173,7 +210,7 @@ fn publish_and_send_more() {
 
 fn expect_each_listed_once() {
   expect rows_of("oak") is 1 | 5 and rows_of("elm") is 0 | 8
-  _ = merge_on_full_disk(none)
+  _ = full().merge_now()
   expect rows_of("oak") == 5 and rows_of("elm") == 8 and waiting("oak") + waiting("elm") == 0
 }
 
@@ -185,7 +222,7 @@ test "wherever a merge on a full disk loses power, each reading is listed once" 
   publish_and_send_more()
   steps.try_each(most_changes, changes => {
     Disk.power_loss_after = changes
-    has_finished = merge_on_full_disk(none) catch _ { false }
+    has_finished = full().merge_now() catch _ { false }
     not has_finished
   })
 
@@ -198,7 +235,7 @@ test "wherever a merge on a full disk is killed, each reading is listed once" {
   publish_and_send_more()
   steps.try_each(most_changes, changes => {
     Disk.snapshot_at = changes
-    expect merge_on_full_disk(none)
+    expect full().merge_now()
     Disk.has_snapshot()
   })
 
