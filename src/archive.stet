@@ -8,6 +8,7 @@ import json
 import system
 import time
 import ./coverage { Stored }
+import ./integrity { Damaged }
 import ./lateness { History }
 import ./listing { Entry, Kind, Listing }
 import ./merging
@@ -17,12 +18,6 @@ import ./tables { Table }
 
 pub const list_name = "list.csv"
 const history_name = "lateness.json"
-
-pub data Damaged { path: Text, why: Text }
-
-pub Damaged is Shown {
-  fn text(self) -> LogLine { "{@path} is damaged: {@why}" }
-}
 
 // Starts the list in a new archive. One that has tables but has lost its list isn't new.
 pub fn prepare(out: io.Folder) {
@@ -80,12 +75,14 @@ pub fn sync_list(out: io.Folder) {
 pub fn read_table(out: io.Folder, entry: Entry) -> Table {
   claim if succeeds {
     any io.Folder.read_text(_, path, _) returned text {
-      path == entry.path and listing.checksum(text) == entry.sha256 and Table.decode(text) == result
+      path == entry.path
+        and integrity.checksum(text) == entry.sha256
+        and Table.decode(text) == result
     }
   }
 
   text = out.read_text(entry.path)
-  if listing.checksum(text) == entry.sha256 and Table.decode(text) is some(table) { return table }
+  if integrity.checksum(text) == entry.sha256 and Table.decode(text) is some(table) { return table }
   fail Damaged { path: out.name_of(entry.path), why: "it isn't the table that the list describes" }
 }
 
@@ -236,7 +233,7 @@ pub fn add(
 
 // The most that `add` takes for these days: a table for each, the tables' folders and a list.
 pub fn slots_needed(out: io.Folder, station: Str, days: Set<time.Date>) -> slots.Count {
-  folders = Set.of(days.map(day => listing.folder_of(station, day))).keys()
+  folders = Set.of(days.map(day => listing.year_folder(station, day))).keys()
   missing = Set.of(folders.flat_map(folder => slots.missing_folders(out, folder)))
   slots.Count { files: days.size + 1, folders: missing.size }
 }
@@ -329,7 +326,7 @@ fn save_table(
   }
 
   entry = Entry.describing(station, day, kind, table)
-  slots.make_folders(out, listing.folder_of(station, day), may_borrow)
+  slots.make_folders(out, listing.year_folder(station, day), may_borrow)
   slots.save(out, entry.path, table.encode(), may_borrow)
   entry
 }

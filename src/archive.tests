@@ -16,7 +16,7 @@ test "the list describes a table, and says where it is" {
   out = open_archive()
   _ = add(out, "oak, north", [at(5, 1), at(5, 0), at(5, 0, "21")], 2)
   [entry] = read_list(out).entries else panic("there's one table")
-  sum = listing.checksum(out.read(entry.path))
+  sum = integrity.checksum(out.read(entry.path))
   expect out.read_text("list.csv").lines() == [
     "station,day,kind,rows,conflicts,sha256,path",
     `"oak, north",2027-01-05,whole,3,2,`

@@ -17,11 +17,3 @@ pub fn check_in_place(folder: io.Folder, path: Path) {
   is_in_place = file_details.metadata(path, follow: true) is some(now) and now.is_same_file(opened)
   if not is_in_place { fail Gone { name: folder.name } }
 }
-
-// Returns the path of each folder on the way to this one, and then its own.
-pub fn down_to(path: Str) -> List<Text> {
-  (above, name) = path.cut_last('/')
-  if name is none { [path] } else { down_to(above) + [copy path] }
-}
-
-expect down_to("a/b/c") == ["a", "a/b", "a/b/c"]

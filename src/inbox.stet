@@ -6,6 +6,7 @@ import io
 import unix
 import ./archive
 import ./other_archives
+import ./pathnames
 
 // This differs once a file has been changed or replaced.
 pub data Stamp {
@@ -25,8 +26,6 @@ pub fn station_of(path: Str) -> Str {
 
   path.cut('/').0
 }
-
-pub fn folder_of(path: Str) -> Str { path.cut_last('/').0 }
 
 // Uploaders give an unfinished file a hidden name, or another extension.
 pub fn is_original(path: Str) -> Bool {
@@ -123,7 +122,7 @@ pub fn remove_if_unchanged(
 
   claim before io.Folder.is_open_for_writing(_, _) { io.Folder.rename returned _ }
 
-  held = "{folder_of(path)}/held-{codec.hex(Random.bytes(held_tag_bytes))}.csv"
+  held = "{pathnames.parent(path)}/held-{codec.hex(Random.bytes(held_tag_bytes))}.csv"
   inbox.rename(path, held, durable: false) catch io.Error { reason: :missing, .. } {
     return :changed
   }
@@ -134,7 +133,8 @@ pub fn remove_if_unchanged(
     is_open = inbox.is_open_for_writing(held)
     if is_open != true and holds_just(inbox, held, merged) {
       if is_open == false or trust_settle {
-        // If a power cut comes before `sync_folders`, the file is merged again, which adds nothing.
+        // If a power cut comes before `sync_removals`, the file is merged again, which adds
+        // nothing.
         inbox.remove(held, durable: false)
         return :removed
       }
@@ -161,8 +161,8 @@ pub fn holds_just(inbox: io.Folder, path: Str, contents: [u8]) -> Bool {
 }
 
 // Makes the removal of these files durable, with one sync for each folder.
-pub fn sync_folders(inbox: io.Folder, paths: [Text]) {
-  for folder in Set.of(paths.map(path => copy folder_of(path))) { inbox.sync(folder) }
+pub fn sync_removals(inbox: io.Folder, paths: [Text]) {
+  for folder in Set.of(paths.map(path => copy pathnames.parent(path))) { inbox.sync(folder) }
 }
 
 // If a newer file has taken the name, this one keeps the name that it's held under.

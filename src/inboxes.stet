@@ -3,7 +3,8 @@
 import io
 import json { Json }
 import system
-import ./archive { Damaged }
+import ./integrity { Damaged }
+import ./pathnames
 import ./slots
 
 const file_name = "inboxes.json"
@@ -27,7 +28,7 @@ pub fn check(out: io.Folder, inbox: Str) -> List<Text> {
   for remembered in known {
     // It may have been moved since, and have left a link. One that's out of reach counts as it was.
     now = io.real_path(system.any_path(remembered)) catch _ { remembered }
-    if is_below(now, inbox) or is_below(inbox, now) { fail Nested { remembered } }
+    if are_nested(now, inbox) { fail Nested { remembered } }
   }
 
   known
@@ -49,6 +50,6 @@ fn read(out: io.Folder) -> List<Text> {
   }
 }
 
-fn is_below(path: Str, folder: Str) -> Bool {
-  path != folder and path.starts_with("{folder.trim_suffix("/")}/")
+fn are_nested(one: Str, other: Str) -> Bool {
+  one != other and (pathnames.is_within(one, other) or pathnames.is_within(other, one))
 }

@@ -1,9 +1,7 @@
 // The published list, which tells readers which tables to open.
-import codec
 import csv
-import sha256
-import system
 import time
+import ./integrity
 import ./tables { Table }
 
 pub type Kind = whole | supplement
@@ -23,25 +21,19 @@ Entry is csv.Csv { is_saved = true }
 
 pub const tables_folder = "tables"
 
-// The list is UTF-8, so it can't give a reader the path of a folder whose name isn't. Nor can
-// the shelf's.
-pub fn can_name(path: Str) -> Bool { system.raw_name_bytes(path) == path.bytes }
-
-pub fn checksum(contents: [u8]) -> Text { codec.hex(sha256.sha256(contents)) }
-
-pub fn folder_of(station: Str, day: time.Date) -> Text {
+pub fn year_folder(station: Str, day: time.Date) -> Text {
   "{tables_folder}/{station}/{day.year.zero_pad(4)}"
 }
 
 // A table is named after its contents, so a path from an older list never leads to other rows.
 fn path_of(station: Str, day: time.Date, sha256: Str) -> Text {
-  "{folder_of(station, day)}/{day}.{sha256.first_bytes(16)}.csv"
+  "{year_folder(station, day)}/{day}.{sha256.first_bytes(16)}.csv"
 }
 
 pub fn Entry.describing(station: Str, day: time.Date, kind: Kind, table: Table) -> Entry {
   claim result.station == station and result.day == day and result.kind == kind
 
-  sha256 = checksum(table.encode())
+  sha256 = integrity.checksum(table.encode())
   Entry {
     station,
     day,

@@ -10,8 +10,8 @@ import ./folding { Original }
 import ./inbox { Stamp }
 import ./inboxes
 import ./lateness { History }
-import ./listing
 import ./other_archives
+import ./pathnames
 import ./readings
 import ./schedule { Policy, Refusal }
 import ./shelf { Refused }
@@ -159,7 +159,7 @@ pub fn Merger.notice(edit self, path: Str) {
   stamp = inbox.stamp(@from, path) catch e { return @report("{e}") }
   if stamp == @backlog.files.get(path)?.stamp { return }
   _ = @backlog.files.swap_remove(path)
-  if stamp is not none and @is_outside_archives(inbox.folder_of(path)) { @take_in(path) }
+  if stamp is not none and @is_outside_archives(pathnames.parent(path)) { @take_in(path) }
 }
 
 // Returns those of the files' folders that are in no archive. One may have come since the survey.
@@ -167,7 +167,7 @@ fn Merger.outside_archives(edit self, paths: [Text]) -> Set<Text> {
   claim every folder in result { was_outside_archives(folder) }
 
   var clear = Set<Text>()
-  for folder in Set.of(paths.map(path => copy inbox.folder_of(path))) {
+  for folder in Set.of(paths.map(path => copy pathnames.parent(path))) {
     if @is_outside_archives(folder) { clear.add(folder) }
   }
 
@@ -223,7 +223,7 @@ fn Merger.read(edit self, path: Str) -> Original? {
 
   {
     stamp = try inbox.stamp(@from, path)
-    if not listing.can_name(inbox.station_of(path)) {
+    if not pathnames.is_utf8(inbox.station_of(path)) {
       @refuse(path, stamp, "its station's name isn't UTF-8")
       return none
     }
@@ -235,7 +235,7 @@ fn Merger.read(edit self, path: Str) -> Original? {
     }
 
     Original.read(@from, path, stamp, max_bytes) catch readings.Malformed(why) {
-      state: State = if listing.can_name(path) { :malformed } else { :refused }
+      state: State = if pathnames.is_utf8(path) { :malformed } else { :refused }
       if @check_finished(path, stamp) { @refuse(path, stamp, "{why}", state) }
       return none
     }
@@ -368,7 +368,7 @@ fn Merger.merge(edit self, batch: Batch) {
 
   // Nothing is taken from an archive.
   claim before folding.fold(originals: published) {
-    every original in published { was_outside_archives(inbox.folder_of(original.path)) }
+    every original in published { was_outside_archives(pathnames.parent(original.path)) }
   }
 
   if not @options.picks(batch.station, batch.day) { return }
@@ -376,7 +376,7 @@ fn Merger.merge(edit self, batch: Batch) {
   var originals = List<Original>()
   for path in batch.paths {
     _ = @backlog.files.swap_remove(path)
-    if not clear.has(inbox.folder_of(path)) { continue }
+    if not clear.has(pathnames.parent(path)) { continue }
     original = @read(path) else continue
     {
       if @check_finished(path, original.stamp) { originals.push(original) }
@@ -413,7 +413,7 @@ fn Merger.merge(edit self, batch: Batch) {
     }
   }
 
-  inbox.sync_folders(@from, batch.paths) catch e { @report("{e}") }
+  inbox.sync_removals(@from, batch.paths) catch e { @report("{e}") }
   for entry in outcome.added {
     rows = entry.rows.with_noun("row", "rows")
     news = "{entry.station} {entry.day}: {entry.kind} table, {rows}, {entry.conflicts} flagged"
@@ -492,7 +492,7 @@ fn Merger.shelve(edit self, station: Str, batch: [Refusal], edit damage: List<Lo
   claim before shelving.shelve(files: _) { inboxes.remember returned _ }
 
   claim before shelving.shelve(files: shelved) {
-    every file in shelved { was_outside_archives(inbox.folder_of(file.path)) }
+    every file in shelved { was_outside_archives(pathnames.parent(file.path)) }
   }
 
   clear = @outside_archives(batch.map(due => due.path))
@@ -503,7 +503,7 @@ fn Merger.shelve(edit self, station: Str, batch: [Refusal], edit damage: List<Lo
   turn = try shelf.take_turn(@out, wait_for_restore)
   var files = List<Refused>(), stamps = List<Stamp>()
   for due in batch {
-    if not clear.has(inbox.folder_of(due.path)) { continue }
+    if not clear.has(pathnames.parent(due.path)) { continue }
     {
       if shelving.read_refused(@from, due.path, due.stamp.size) is some(file) {
         if @check_finished(due.path, due.stamp) {
@@ -539,7 +539,7 @@ fn Merger.shelve(edit self, station: Str, batch: [Refusal], edit damage: List<Lo
     }
   }
 
-  inbox.sync_folders(@from, files.map(file => file.path)) catch e { @report("{e}") }
+  inbox.sync_removals(@from, files.map(file => file.path)) catch e { @report("{e}") }
   fates.count(fate => fate is :removed)
 }
 

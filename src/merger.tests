@@ -5,6 +5,7 @@ import ./fixtures {
   count_shelved, entries, send, send_as_another_user, send_days, send_minutes, surveyed, today,
   waiting,
 }
+import ./integrity
 
 with Fs, Disk, FileInfo, FileControl = FakeDisk.new(), Random = FakeRandom.new()
 
@@ -54,7 +55,7 @@ test "a file that spans two days needs no survey to be merged with the second" {
 test "a damaged record of lateness stops a start, until it's deleted" {
   send_minutes("oak", 1, today())
   Fs.files["out/lateness.json"] = copy "nonsense".bytes
-  expect surveyed() fails archive.Damaged { .. }
+  expect surveyed() fails integrity.Damaged { .. }
   io.remove("out/lateness.json")
   expect not surveyed().has_met_problem
 }

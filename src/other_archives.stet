@@ -3,8 +3,8 @@ import file_details
 import io
 import system
 import ./archive
-import ./folders
 import ./listing
+import ./pathnames
 
 pub data InboxInArchive { folder: Text }
 
@@ -31,7 +31,7 @@ pub fn check_inbox(inbox: Path) {
 
 // Returns the archive that this folder of the inbox is, or lies inside.
 pub fn holding(inbox: io.Folder, folder: Str) -> Text? {
-  for above in [""] + folders.down_to(folder) {
+  for above in [""] + pathnames.down_to(folder) {
     if is_archive(inbox, above) { return above }
   }
 

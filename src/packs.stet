@@ -3,12 +3,9 @@
 // file's checksum, so no byte of a pack can change unnoticed.
 //
 // A pack is only ever replaced whole, by a rename, so readers need no lock.
-import codec
 import csv
 import io
-import sha256 { Sha256 }
-import ./archive { Damaged }
-import ./listing
+import ./integrity { Damaged }
 import ./slots
 
 // One line of the index. Of a station's entries, one with a lower `order` was shelved earlier.
@@ -20,7 +17,7 @@ Entry is csv.Csv { is_saved = true }
 pub data Place { pack: Text, at: Size, entry: Entry }
 
 const offset_digits = 20
-const last_line_size = offset_digits + 66
+const last_line_size = offset_digits + " ".size + integrity.checksum_digits + "\n".size
 
 fn last_line(index_at: Int, sum: Str) -> Text { "{index_at.zero_pad(offset_digits)} {sum}\n" }
 
@@ -32,18 +29,20 @@ pub fn read_checked(out: io.Folder, pack: Str) -> List<Place> {
   file = out.open(pack)
   places = index_of(file, pack)
   for place in places {
-    if checksum_of(file, place.at, place.entry.bytes) != place.entry.sha256 { fail changed(file) }
+    if integrity.checksum_of_part(file, place.at, place.entry.bytes) != place.entry.sha256 {
+      fail changed(file)
+    }
   }
 
   places
 }
 
 pub fn read(out: io.Folder, place: Place) -> List<u8> {
-  claim if succeeds { listing.checksum(result) == place.entry.sha256 }
+  claim if succeeds { integrity.checksum(result) == place.entry.sha256 }
 
   file = out.open(place.pack)
   contents = file.read_exact(place.at, place.entry.bytes) else fail changed(file)
-  if listing.checksum(contents) != place.entry.sha256 { fail changed(file) }
+  if integrity.checksum(contents) != place.entry.sha256 { fail changed(file) }
   contents
 }
 
@@ -58,7 +57,8 @@ fn index_of(file: io.File, pack: Str) -> List<Place> {
   start = Size.of(number) else fail changed(file)
 
   // This comes before the index is loaded, since a damaged offset could take in the whole pack.
-  if start > end or line != last_line(start, checksum_of(file, start, end - start)).bytes {
+  if start > end
+      or line != last_line(start, integrity.checksum_of_part(file, start, end - start)).bytes {
     fail changed(file)
   }
 
@@ -73,12 +73,6 @@ fn index_of(file: io.File, pack: Str) -> List<Place> {
 
   if at != start { fail changed(file) }
   places
-}
-
-fn checksum_of(file: io.File, at: Size, size: Size) -> Text {
-  var hash = Sha256.new()
-  file.read_with(at, size, piece => hash.add(piece))
-  codec.hex(hash.digest())
 }
 
 // Durably saves a pack of the kept entries and the new ones, with one file in memory at a time. A
@@ -109,14 +103,14 @@ pub fn save(
         fail e
       }
 
-      if listing.checksum(contents) != entry.sha256 { continue }
+      if integrity.checksum(contents) != entry.sha256 { continue }
       add(contents)
       entries.push(entry)
     }
 
     index = encode(entries)
     add(index)
-    add(last_line(entries.sum(entry => entry.bytes), listing.checksum(index)))
+    add(last_line(entries.sum(entry => entry.bytes), integrity.checksum(index)))
   })
 }
 

@@ -6,7 +6,7 @@ fn here() -> io.Folder { io.Folder.open_to_edit(".") }
 
 fn sent(path: Str, contents: [u8], reason: Str = "line 1: why") -> Entry {
   here().save(path, contents)
-  Entry { path, bytes: contents.size, sha256: listing.checksum(contents), order: 0, reason }
+  Entry { path, bytes: contents.size, sha256: integrity.checksum(contents), order: 0, reason }
 }
 
 fn contents_of(pack: Str) -> List<List<u8>> {
@@ -29,8 +29,9 @@ test "an odd path reads back" {
 
 test "a pack's layout is the one that's on people's disks" {
   save(here(), "p", [], [sent("a.csv", "nonsense\n")], here())
-  index = "path,bytes,sha256,order,reason\na.csv,9,{listing.checksum("nonsense\n")},0,line 1: why\n"
-  expect io.read_text("p") == "nonsense\n{index}00000000000000000009 {listing.checksum(index)}\n"
+  index =
+    "path,bytes,sha256,order,reason\na.csv,9,{integrity.checksum("nonsense\n")},0,line 1: why\n"
+  expect io.read_text("p") == "nonsense\n{index}00000000000000000009 {integrity.checksum(index)}\n"
 }
 
 test "a pack is replaced by what's kept of it, and the new files that haven't changed" {

@@ -3,6 +3,7 @@ import io
 import ./folders
 import ./inbox
 import ./packs { Place }
+import ./pathnames
 import ./shelf
 
 pub type Obstacle = inside_out | other_bytes
@@ -21,12 +22,12 @@ pub data Outcome { count: Size = 0, problems: List<LogLine> = [] }
 
 pub fn restore(out_path: Path, dir_path: Path, under: Text?) -> Outcome {
   // An entry leaves the shelf only after it was written, and the folders on its way were synced.
-  claim before sync_folders(_, synced) {
+  claim before sync_folders_above(_, synced) {
     every place in synced { put(_, _, place) returned _ }
   }
 
   claim before shelf.take_off(restored: leaving) {
-    last sync_folders(_, synced) returned _ and synced == leaving
+    last sync_folders_above(_, synced) returned _ and synced == leaving
   }
 
   claim before shelf.read(_) { shelf.take_turn returned some(_) }
@@ -55,7 +56,7 @@ pub fn restore(out_path: Path, dir_path: Path, under: Text?) -> Outcome {
   }
 
   {
-    sync_folders(dir, restored)
+    sync_folders_above(dir, restored)
     folders.check_in_place(dir, dir_path)
     shelf.take_off(out, turn, restored, edit problems)
   } catch e {
@@ -103,7 +104,7 @@ fn write(dir: io.Folder, path: Str, contents: [u8]) {
   claim before io.Folder.read(_, _, max_bytes) { max_bytes <= contents.size }
 
   if not dir.exists(path) {
-    dir.make_folders(inbox.folder_of(path), durable: false)
+    dir.make_folders(pathnames.parent(path), durable: false)
     dir.save_new(path, contents)
   } else if inbox.holds_just(dir, path, contents) {
     dir.sync(path)
@@ -112,14 +113,14 @@ fn write(dir: io.Folder, path: Str, contents: [u8]) {
   }
 }
 
-// Syncs every folder above the files, since whoever made one may not have.
-fn sync_folders(dir: io.Folder, restored: [Place]) {
+// Syncs every folder above the files, since whoever made one may not have. "" is DIR itself.
+fn sync_folders_above(dir: io.Folder, restored: [Place]) {
   var synced = Set<Text>()
   for place in restored {
-    var folder = inbox.folder_of(place.entry.path)
-    while synced.add(folder) {
-      dir.sync(folder)
-      folder = if folder.has('/') { inbox.folder_of(folder) } else { "" }
+    parent = pathnames.parent(place.entry.path)
+    if synced.has(parent) { continue }
+    for folder in reverse [""] + pathnames.down_to(parent) {
+      if synced.add(folder) { dir.sync(folder) }
     }
   }
 }

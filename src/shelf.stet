@@ -6,6 +6,7 @@ import io
 import time
 import ./inbox
 import ./packs { Entry, Place }
+import ./pathnames
 import ./slots
 
 const folder = "shelf"
@@ -59,12 +60,11 @@ fn read_pack(out: io.Folder, pack: Str) -> List<Place> {
 
 // Picks one file's entries, or all those below a folder.
 pub fn Contents.under(take self, path: Text?) -> Contents {
-  if path is some(top) { @places.retain(place => is_under(place.entry.path, top)) }
-  self
-}
+  if path is some(top) {
+    @places.retain(place => pathnames.is_within(place.entry.path, top))
+  }
 
-fn is_under(path: Str, top: Str) -> Bool {
-  path.strip_prefix(top.trim_suffix("/")) is some(rest) and (rest == "" or rest.starts_with("/"))
+  self
 }
 
 // An entry is in two places if it came again while its pack couldn't be read.
@@ -106,11 +106,11 @@ pub data Refused { path: Text, bytes: Size, sha256: Text, reason: Text }
 // A kill can leave a file that's already shelved under a held name. So that stands for any name in
 // its folder.
 fn Refused.key(self) -> Key {
-  Key { path: if inbox.is_held(@path) { inbox.folder_of(@path) } else { @path }, sha256: @sha256 }
+  Key { path: if inbox.is_held(@path) { pathnames.parent(@path) } else { @path }, sha256: @sha256 }
 }
 
 fn keys_matching(entry: Entry) -> [Key; 2] {
-  [key_of(entry), Key { path: inbox.folder_of(entry.path), sha256: entry.sha256 }]
+  [key_of(entry), Key { path: pathnames.parent(entry.path), sha256: entry.sha256 }]
 }
 
 // Copies a station's files from the inbox, unless a sound pack has them already. Returns where each

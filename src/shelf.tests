@@ -1,6 +1,6 @@
 import system { FakeDisk }
 import tasks
-import ./listing
+import ./integrity
 
 with Fs, Disk, FileInfo, FileControl = FakeDisk.new()
 
@@ -9,9 +9,9 @@ fn out() -> io.Folder { io.Folder.open_or_create("out") }
 // Returns the problems that it met.
 fn shelve(path: Str, contents: Str) -> List<LogLine> {
   from = io.Folder.open_or_create("in")
-  from.make_folders(inbox.folder_of(path))
+  from.make_folders(pathnames.parent(path))
   from.save(path, contents)
-  file = Refused { path, bytes: contents.size, sha256: listing.checksum(contents), reason: "why" }
+  file = Refused { path, bytes: contents.size, sha256: integrity.checksum(contents), reason: "why" }
   turn = take_turn(out(), 0s) else panic("nobody has it")
   var problems = List<LogLine>()
   [some(place)] = add(out(), turn, from, inbox.station_of(path), [file], edit problems)

@@ -2,7 +2,7 @@
 import io
 import ./folders
 import ./inbox
-import ./listing
+import ./integrity
 import ./packs { Place }
 import ./readings
 import ./shelf { Refused, Turn }
@@ -13,7 +13,9 @@ import ./slots
 pub fn read_refused(from: io.Folder, path: Str, max_bytes: Int) -> Refused? {
   claim if succeeds and result is some(file) {
     file.path == path and any io.Folder.read(_, name, _) returned contents {
-      name == path and listing.checksum(contents) == file.sha256 and readings.parse(contents) fails
+      name == path
+        and integrity.checksum(contents) == file.sha256
+        and readings.parse(contents) fails
     }
   }
 
@@ -21,7 +23,7 @@ pub fn read_refused(from: io.Folder, path: Str, max_bytes: Int) -> Refused? {
 
   contents = from.read(path, max_bytes)
   _ = readings.parse(contents) catch why {
-    sha256 = listing.checksum(contents)
+    sha256 = integrity.checksum(contents)
     return Refused { path, bytes: contents.size, sha256, reason: "{why}" }
   }
 

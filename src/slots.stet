@@ -2,7 +2,7 @@
 import file_details
 import io
 import unix { DiskSpace, FileInfo }
-import ./folders
+import ./pathnames
 
 pub type Percent = Int where 0 <= it <= 100
 
@@ -158,14 +158,14 @@ fn save_in_spare<E>(out: io.Folder, path: Str, write: fn(io.File) fails E | io.E
 
 // Returns those that `make_folders` would make.
 pub fn missing_folders(out: io.Folder, path: Str) -> List<Text> {
-  folders.down_to(path).filter(folder => not out.exists(folder))
+  pathnames.down_to(path).filter(folder => not out.exists(folder))
 }
 
 // Durably makes a folder and any above it, from spares if the disk is full and it may borrow them.
 pub fn make_folders(out: io.Folder, path: Str, may_borrow: Bool) {
   out.make_folders(path) catch e {
     if not (may_borrow and e.reason is :full) { fail e }
-    for folder in folders.down_to(path) {
+    for folder in pathnames.down_to(path) {
       if not out.exists(folder) { make_from_spare(out, folder) }
       out.make_folders(folder)  // This syncs it.
     }
