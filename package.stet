@@ -5,4 +5,4 @@ limits src/main.stet
   may edit args
   // To look for an archive above INBOX, and to see where a remembered inbox's path leads.
   may read anything
-  only src/inboxes, src/other_archives may use system.any_path
+  only src/remembered_inboxes, src/other_archives may use system.any_path

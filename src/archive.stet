@@ -11,7 +11,7 @@ import ./coverage { Stored }
 import ./integrity { Damaged }
 import ./lateness { History }
 import ./listing { Entry, Kind, Listing }
-import ./merging
+import ./day_plan
 import ./readings { Reading }
 import ./slots
 import ./tables { Table }
@@ -284,7 +284,7 @@ fn add_day(
 
   listed = list.of_day(station, day)
   has_room = listed.count(entry => entry.kind is :supplement) < max_supplements
-  entry = match merging.plan(read_together(out, listed), arrived, has_room) {
+  entry = match day_plan.plan(read_together(out, listed), arrived, has_room) {
     :nothing_new => return none
     :supplement(late) => save_table(out, station, day, :supplement, late, may_borrow)
     :whole_day(table) => save_table(out, station, day, :whole, table, may_borrow)

@@ -3,15 +3,15 @@
 import time
 import ./inbox { Stamp }
 import ./readings { Reading }
-import ./schedule { Arrivals, Refusal }
+import ./schedule { Arrivals, Shelvable }
 
 // A file that spans several days is merged with its first and with its last. Waiting for each day
 // between would read a long file over and over.
 pub type State =
   | waiting(first: time.Date, last: time.Date)
-  | malformed   // it's refused for its contents, so it can be shelved
-  | refused     // for its size or its name
-  | maybe_open  // Linux can't say whether it's still being written
+  | shelvable    // it's refused for its contents
+  | unshelvable  // it's refused, and its size or its name keeps it off the shelf
+  | maybe_open   // Linux can't say whether it's still being written
 
 pub data Known { stamp: Stamp, state: State }
 
@@ -37,9 +37,9 @@ pub fn Backlog.maybe_open(self) -> List<Text> {
   @files.filter_map((path, known) => if known.state is :maybe_open { path } else { none })
 }
 
-pub fn Backlog.malformed(self) -> List<Refusal> {
+pub fn Backlog.shelvable(self) -> List<Shelvable> {
   @files.filter_map((path, known) => {
-    if known.state is :malformed { Refusal { path, stamp: known.stamp } } else { none }
+    if known.state is :shelvable { Shelvable { path, stamp: known.stamp } } else { none }
   })
 }
 

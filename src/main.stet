@@ -5,7 +5,7 @@ import time
 import ./archive
 import ./folding
 import ./inbox
-import ./inboxes
+import ./remembered_inboxes
 import ./lateness
 import ./merger { Megabytes, Merger }
 import ./packs
@@ -34,7 +34,7 @@ claim never uses files except [
   archive.add,
   archive.save_history,
   inbox.remove_if_unchanged,
-  inboxes.remember,
+  remembered_inboxes.remember,
   packs.save,
   restoring.put,
   shelf.prepare,

@@ -8,12 +8,12 @@ import ./backlog { Backlog, Batch, Known, State }
 import ./folders
 import ./folding { Original }
 import ./inbox { Stamp }
-import ./inboxes
+import ./remembered_inboxes
 import ./lateness { History }
 import ./other_archives
 import ./pathnames
 import ./readings
-import ./schedule { Policy, Refusal }
+import ./schedule { Policy, Shelvable }
 import ./shelf { Refused }
 import ./shelving
 import ./slots
@@ -69,7 +69,7 @@ pub fn Merger.open(inbox_path: Path, out_path: Path, options: Options) -> Merger
 
   // This comes before the locks, so that it's what is said even if a watcher has OUT.
   if io.exists(out_path) {
-    _ = inboxes.check(io.Folder.open_to_read(out_path), real_inbox_path)
+    _ = remembered_inboxes.check(io.Folder.open_to_read(out_path), real_inbox_path)
   }
 
   if io.is_within(inbox_path, out_path) or io.is_within(out_path, inbox_path) {
@@ -95,7 +95,10 @@ pub fn Merger.open(inbox_path: Path, out_path: Path, options: Options) -> Merger
   }
 
   // A full disk doesn't stop the start, since each merge and each shelving tries this again.
-  inboxes.remember(work.out, work.real_inbox_path) catch io.Error(e) { work.report("{e}") }
+  remembered_inboxes.remember(work.out, work.real_inbox_path) catch io.Error(e) {
+    work.report("{e}")
+  }
+
   work
 }
 
@@ -224,18 +227,18 @@ fn Merger.read(edit self, path: Str) -> Original? {
   {
     stamp = try inbox.stamp(@from, path)
     if not pathnames.is_utf8(inbox.station_of(path)) {
-      @refuse(path, stamp, "its station's name isn't UTF-8")
+      @refuse(path, stamp, "its station's name isn't UTF-8", :unshelvable)
       return none
     }
 
     max_bytes = @options.max_file_mb * 1_000_000
     if stamp.size > max_bytes {
-      @refuse(path, stamp, "it's larger than --max-file-mb")
+      @refuse(path, stamp, "it's larger than --max-file-mb", :unshelvable)
       return none
     }
 
     Original.read(@from, path, stamp, max_bytes) catch readings.Malformed(why) {
-      state: State = if pathnames.is_utf8(path) { :malformed } else { :refused }
+      state: State = if pathnames.is_utf8(path) { :shelvable } else { :unshelvable }
       if @check_finished(path, stamp) { @refuse(path, stamp, "{why}", state) }
       return none
     }
@@ -246,7 +249,7 @@ fn Merger.read(edit self, path: Str) -> Original? {
 }
 
 // The file is remembered, so that it's only reported again if it changes.
-fn Merger.refuse(edit self, path: Str, stamp: Stamp, why: LogLine, state: State = :refused) {
+fn Merger.refuse(edit self, path: Str, stamp: Stamp, why: LogLine, state: State) {
   @backlog.files[path] = Known { stamp, state }
   @report("{@from.name_of(path)} is refused: {why}")
 }
@@ -364,7 +367,7 @@ fn Merger.merge(edit self, batch: Batch) {
   claim before folding.fold(trust_settle: is_trusted) { is_trusted == (old @options).trust_settle }
 
   // Nor is anything published until OUT has accepted this inbox.
-  claim before folding.fold(originals: _) { inboxes.remember returned _ }
+  claim before folding.fold(originals: _) { remembered_inboxes.remember returned _ }
 
   // Nothing is taken from an archive.
   claim before folding.fold(originals: published) {
@@ -386,7 +389,7 @@ fn Merger.merge(edit self, batch: Batch) {
   }
 
   if originals.is_empty() { return }
-  inboxes.remember(@out, @real_inbox_path)
+  remembered_inboxes.remember(@out, @real_inbox_path)
   days = if @options.only_day is some(day) { folding.Days.only(day) } else { :through(batch.day) }
   spares = @reserve()
   outcome = folding.fold(
@@ -432,7 +435,7 @@ const wait_for_restore = 2s
 fn Merger.shelve_due(edit self, is_short: Bool) -> Map<Text, Int> {
   var counts = Map<Text, Int>()
   if @options.only_day is not none { return counts }  // A refused file has no day.
-  refused = @backlog.malformed().filter(file => not @put_off.has(file.path))
+  refused = @backlog.shelvable().filter(file => not @put_off.has(file.path))
   for station, own in refused.group_by(file => copy inbox.station_of(file.path)) {
     due = @options.policy.due_for_shelf(own, is_short, Clock.now())
     for _, batch in due.group_by(file => shelf.is_large(file.stamp.size)) {
@@ -445,7 +448,7 @@ fn Merger.shelve_due(edit self, is_short: Bool) -> Map<Text, Int> {
 }
 
 // Returns how many files left the inbox, or none if a restore is using the shelf.
-fn Merger.try_shelve(edit self, station: Str, batch: [Refusal]) -> Int? {
+fn Merger.try_shelve(edit self, station: Str, batch: [Shelvable]) -> Int? {
   var damage = List<LogLine>()
   removed = @shelve(station, batch, edit damage) catch e {
     if e is folders.Gone(gone) { fail gone }
@@ -463,7 +466,7 @@ fn Merger.try_shelve(edit self, station: Str, batch: [Refusal]) -> Int? {
   removed
 }
 
-fn Merger.shelve(edit self, station: Str, batch: [Refusal], edit damage: List<LogLine>) -> Int? {
+fn Merger.shelve(edit self, station: Str, batch: [Shelvable], edit damage: List<LogLine>) -> Int? {
   // Nothing is shelved that may be half written, or that has changed since it came due.
   claim before shelving.shelve(files: shelved) {
     every file in shelved {
@@ -489,7 +492,7 @@ fn Merger.shelve(edit self, station: Str, batch: [Refusal], edit damage: List<Lo
     is_trusted == (old @options).trust_settle
   }
 
-  claim before shelving.shelve(files: _) { inboxes.remember returned _ }
+  claim before shelving.shelve(files: _) { remembered_inboxes.remember returned _ }
 
   claim before shelving.shelve(files: shelved) {
     every file in shelved { was_outside_archives(pathnames.parent(file.path)) }
@@ -497,7 +500,7 @@ fn Merger.shelve(edit self, station: Str, batch: [Refusal], edit damage: List<Lo
 
   clear = @outside_archives(batch.map(due => due.path))
   if clear.is_empty() { return 0 }
-  inboxes.remember(@out, @real_inbox_path)
+  remembered_inboxes.remember(@out, @real_inbox_path)
   may_borrow = @reserve().may_lend(shelf.slots_needed(@out), batch.size)
   shelf.prepare(@out, may_borrow)
   turn = try shelf.take_turn(@out, wait_for_restore)

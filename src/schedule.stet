@@ -7,9 +7,9 @@ import ./slots
 pub type Wait = Duration where 0s <= it <= 8760h
 
 pub data Policy {
-  settle: Wait,  // how long nothing has to arrive, so that a burst of files makes one table
-  max_wait: Wait,  // the most lateness that's waited for
-  shelve_after: Wait = 72h,  // how long a refused file is left to be mended
+  settle: Wait,        // how long nothing has to arrive, so that a burst of files makes one table
+  max_wait: Wait,      // the most lateness that's waited for
+  shelve_after: Wait,  // how long a refused file is left to be mended
 }
 
 pub data Arrivals { first: Moment, last: Moment }
@@ -44,16 +44,16 @@ pub fn Policy.is_due(
   (is_complete and is_quiet) or is_overdue
 }
 
-// A file that's refused for its contents.
-pub data Refusal { path: Text, stamp: Stamp }
+// A file that's refused for its contents, and waits in the inbox until it's due for the shelf.
+pub data Shelvable { path: Text, stamp: Stamp }
 
 // Picks from one station's files.
 pub fn Policy.due_for_shelf(
   self,
-  refused: [Refusal],
+  refused: [Shelvable],
   is_short: Bool,
   now: Moment,
-) -> List<Refusal> {
+) -> List<Shelvable> {
   // No file is left for longer than --shelve-after, and none goes sooner unless slots are short.
   claim every file in refused {
     if now - file.stamp.arrived >= @shelve_after { result.has(file) }

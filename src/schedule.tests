@@ -1,9 +1,11 @@
+const policy = Policy { settle: 10m, max_wait: 72h, shelve_after: 72h }
+
 // Times are counted from the start of the day whose files are waiting.
 fn is_due(first: Duration, last: Duration, usual: Duration, now: Duration) -> Bool {
   day = time.Date { year: 2027, month: 1, day: 5 }
   start = day.start_of_day()
   arrivals = Arrivals { first: start + first, last: start + last }
-  Policy { settle: 10m, max_wait: 72h }.is_due(day, arrivals, usual, start + now)
+  policy.is_due(day, arrivals, usual, start + now)
 }
 
 test "a day waits for its station's usual lateness, up to a limit" {
@@ -27,8 +29,8 @@ test "files don't wait for a clock that was put back" { expect is_due(90_000h, 9
 fn shelved(ages: [Duration], is_short: Bool, shelve_after: Wait = 72h) -> Int {
   now = Moment.epoch()
   refused =
-    ages.map(ago => Refusal { path: "", stamp: Stamp { arrived: now - ago, size: 0, inode: 0 } })
-  Policy { settle: 10m, max_wait: 72h, shelve_after }.due_for_shelf(refused, is_short, now).size
+    ages.map(ago => Shelvable { path: "", stamp: Stamp { arrived: now - ago, size: 0, inode: 0 } })
+  Policy { ..policy, shelve_after }.due_for_shelf(refused, is_short, now).size
 }
 
 test "a refused file is shelved at its time, and doesn't wait for a clock that was put back" {
