@@ -13,7 +13,8 @@ import ./lateness { History }
 import ./listing { Entry, Kind, Listing }
 import ./day_plan
 import ./readings { Reading }
-import ./slots
+import ./saving
+import ./spares
 import ./tables { Table }
 
 pub const list_name = "list.csv"
@@ -54,12 +55,12 @@ pub fn read_list(out: io.Folder) -> Listing {
 
 fn publish(out: io.Folder, list: Listing, may_borrow: Bool) {
   claim if succeeds {
-    any slots.save(_, path, bytes, _) returned _ {
+    any saving.save(_, path, bytes, _) returned _ {
       path == list_name and bytes == list.encode().bytes
     }
   }
 
-  slots.save(out, list_name, list.encode(), may_borrow)
+  saving.save(out, list_name, list.encode(), may_borrow)
 }
 
 // Makes the list that's there durable, both its bytes and its name.
@@ -232,10 +233,10 @@ pub fn add(
 }
 
 // The most that `add` takes for these days: a table for each, the tables' folders and a list.
-pub fn slots_needed(out: io.Folder, station: Str, days: Set<time.Date>) -> slots.Count {
+pub fn slots_needed(out: io.Folder, station: Str, days: Set<time.Date>) -> spares.Count {
   folders = Set.of(days.map(day => listing.year_folder(station, day))).keys()
-  missing = Set.of(folders.flat_map(folder => slots.missing_folders(out, folder)))
-  slots.Count { files: days.size + 1, folders: missing.size }
+  missing = Set.of(folders.flat_map(folder => saving.missing_folders(out, folder)))
+  spares.Count { files: days.size + 1, folders: missing.size }
 }
 
 spec fn has_day(arrived: [Reading], day: time.Date) -> Bool {
@@ -320,14 +321,14 @@ fn save_table(
   }
 
   claim if succeeds {
-    any slots.save(_, path, bytes, _) returned _ {
+    any saving.save(_, path, bytes, _) returned _ {
       path == result.path and bytes == table.encode().bytes
     }
   }
 
   entry = Entry.describing(station, day, kind, table)
-  slots.make_folders(out, listing.year_folder(station, day), may_borrow)
-  slots.save(out, entry.path, table.encode(), may_borrow)
+  saving.make_folders(out, listing.year_folder(station, day), may_borrow)
+  saving.save(out, entry.path, table.encode(), may_borrow)
   entry
 }
 
@@ -360,5 +361,5 @@ pub fn read_history(out: io.Folder) -> History {
 }
 
 pub fn save_history(out: io.Folder, history: History, may_borrow: Bool) {
-  slots.save(out, history_name, "{json.encode(history)}\n", may_borrow)
+  saving.save(out, history_name, "{json.encode(history)}\n", may_borrow)
 }

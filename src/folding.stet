@@ -6,7 +6,7 @@ import ./folders
 import ./inbox { Stamp }
 import ./listing { Entry }
 import ./readings { Reading }
-import ./slots
+import ./spares
 
 pub type Original {
   pub readonly path: Text,
@@ -57,7 +57,7 @@ pub fn fold(
   originals: [Original],
   max_supplements: Size,
   trust_settle: Bool,
-  spares: slots.Count,
+  held: spares.Count,
 ) -> Outcome {
   proved require every original in originals { inbox.station_of(original.path) == station }
 
@@ -105,7 +105,7 @@ pub fn fold(
       }
   }
 
-  may_borrow = is_worth_spares(out, station, days, originals, spares)
+  may_borrow = is_worth_spares(out, station, days, originals, held)
   arrived = originals.flat_map(original => original.readings).filter(one => days.has(one.day()))
   added = archive.add(out, station, arrived, max_supplements, may_borrow)
 
@@ -127,7 +127,7 @@ pub fn fold(
         :has_other_days
       }
     )
-    if is_restocking { is_restocking = slots.restock(out, edit problems) }
+    if is_restocking { is_restocking = spares.restock(out, edit problems) }
   }
 
   Outcome { added, fates, problems }
@@ -138,7 +138,7 @@ fn is_worth_spares(
   station: Str,
   days: Days,
   originals: [Original],
-  spares: slots.Count,
+  held: spares.Count,
 ) -> Bool {
   var published = Set<time.Date>(), staying = Set<Text>()
   for original in originals {
@@ -148,7 +148,7 @@ fn is_worth_spares(
     }
   }
 
-  spares.may_lend(archive.slots_needed(out, station, published), originals.size - staying.size)
+  held.may_lend(archive.slots_needed(out, station, published), originals.size - staying.size)
 }
 
 spec fn was_found_listed(station: Str, reading: Reading) -> Bool {

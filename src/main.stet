@@ -14,7 +14,8 @@ import ./restoring
 import ./schedule { Policy, Wait }
 import ./shelf
 import ./shelving
-import ./slots { Percent }
+import ./shortage { Percent }
+import ./spares
 import ./sweeping
 import ./watcher { Interval }
 
@@ -40,7 +41,7 @@ claim never uses files except [
   shelf.prepare,
   shelf.take_off,
   shelf.take_turn,
-  slots.reserve,
+  spares.reserve,
   sweeping.sweep,
 ]
 

@@ -16,7 +16,8 @@ import ./readings
 import ./schedule { Policy, Shelvable }
 import ./shelf { Refused }
 import ./shelving
-import ./slots
+import ./shortage
+import ./spares
 import ./sweeping
 
 pub type Megabytes = Int where 1 <= it <= 1_000_000
@@ -25,7 +26,7 @@ pub data Options {
   policy: Policy,
   max_supplements: Size,
   linger: Duration,
-  min_free_slots: slots.Percent,
+  min_free_slots: shortage.Percent,
   max_file_mb: Megabytes,
   trust_settle: Bool = false,  // for the files of which Linux can't say whether they're open
   only_station: Text? = none,
@@ -82,7 +83,7 @@ pub fn Merger.open(inbox_path: Path, out_path: Path, options: Options) -> Merger
   out_lock = lock(out)
   archive.prepare(out)
   history = archive.read_history(out)
-  _ = slots.reserve(out)
+  _ = spares.reserve(out)
   var work = Merger {
     inbox_path,
     real_inbox_path,
@@ -299,14 +300,14 @@ pub fn Merger.merge_due(edit self) {
   due = @backlog.batches().filter(batch => {
     usual = @history.usual(batch.station) else lateness.first_guess
     @options.policy.is_due(batch.day, batch.arrivals, usual, now)
-      or (is_short and batch.paths.size >= slots.worth_merging_early)
+      or (is_short and batch.paths.size >= shortage.worth_merging_early)
   })
 
   @run_round(due, is_short)
 }
 
 fn Merger.is_short_of_slots(edit self) -> Bool {
-  slots.is_short_at(@inbox_path, @options.min_free_slots) catch e {
+  shortage.is_short_at(@inbox_path, @options.min_free_slots) catch e {
     @report("can't count the free file slots: {e}")
     false
   }
@@ -330,18 +331,18 @@ fn Merger.merge_each(edit self, take batches: List<Batch>, is_short: Bool) {
     for piece in batch.parts() { _ = @try_merge(piece) }
   }
 
-  spares = @reserve()
+  held = @reserve()
   if @history != earlier {
-    may_borrow = spares.may_lend(slots.Count { files: 1 }, frees: 0)
+    may_borrow = held.may_lend(spares.Count { files: 1 }, frees: 0)
     archive.save_history(@out, @history, may_borrow) catch e { @report("{e}") }
     _ = @reserve()
   }
 }
 
-fn Merger.reserve(edit self) -> slots.Count {
-  slots.reserve(@out) catch e {
+fn Merger.reserve(edit self) -> spares.Count {
+  spares.reserve(@out) catch e {
     @report("{e}")
-    slots.Count {}
+    spares.Count {}
   }
 }
 
@@ -391,10 +392,10 @@ fn Merger.merge(edit self, batch: Batch) {
   if originals.is_empty() { return }
   remembered_inboxes.remember(@out, @real_inbox_path)
   days = if @options.only_day is some(day) { folding.Days.only(day) } else { :through(batch.day) }
-  spares = @reserve()
+  held = @reserve()
   outcome = folding.fold(
     @from, @out, @out_path, batch.station, days, originals, @options.max_supplements,
-    @options.trust_settle, spares,
+    @options.trust_settle, held,
   )
   for problem in outcome.problems { @report(problem) }
   now = Clock.now()

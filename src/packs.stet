@@ -6,7 +6,7 @@
 import csv
 import io
 import ./integrity { Damaged }
-import ./slots
+import ./saving
 
 // One line of the index. Of a station's entries, one with a lower `order` was shelved earlier.
 pub data Entry { path: Text, bytes: Size, sha256: Text, order: Size, reason: Text }
@@ -87,14 +87,14 @@ pub fn save(
 ) {
   claim if succeeds {
     (any io.Folder.save_with(_, path, _, durable, _) returned _ { path == pack and durable })
-      or slots.was_put_in_place(pack)
+      or saving.was_put_in_place(pack)
   }
 
   claim before io.Folder.read(_, _, max_bytes) {
     any entry in new { max_bytes == entry.bytes }
   }
 
-  slots.save_with(out, pack, may_borrow, add => {
+  saving.save_with(out, pack, may_borrow, add => {
     var entries = kept.map(place => place.entry)
     for place in kept { add(read(out, place)) }
     for entry in new {

@@ -5,7 +5,7 @@ import json { Json }
 import system
 import ./integrity { Damaged }
 import ./pathnames
-import ./slots
+import ./saving
 
 const file_name = "inboxes.json"
 
@@ -40,7 +40,7 @@ pub fn remember(out: io.Folder, inbox: Str) {
   var known = check(out, inbox)
   if known.has(inbox) { return }
   known.push(inbox)
-  slots.save(out, file_name, "{json.encode(Remembered { inboxes: known })}\n", may_borrow: true)
+  saving.save(out, file_name, "{json.encode(Remembered { inboxes: known })}\n", may_borrow: true)
 }
 
 fn read(out: io.Folder) -> List<Text> {

@@ -2,7 +2,7 @@
 import time
 import ./inbox { Stamp }
 import ./lateness
-import ./slots
+import ./shortage
 
 pub type Wait = Duration where 0s <= it <= 8760h
 
@@ -68,7 +68,7 @@ pub fn Policy.due_for_shelf(
   }
 
   settled = refused.count(file => age(file.stamp.arrived, now) >= @settle)
-  is_pressed = is_short and settled >= slots.worth_merging_early
+  is_pressed = is_short and settled >= shortage.worth_merging_early
   wait = if is_pressed { min(@settle, @shelve_after) } else { @shelve_after }
   refused.filter(file => age(file.stamp.arrived, now) >= wait)
 }

@@ -7,7 +7,8 @@ import time
 import ./inbox
 import ./packs { Entry, Place }
 import ./pathnames
-import ./slots
+import ./saving
+import ./spares
 
 const folder = "shelf"
 
@@ -21,11 +22,11 @@ fn prefix_of(station: Str) -> Text { "{folder}/{station.first_bytes(100)}." }
 pub fn exists(out: io.Folder) -> Bool { out.exists(folder) }
 
 // A shelving saves one pack.
-pub fn slots_needed(out: io.Folder) -> slots.Count {
-  slots.Count { files: 1, folders: slots.missing_folders(out, folder).size }
+pub fn slots_needed(out: io.Folder) -> spares.Count {
+  spares.Count { files: 1, folders: saving.missing_folders(out, folder).size }
 }
 
-pub fn prepare(out: io.Folder, may_borrow: Bool) { slots.make_folders(out, folder, may_borrow) }
+pub fn prepare(out: io.Folder, may_borrow: Bool) { saving.make_folders(out, folder, may_borrow) }
 
 fn pack_paths(out: io.Folder) -> List<Text> {
   names = out.list_names(folder) catch io.Error { reason: :missing, .. } { return [] }

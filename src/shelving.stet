@@ -6,7 +6,7 @@ import ./integrity
 import ./packs { Place }
 import ./readings
 import ./shelf { Refused, Turn }
-import ./slots
+import ./spares
 
 // Returns none if the file has been mended. Its bytes aren't kept, since a backlog of refused files
 // may be larger than memory.
@@ -69,7 +69,7 @@ pub fn shelve(
       none => :changed
     })
 
-    if is_restocking { is_restocking = slots.restock(out, edit problems) }
+    if is_restocking { is_restocking = spares.restock(out, edit problems) }
   }
 
   fates

@@ -1,92 +1,8 @@
-// File slots (inodes), which run out long before the disk's bytes do.
+// Durable saves in OUT, which may fall back on the spares if the disk has no free slot.
 import file_details
 import io
-import unix { DiskSpace, FileInfo }
 import ./pathnames
-
-pub type Percent = Int where 0 <= it <= 100
-
-// While slots are short, a day is merged early once it has this many files. A table takes a slot
-// too, so merging each file as it came would gain nothing. The same goes for shelving a
-// station's refused files.
-pub const worth_merging_early = 60
-
-// A disk that has no fixed number of slots, or doesn't say, is never short of them.
-pub fn is_short(space: DiskSpace, min_free: Percent) -> Bool {
-  space.files > 0 and i128(space.files_free) * 100 < i128(space.files) * min_free
-}
-
-pub fn is_short_at(path: Path, min_free: Percent) -> Bool {
-  match FileInfo.disk_space(path) {
-    :ok(space) => is_short(space, min_free)
-    :failed(reason) => fail io.error(path, reason)
-  }
-}
-
-// A merge needs a few slots before it can free any, so empty files and folders hold some for it. A
-// tower would take any slot that was freed, so a spare is renamed to where it's needed.
-table Spare | home: Str        | count: Size {
-  file      | ".spare"         | 16
-  folder    | ".spare-folders" | 8
-}
-
-fn Spare.paths(self) -> List<Text> { List.filled_by(@count, number => "{@home}/{number}") }
-
-fn Spare.held(self, out: io.Folder) -> List<Text> {
-  names = out.list_names(@home) catch io.Error { reason: :missing, .. } { return [] }
-  own = @paths()
-  names.map(name => "{@home}/{name}").filter(path => own.has(path))
-}
-
-pub data Count { files: Size = 0, folders: Size = 0 }
-
-// Holds as many spares as the disk has room for, and returns how many that is.
-pub fn reserve(out: io.Folder) -> Count {
-  Count { files: fill_up(out, :file), folders: fill_up(out, :folder) }
-}
-
-fn fill_up(out: io.Folder, spare: Spare) -> Size {
-  var held = spare.held(out)
-  {
-    if held.is_empty() { out.make_folders(spare.home, durable: false) }
-    for path in spare.paths() {
-      if held.has(path) { continue }
-      match spare {
-        :file => _ = out.open_to_write(path, durable: false)
-        :folder => out.make_folders(path, durable: false)
-      }
-
-      held.push(path)
-    }
-  } catch io.Error { reason: :full, .. } {}
-
-  held.size
-}
-
-// This follows each removal, to get its slot before a tower does. Returns whether to do it again.
-pub fn restock(out: io.Folder, edit problems: List<LogLine>) -> Bool {
-  (reserve(out) != Count { files: Spare.file.count, folders: Spare.folder.count }) catch e {
-    problems.push("{e}")
-    false
-  }
-}
-
-// Whether these spares are lent to a job that needs some slots, and then frees some. A tower may
-// get a few of those, so only a job that frees twice as many is sure to pay them back.
-pub fn Count.may_lend(self, needs: Count, frees: Size) -> Bool {
-  // Any other job leaves enough for a day of a station that's new, which takes the most.
-  claim if result and frees < 2 * (needs.files + needs.folders) { @files - needs.files >= 2 + 3 }
-
-  // And such a day gets them.
-  claim if @files >= 2 + 3 and needs.files <= 2 and needs.folders <= 3 and frees >= 10 { result }
-
-  if frees >= 2 * (needs.files + needs.folders) {
-    return needs.files + max(needs.folders - @folders, 0) <= @files
-  }
-
-  @files - needs.files >= Spare.file.count / 2
-    and (needs.folders == 0 or @folders - needs.folders >= Spare.folder.count / 2)
-}
+import ./spares { Spare }
 
 // Durably saves a file, in a spare if the disk is full and it may borrow one.
 pub fn save(out: io.Folder, path: Str, contents: [u8], may_borrow: Bool) {
