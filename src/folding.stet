@@ -7,6 +7,7 @@ import ./inbox { Stamp }
 import ./listing { Entry }
 import ./readings { Reading }
 import ./spares
+import ./workspace { Workspace }
 
 pub type Original {
   pub readonly path: Text,
@@ -49,9 +50,7 @@ fn Days.has(self, day: time.Date) -> Bool {
 
 // Publishes the originals' readings of these days.
 pub fn fold(
-  from: io.Folder,
-  out: io.Folder,
-  out_path: Path,
+  workspace: Workspace,
   station: Str,
   days: Days,
   originals: [Original],
@@ -105,29 +104,29 @@ pub fn fold(
       }
   }
 
-  may_borrow = is_worth_spares(out, station, days, originals, held)
+  may_borrow = is_worth_spares(workspace.out, station, days, originals, held)
   arrived = originals.flat_map(original => original.readings).filter(one => days.has(one.day()))
-  added = archive.add(out, station, arrived, max_supplements, may_borrow)
+  added = archive.add(workspace.out, station, arrived, max_supplements, may_borrow)
 
   // Earlier runs may have published a file's other days, and then this is the last that it needs.
   var listed = Set<Reading>(), problems = List<LogLine>()
   if days is :only(day) {
     others = originals.flat_map(original => original.readings.filter(one => one.day() != day))
-    listed = archive.find_listed(out, station, others, edit problems)
+    listed = archive.find_listed(workspace.out, station, others, edit problems)
   }
 
-  folders.check_in_place(out, out_path)
+  workspace.check_out()
 
   var fates = List<Fate>(), is_restocking = true
   for original in originals {
     fates.push(
       if original.readings.all(one => days.has(one.day()) or listed.has(one)) {
-        remove(from, original, trust_settle)
+        remove(workspace.inbox, original, trust_settle)
       } else {
         :has_other_days
       }
     )
-    if is_restocking { is_restocking = spares.restock(out, edit problems) }
+    if is_restocking { is_restocking = spares.restock(workspace.out, edit problems) }
   }
 
   Outcome { added, fates, problems }

@@ -19,6 +19,7 @@ import ./shelving
 import ./shortage
 import ./spares
 import ./sweeping
+import ./workspace { Workspace }
 
 pub type Megabytes = Int where 1 <= it <= 1_000_000
 
@@ -38,12 +39,7 @@ fn Options.picks(self, station: Str, day: time.Date) -> Bool {
 }
 
 pub type Merger {
-  pub readonly inbox_path: Path,
-  real_inbox_path: Text,
-  out_path: Path,
-  from: io.Folder,
-  out: io.Folder,
-  locks: List<io.Lock>,
+  pub readonly workspace: Workspace,
   options: Options,
   history: History,
   backlog: Backlog = Backlog {},
@@ -53,73 +49,21 @@ pub type Merger {
   pub readonly has_met_problem: Bool = false,
 }
 
-pub type CannotStart = overlapping | in_use(Text)
-
-pub CannotStart is Shown {
-  fn text(self) -> LogLine {
-    match self {
-      :overlapping => "INBOX and OUT have to be apart, with neither inside the other"
-      :in_use(folder) => "another dayfold is using {folder}"
-    }
-  }
-}
-
 pub fn Merger.open(inbox_path: Path, out_path: Path, options: Options) -> Merger {
-  other_archives.check_inbox(inbox_path)
-  real_inbox_path = io.real_path(inbox_path)
-
-  // This comes before the locks, so that it's what is said even if a watcher has OUT.
-  if io.exists(out_path) {
-    _ = remembered_inboxes.check(io.Folder.open_to_read(out_path), real_inbox_path)
-  }
-
-  if io.is_within(inbox_path, out_path) or io.is_within(out_path, inbox_path) {
-    fail CannotStart.overlapping
-  }
-
-  from = io.Folder.open_to_edit(inbox_path)
-  inbox_lock = lock(from)
-  out = io.Folder.open_or_create(out_path)
-  out_lock = lock(out)
-  archive.prepare(out)
-  history = archive.read_history(out)
-  _ = spares.reserve(out)
-  var work = Merger {
-    inbox_path,
-    real_inbox_path,
-    out_path,
-    from,
-    out,
-    locks: [inbox_lock, out_lock],
-    options,
-    history,
-  }
+  workspace = Workspace.open(inbox_path, out_path)
+  archive.prepare(workspace.out)
+  history = archive.read_history(workspace.out)
+  _ = spares.reserve(workspace.out)
+  var work = Merger { workspace, options, history }
 
   // A full disk doesn't stop the start, since each merge and each shelving tries this again.
-  remembered_inboxes.remember(work.out, work.real_inbox_path) catch io.Error(e) {
-    work.report("{e}")
-  }
-
+  work.workspace.remember_inbox() catch io.Error(e) { work.report("{e}") }
   work
 }
 
-// The kernel releases the lock however this process ends, so it's never left stale.
-fn lock(folder: io.Folder) -> io.Lock {
-  folder.lock(wait: 0s) catch io.Error { reason: :busy, .. } {
-    fail CannotStart.in_use(folder.name)
-  }
-}
-
-// Fails if either folder has gone, or the inbox has become part of an archive. A disk that merely
-// doesn't answer may come back.
+// Fails if the folders can no longer be used. A disk that merely doesn't answer may come back.
 pub fn Merger.check_folders(edit self) {
-  {
-    folders.check_in_place(@from, @inbox_path)
-    folders.check_in_place(@out, @out_path)
-    other_archives.check_inbox(@inbox_path)
-  } catch io.Error(e) {
-    @report("{e}")
-  }
+  @workspace.check() catch io.Error(e) { @report("{e}") }
 }
 
 // Looks through the inbox, or the picked station, and reads the files that are new or have changed.
@@ -129,7 +73,7 @@ pub fn Merger.survey(edit self) {
   @put_off.clear()
   @said.clear()
   var unread = List<Text>()
-  search = inbox.each_original(@from, @options.only_station, (path, stamp) => {
+  search = inbox.each_original(@workspace.inbox, @options.only_station, (path, stamp) => {
     if earlier.files.get(path) is some(known) and known.stamp == stamp {
       @backlog.files[path] = known
     } else {
@@ -152,7 +96,7 @@ pub fn Merger.survey(edit self) {
   for path in unread { @take_in(path) }
   for (folder, since) in search.empty_dated_folders {
     if Clock.now() - since < @options.linger { continue }
-    _ = @from.remove_folder_if_empty(folder, durable: false) catch e { @report("{e}") }
+    _ = @workspace.inbox.remove_folder_if_empty(folder, durable: false) catch e { @report("{e}") }
   }
 }
 
@@ -160,7 +104,7 @@ pub fn Merger.survey(edit self) {
 pub fn Merger.notice(edit self, path: Str) {
   if not inbox.is_original(path) { return }
   _ = @put_off.swap_remove(path)
-  stamp = inbox.stamp(@from, path) catch e { return @report("{e}") }
+  stamp = inbox.stamp(@workspace.inbox, path) catch e { return @report("{e}") }
   if stamp == @backlog.files.get(path)?.stamp { return }
   _ = @backlog.files.swap_remove(path)
   if stamp is not none and @is_outside_archives(pathnames.parent(path)) { @take_in(path) }
@@ -183,7 +127,7 @@ spec fn was_outside_archives(folder: Str) -> Bool {
 }
 
 fn Merger.is_outside_archives(edit self, folder: Str) -> Bool {
-  found = other_archives.holding(@from, folder) catch e {
+  found = other_archives.holding(@workspace.inbox, folder) catch e {
     @report("{e}")
     return false
   }
@@ -193,7 +137,7 @@ fn Merger.is_outside_archives(edit self, folder: Str) -> Bool {
 }
 
 fn Merger.report_archive(edit self, folder: Str) {
-  @report_once("{@from.name_of(folder)} is an archive, so it's left as it is")
+  @report_once("{@workspace.inbox.name_of(folder)} is an archive, so it's left as it is")
 }
 
 fn Merger.take_in(edit self, path: Str) {
@@ -212,7 +156,7 @@ fn Merger.take_in(edit self, path: Str) {
 // This asks ahead of the merge, so that a file is reported whether or not its day is due.
 fn Merger.is_maybe_open(edit self, path: Str) -> Bool {
   if @options.trust_settle { return false }
-  (@from.is_open_for_writing(path) is none) catch e {
+  (@workspace.inbox.is_open_for_writing(path) is none) catch e {
     if e.reason is not :missing { @report("{e}") }
     false
   }
@@ -226,7 +170,7 @@ fn Merger.read(edit self, path: Str) -> Original? {
   claim before io.Folder.read(_, _, max_bytes) { max_bytes < system.no_limit }
 
   {
-    stamp = try inbox.stamp(@from, path)
+    stamp = try inbox.stamp(@workspace.inbox, path)
     if not pathnames.is_utf8(inbox.station_of(path)) {
       @refuse(path, stamp, "its station's name isn't UTF-8", :unshelvable)
       return none
@@ -238,7 +182,7 @@ fn Merger.read(edit self, path: Str) -> Original? {
       return none
     }
 
-    Original.read(@from, path, stamp, max_bytes) catch readings.Malformed(why) {
+    Original.read(@workspace.inbox, path, stamp, max_bytes) catch readings.Malformed(why) {
       state: State = if pathnames.is_utf8(path) { :shelvable } else { :unshelvable }
       if @check_finished(path, stamp) { @refuse(path, stamp, "{why}", state) }
       return none
@@ -252,7 +196,7 @@ fn Merger.read(edit self, path: Str) -> Original? {
 // The file is remembered, so that it's only reported again if it changes.
 fn Merger.refuse(edit self, path: Str, stamp: Stamp, why: LogLine, state: State) {
   @backlog.files[path] = Known { stamp, state }
-  @report("{@from.name_of(path)} is refused: {why}")
+  @report("{@workspace.inbox.name_of(path)} is refused: {why}")
 }
 
 // Whether what was read since `stamp` was taken is a finished upload. The kernel won't say who is
@@ -276,7 +220,7 @@ fn Merger.check_finished(edit self, path: Str, stamp: Stamp) -> Bool {
 
   claim before inbox.stamp(_, _) { io.Folder.is_open_for_writing returned _ }
 
-  is_closed = match @from.is_open_for_writing(path) {
+  is_closed = match @workspace.inbox.is_open_for_writing(path) {
     some(is_open) => not is_open
     none if @options.trust_settle =>
       schedule.age(stamp.arrived, Clock.now()) >= @options.policy.settle
@@ -286,7 +230,7 @@ fn Merger.check_finished(edit self, path: Str, stamp: Stamp) -> Bool {
     }
   }
 
-  is_closed and inbox.stamp(@from, path) == stamp
+  is_closed and inbox.stamp(@workspace.inbox, path) == stamp
 }
 
 pub fn Merger.merge_all(edit self) {
@@ -307,7 +251,7 @@ pub fn Merger.merge_due(edit self) {
 }
 
 fn Merger.is_short_of_slots(edit self) -> Bool {
-  shortage.is_short_at(@inbox_path, @options.min_free_slots) catch e {
+  shortage.is_short_at(@workspace.inbox_path, @options.min_free_slots) catch e {
     @report("can't count the free file slots: {e}")
     false
   }
@@ -334,13 +278,13 @@ fn Merger.merge_each(edit self, take batches: List<Batch>, is_short: Bool) {
   held = @reserve()
   if @history != earlier {
     may_borrow = held.may_lend(spares.Count { files: 1 }, frees: 0)
-    archive.save_history(@out, @history, may_borrow) catch e { @report("{e}") }
+    archive.save_history(@workspace.out, @history, may_borrow) catch e { @report("{e}") }
     _ = @reserve()
   }
 }
 
 fn Merger.reserve(edit self) -> spares.Count {
-  spares.reserve(@out) catch e {
+  spares.reserve(@workspace.out) catch e {
     @report("{e}")
     spares.Count {}
   }
@@ -390,12 +334,12 @@ fn Merger.merge(edit self, batch: Batch) {
   }
 
   if originals.is_empty() { return }
-  remembered_inboxes.remember(@out, @real_inbox_path)
+  @workspace.remember_inbox()
   days = if @options.only_day is some(day) { folding.Days.only(day) } else { :through(batch.day) }
   held = @reserve()
   outcome = folding.fold(
-    @from, @out, @out_path, batch.station, days, originals, @options.max_supplements,
-    @options.trust_settle, held,
+    @workspace, batch.station, days, originals, @options.max_supplements, @options.trust_settle,
+    held,
   )
   for problem in outcome.problems { @report(problem) }
   now = Clock.now()
@@ -406,18 +350,19 @@ fn Merger.merge(edit self, batch: Batch) {
 
     match outcome.fates[at] {
       :removed => {}
-      :changed => Log.line("{@from.name_of(original.path)} changed after it was read, so it stays")
+      :changed =>
+        Log.line("{@workspace.inbox.name_of(original.path)} changed after it was read, so it stays")
       :maybe_open => @backlog.set_aside(original.path, original.stamp)
       :has_other_days if days is :only(_) => {}
       :has_other_days => {
         later = original.readings.filter(reading => reading.day() > batch.day)
         @backlog.wait_for(original.path, original.stamp, later)
       }
-      :stuck(e) => @report("can't remove {@from.name_of(original.path)}: {e.reason}")
+      :stuck(e) => @report("can't remove {@workspace.inbox.name_of(original.path)}: {e.reason}")
     }
   }
 
-  inbox.sync_removals(@from, batch.paths) catch e { @report("{e}") }
+  inbox.sync_removals(@workspace.inbox, batch.paths) catch e { @report("{e}") }
   for entry in outcome.added {
     rows = entry.rows.with_noun("row", "rows")
     news = "{entry.station} {entry.day}: {entry.kind} table, {rows}, {entry.conflicts} flagged"
@@ -501,15 +446,15 @@ fn Merger.shelve(edit self, station: Str, batch: [Shelvable], edit damage: List<
 
   clear = @outside_archives(batch.map(due => due.path))
   if clear.is_empty() { return 0 }
-  remembered_inboxes.remember(@out, @real_inbox_path)
-  may_borrow = @reserve().may_lend(shelf.slots_needed(@out), batch.size)
-  shelf.prepare(@out, may_borrow)
-  turn = try shelf.take_turn(@out, wait_for_restore)
+  @workspace.remember_inbox()
+  may_borrow = @reserve().may_lend(shelf.slots_needed(@workspace.out), batch.size)
+  shelf.prepare(@workspace.out, may_borrow)
+  turn = try shelf.take_turn(@workspace.out, wait_for_restore)
   var files = List<Refused>(), stamps = List<Stamp>()
   for due in batch {
     if not clear.has(pathnames.parent(due.path)) { continue }
     {
-      if shelving.read_refused(@from, due.path, due.stamp.size) is some(file) {
+      if shelving.read_refused(@workspace.inbox, due.path, due.stamp.size) is some(file) {
         if @check_finished(due.path, due.stamp) {
           files.push(file)
           stamps.push(due.stamp)
@@ -524,9 +469,7 @@ fn Merger.shelve(edit self, station: Str, batch: [Shelvable], edit damage: List<
 
   if files.is_empty() { return 0 }
   fates = shelving.shelve(
-    @from,
-    @out,
-    @out_path,
+    @workspace,
     turn,
     station,
     files,
@@ -537,18 +480,22 @@ fn Merger.shelve(edit self, station: Str, batch: [Shelvable], edit damage: List<
   for at, file in files {
     match fates[at] {
       :removed => _ = @backlog.files.swap_remove(file.path)
-      :changed => Log.line("{@from.name_of(file.path)} changed after it was read, so it stays")
+      :changed =>
+        Log.line("{@workspace.inbox.name_of(file.path)} changed after it was read, so it stays")
       :maybe_open => @backlog.set_aside(file.path, stamps[at])
-      :stuck(why) => @report("can't remove {@from.name_of(file.path)}: {why}")
+      :stuck(why) => @report("can't remove {@workspace.inbox.name_of(file.path)}: {why}")
     }
   }
 
-  inbox.sync_removals(@from, files.map(file => file.path)) catch e { @report("{e}") }
+  inbox.sync_removals(@workspace.inbox, files.map(file => file.path)) catch e { @report("{e}") }
   fates.count(fate => fate is :removed)
 }
 
 pub fn Merger.sweep(edit self) {
-  problems = sweeping.sweep(@out, @options.linger, Clock.now()) catch e { return @report("{e}") }
+  problems = sweeping.sweep(@workspace.out, @options.linger, Clock.now()) catch e {
+    return @report("{e}")
+  }
+
   for problem in problems { @report(problem) }
   _ = @reserve()
 }

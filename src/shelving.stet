@@ -7,6 +7,7 @@ import ./packs { Place }
 import ./readings
 import ./shelf { Refused, Turn }
 import ./spares
+import ./workspace { Workspace }
 
 // Returns none if the file has been mended. Its bytes aren't kept, since a backlog of refused files
 // may be larger than memory.
@@ -38,9 +39,7 @@ pub type Fate =
 
 // Returns a fate for each of a station's files, in order.
 pub fn shelve(
-  from: io.Folder,
-  out: io.Folder,
-  out_path: Path,
+  workspace: Workspace,
   turn: Turn,
   station: Str,
   files: [Refused],
@@ -59,17 +58,18 @@ pub fn shelve(
 
   claim before inbox.remove_if_unchanged(_, _, _, is_trusted) { is_trusted == trust_settle }
 
-  places = shelf.add(out, turn, from, station, files, edit problems, may_borrow)
-  folders.check_in_place(out, out_path)
+  places =
+    shelf.add(workspace.out, turn, workspace.inbox, station, files, edit problems, may_borrow)
+  workspace.check_out()
 
   var fates = List<Fate>(), is_restocking = true
   for at, file in files {
     fates.push(match places[at] {
-      some(place) => remove(from, out, file.path, place, trust_settle)
+      some(place) => remove(workspace.inbox, workspace.out, file.path, place, trust_settle)
       none => :changed
     })
 
-    if is_restocking { is_restocking = spares.restock(out, edit problems) }
+    if is_restocking { is_restocking = spares.restock(workspace.out, edit problems) }
   }
 
   fates

@@ -17,7 +17,7 @@ pub fn run(edit work: Merger, tick: Interval, rescan: Interval) {
     is_survey_due = Clock.monotonic() >= next_survey
     if is_survey_due {
       // The watch starts first, so that no file arrives unseen between the two.
-      if watch is none { watch = start_watch(work.inbox_path) }
+      if watch is none { watch = start_watch(work.workspace.inbox_path) }
       work.survey()
       next_survey = Clock.monotonic() + rescan
     }
