@@ -13,7 +13,7 @@ import ./lateness { History }
 import ./listing { Entry, Kind, Listing }
 import ./day_plan
 import ./readings { Reading }
-import ./saving
+import ./saving { Saver }
 import ./spares
 import ./tables { Table }
 
@@ -22,16 +22,16 @@ const history_name = "lateness.json"
 
 // Starts the list in a new archive. One that has tables but has lost its list isn't new.
 pub fn prepare(out: io.Folder) {
-  claim before publish(_, _, _) {
+  claim before publish {
     io.Folder.exists(_, list_name) returned false
       and io.Folder.exists(_, listing.tables_folder) returned false
   }
 
-  claim before publish(_, list, _) { list.entries.is_empty() }
+  claim before publish(list: first) { first.entries.is_empty() }
   claim never uses files except [files.read, publish]
 
   if not out.exists(list_name) and not out.exists(listing.tables_folder) {
-    publish(out, Listing.empty(), may_borrow: false)
+    publish(Saver { out, loan: :denied }, Listing.empty())
   }
 
   _ = read_list(out)
@@ -53,14 +53,12 @@ pub fn read_list(out: io.Folder) -> Listing {
   Listing.decode(text) catch e { fail Damaged { path: out.name_of(list_name), why: "{e}" } }
 }
 
-fn publish(out: io.Folder, list: Listing, may_borrow: Bool) {
+fn publish(saver: Saver, list: Listing) {
   claim if succeeds {
-    any saving.save(_, path, bytes, _) returned _ {
-      path == list_name and bytes == list.encode().bytes
-    }
+    any Saver.save(_, path, bytes) returned _ { path == list_name and bytes == list.encode().bytes }
   }
 
-  saving.save(out, list_name, list.encode(), may_borrow)
+  saver.save(list_name, list.encode())
 }
 
 // Makes the list that's there durable, both its bytes and its name.
@@ -91,7 +89,7 @@ pub fn read_table(out: io.Folder, entry: Entry) -> Table {
 // see the disk, so the claims here are about whichever `stored` agrees with it.
 pub spec fn agrees_with(stored: Stored) -> Bool {
   (every read_table(_, entry) returned table { stored.get(entry.path) == table })
-    and every save_table(_, _, _, _, table, _) returned entry { stored.get(entry.path) == table }
+    and every save_table(table: table) returned entry { stored.get(entry.path) == table }
 }
 
 pub fn read_together(out: io.Folder, entries: [Entry]) -> Table {
@@ -153,17 +151,11 @@ pub fn find_listed(
 
 // When this returns, each of the readings is durably in a listed table. Adding a reading again
 // changes nothing, which is all the recovery that a kill needs. Returns the new entries.
-pub fn add(
-  out: io.Folder,
-  station: Str,
-  arrived: [Reading],
-  max_supplements: Size,
-  may_borrow: Bool = false,
-) -> List<Entry> {
+pub fn add(saver: Saver, station: Str, arrived: [Reading], max_supplements: Size) -> List<Entry> {
   claim if succeeds { publish returned _ }
 
   // The new list covers the old one's readings and the new ones, each exactly once, and no others.
-  claim before publish(_, now, _) {
+  claim before publish(list: now) {
     last read_list returned earlier and every stored: Stored {
       if agrees_with(stored) and coverage.is_exact(stored, earlier) {
         coverage.is_exact(stored, now) and coverage.gains(stored, earlier, now, station, arrived)
@@ -172,24 +164,22 @@ pub fn add(
   }
 
   // Nothing is merged into a damaged list.
-  claim before save_table(_, _, _, _, _, _) {
-    last read_list returned earlier and earlier.is_sound()
-  }
+  claim before save_table { last read_list returned earlier and earlier.is_sound() }
 
-  claim before publish(_, _, _) { last read_list returned earlier and earlier.is_sound() }
+  claim before publish { last read_list returned earlier and earlier.is_sound() }
 
   // No table is saved, and no line of the list changes, for another station or another day.
-  claim before save_table(_, whose, day, _, _, _) { whose == station and has_day(arrived, day) }
-  claim before publish(_, now, _) {
+  claim before save_table(station: whose, day: day) { whose == station and has_day(arrived, day) }
+  claim before publish(list: now) {
     last read_list returned earlier and differs_only_for(earlier, now, station, arrived)
   }
 
   // No list is published unless all its new tables were saved.
-  claim before publish(_, _, _) { save_table never failed }
-  claim before save_table(_, _, _, _, _, _) { publish never called }
+  claim before publish { save_table never failed }
+  claim before save_table { publish never called }
 
   // A table that leaves the list has first been marked, so that the sweep lets it linger.
-  claim before publish(_, now, _) {
+  claim before publish(list: now) {
     last read_list returned earlier and any mark_replaced(_, marked) returned _ {
       every entry in earlier.entries { now.entries.has(entry) or marked.has(entry) }
     }
@@ -197,7 +187,7 @@ pub fn add(
 
   claim never uses files except [files.read, save_table, mark_replaced, publish]
 
-  var list = read_list(out), added = List<Entry>(), replaced = List<Entry>()
+  var list = read_list(saver.out), added = List<Entry>(), replaced = List<Entry>()
   spec was = list
   by_day = arrived.group_by(reading => reading.day())
   for day, readings in by_day {
@@ -215,20 +205,19 @@ pub fn add(
     }
 
     listed = list.of_day(station, day)
-    entry =
-      add_day(out, edit list, station, day, readings, max_supplements, may_borrow) else continue
+    entry = add_day(saver, edit list, station, day, readings, max_supplements) else continue
     if entry.kind is :whole { replaced.extend(listed) }
     added.push(entry)
   }
 
-  mark_replaced(out, replaced)
+  mark_replaced(saver.out, replaced)
 
   // This is needed even if nothing was added. An earlier run may have been cut off after its list
   // became visible, but before it was durable.
-  publish(out, list, may_borrow)
+  publish(saver, list)
 
   // Readers got the old list until now, however long that took. The first mark is for a kill here.
-  mark_replaced(out, replaced)
+  mark_replaced(saver.out, replaced)
   added.sorted_by(entry => entry.day)
 }
 
@@ -252,13 +241,12 @@ spec fn differs_only_for(was: Listing, now: Listing, station: Str, arrived: [Rea
 
 // Saves the table that one day's readings call for, if any, and puts it in the list.
 fn add_day(
-  out: io.Folder,
+  saver: Saver,
   edit list: Listing,
   station: Str,
   day: time.Date,
   arrived: [Reading],
   max_supplements: Size,
-  may_borrow: Bool,
 ) -> Entry? {
   proved require every reading in arrived { reading.day() == day }
   claim if succeeds { save_table never failed }
@@ -285,10 +273,10 @@ fn add_day(
 
   listed = list.of_day(station, day)
   has_room = listed.count(entry => entry.kind is :supplement) < max_supplements
-  entry = match day_plan.plan(read_together(out, listed), arrived, has_room) {
+  entry = match day_plan.plan(read_together(saver.out, listed), arrived, has_room) {
     :nothing_new => return none
-    :supplement(late) => save_table(out, station, day, :supplement, late, may_borrow)
-    :whole_day(table) => save_table(out, station, day, :whole, table, may_borrow)
+    :supplement(late) => save_table(saver, station, day, :supplement, late)
+    :whole_day(table) => save_table(saver, station, day, :whole, table)
   }
 
   list.add(entry)
@@ -308,27 +296,20 @@ fn add_day(
   entry
 }
 
-fn save_table(
-  out: io.Folder,
-  station: Str,
-  day: time.Date,
-  kind: Kind,
-  table: Table,
-  may_borrow: Bool,
-) -> Entry {
+fn save_table(saver: Saver, station: Str, day: time.Date, kind: Kind, table: Table) -> Entry {
   claim if succeeds {
     result.station == station and result.day == day and result.kind == kind
   }
 
   claim if succeeds {
-    any saving.save(_, path, bytes, _) returned _ {
+    any Saver.save(_, path, bytes) returned _ {
       path == result.path and bytes == table.encode().bytes
     }
   }
 
   entry = Entry.describing(station, day, kind, table)
-  saving.make_folders(out, listing.year_folder(station, day), may_borrow)
-  saving.save(out, entry.path, table.encode(), may_borrow)
+  saver.make_folders(listing.year_folder(station, day))
+  saver.save(entry.path, table.encode())
   entry
 }
 
@@ -360,6 +341,6 @@ pub fn read_history(out: io.Folder) -> History {
   }
 }
 
-pub fn save_history(out: io.Folder, history: History, may_borrow: Bool) {
-  saving.save(out, history_name, "{json.encode(history)}\n", may_borrow)
+pub fn save_history(saver: Saver, history: History) {
+  saver.save(history_name, "{json.encode(history)}\n")
 }

@@ -1,5 +1,5 @@
 import system { FakeDisk }
-import ./fixtures { open_archive }
+import ./fixtures { open_archive, saver }
 import ./samples { reading }
 
 with Fs, Disk, FileInfo, FileControl = FakeDisk.new()
@@ -14,7 +14,7 @@ fn listed(out: io.Folder) -> List<Text> {
 
 test "the list describes a table, and says where it is" {
   out = open_archive()
-  _ = add(out, "oak, north", [at(5, 1), at(5, 0), at(5, 0, "21")], 2)
+  _ = add(saver(out), "oak, north", [at(5, 1), at(5, 0), at(5, 0, "21")], 2)
   [entry] = read_list(out).entries else panic("there's one table")
   sum = integrity.checksum(out.read(entry.path))
   expect out.read_text("list.csv").lines() == [
@@ -26,29 +26,29 @@ test "the list describes a table, and says where it is" {
 
 test "supplements are merged again when enough collect, and other days are left alone" {
   out = open_archive()
-  _ = add(out, "oak", [at(6, 0), at(5, 0)], 2)
-  _ = add(out, "fig", [at(5, 0)], 2)
-  for minute in 1..=2 { _ = add(out, "oak", [at(5, minute)], 2) }
+  _ = add(saver(out), "oak", [at(6, 0), at(5, 0)], 2)
+  _ = add(saver(out), "fig", [at(5, 0)], 2)
+  for minute in 1..=2 { _ = add(saver(out), "oak", [at(5, minute)], 2) }
   expect listed(out) == [
     "fig 5 whole 1", "oak 5 whole 1", "oak 5 supplement 1", "oak 5 supplement 1", "oak 6 whole 1",
   ]
 
-  expect add(out, "oak", [at(5, 0), at(5, 2)], 2).is_empty()
-  _ = add(out, "oak", [at(5, 3)], 2)
+  expect add(saver(out), "oak", [at(5, 0), at(5, 2)], 2).is_empty()
+  _ = add(saver(out), "oak", [at(5, 3)], 2)
   expect listed(out) == ["fig 5 whole 1", "oak 5 whole 4", "oak 6 whole 1"]
 }
 
 test "nothing is added to a day whose table was altered" {
   out = open_archive()
-  path = add(out, "oak", [at(5, 0)], 2)[0].path
+  path = add(saver(out), "oak", [at(5, 0)], 2)[0].path
   out.save(path, out.read_text(path).replace(",20,", ",99,"))
-  expect add(out, "oak", [at(5, 1)], 2) fails Damaged { .. }
+  expect add(saver(out), "oak", [at(5, 1)], 2) fails Damaged { .. }
   expect listed(out) == ["oak 5 whole 1"]
 }
 
 test "a list that's lost or damaged isn't started again" {
   out = open_archive()
-  _ = add(out, "oak", [at(5, 0)], 2)
+  _ = add(saver(out), "oak", [at(5, 0)], 2)
   out.save("list.csv", each("", "station,day\n"))
   expect prepare(out) fails Damaged { .. }
   out.remove("list.csv")
@@ -58,19 +58,19 @@ test "a list that's lost or damaged isn't started again" {
 test "a day with many supplements keeps each reading once, through a repeat and a rewrite" {
   out = open_archive()
   sent = List.filled_by(9, minute => at(5, minute))
-  for one in sent { _ = add(out, "oak", [one], 8) }
-  expect listed(out).size == 9 and add(out, "oak", sent, 8).is_empty()
+  for one in sent { _ = add(saver(out), "oak", [one], 8) }
+  expect listed(out).size == 9 and add(saver(out), "oak", sent, 8).is_empty()
 
   last = each(at(5, 9), at(5, 8, "21"))
-  _ = add(out, "oak", [last], 8)
+  _ = add(saver(out), "oak", [last], 8)
   expect listed(out) == ["oak 5 whole 10"]
   expect read_table(out, read_list(out).entries[0]).readings == sent + [last]
 }
 
 // Returns a list of four tables. One station's name has a character that a cut can split.
 fn four_tables(out: io.Folder) -> Listing {
-  for station in ["café", "oak"] { _ = add(out, station, [at(5, 0)], 2) }
-  for one in [at(5, 1), at(6, 0)] { _ = add(out, "oak", [one], 2) }
+  for station in ["café", "oak"] { _ = add(saver(out), station, [at(5, 0)], 2) }
+  for one in [at(5, 1), at(6, 0)] { _ = add(saver(out), "oak", [one], 2) }
   read_list(out)
 }
 
@@ -125,6 +125,6 @@ test "however a list's lines are mixed up, it's damaged or gives each table once
 test "a table with a value that spans lines still opens, and can be rewritten" {
   out = open_archive()
   swallowed = at(5, 0, "1\n2027-01-05T00:01:00Z,temp,2")
-  for one in [swallowed, at(5, 2)] { _ = add(out, "oak", [one], 0) }
+  for one in [swallowed, at(5, 2)] { _ = add(saver(out), "oak", [one], 0) }
   expect read_together(out, read_list(out).entries).readings == [swallowed, at(5, 2)]
 }

@@ -7,6 +7,7 @@ import ./archive
 import ./listing { Entry }
 import ./merger { Merger, Options }
 import ./samples { line }
+import ./saving { Saver }
 import ./schedule { Policy }
 import ./shelf
 
@@ -49,6 +50,8 @@ pub fn open_archive() -> io.Folder {
   archive.prepare(out)
   out
 }
+
+pub fn saver(out: io.Folder) -> Saver { Saver { out, loan: :denied } }
 
 pub fn options() -> Options {
   Options {

@@ -4,6 +4,7 @@ import time
 import ./archive
 import ./folders
 import ./inbox { Stamp }
+import ./jobs { Job }
 import ./listing { Entry }
 import ./readings { Reading }
 import ./spares
@@ -51,19 +52,17 @@ fn Days.has(self, day: time.Date) -> Bool {
 // Publishes the originals' readings of these days.
 pub fn fold(
   workspace: Workspace,
-  station: Str,
+  job: Job,
   days: Days,
   originals: [Original],
   max_supplements: Size,
-  trust_settle: Bool,
-  held: spares.Count,
 ) -> Outcome {
-  proved require every original in originals { inbox.station_of(original.path) == station }
+  proved require every original in originals { inbox.station_of(original.path) == job.station }
 
   // A file is only offered for removal once all the readings in it have been published, as its own
   // station's. With a picked day, the other days' may be found in the list, once that's been saved.
   claim before inbox.remove_if_unchanged(_, path, merged, _) {
-    any archive.add(_, whose, published, _, _) returned _ {
+    any archive.add(station: whose, arrived: published) returned _ {
       any original in originals {
         original.path == path
           and whose == inbox.station_of(path)
@@ -81,10 +80,10 @@ pub fn fold(
   claim before inbox.remove_if_unchanged(_, _, _, _) { folders.check_in_place returned _ }
   claim before folders.check_in_place(_, _) { archive.add returned _ }
 
-  claim before inbox.remove_if_unchanged(_, _, _, is_trusted) { is_trusted == trust_settle }
+  claim before inbox.remove_if_unchanged(_, _, _, is_trusted) { is_trusted == job.trust_settle }
 
   // Nothing is published for a station unless one of its own files had it.
-  claim before archive.add(_, whose, published, _, _) {
+  claim before archive.add(station: whose, arrived: published) {
     every reading in published {
       any original in originals {
         whose == inbox.station_of(original.path) and original.readings.has(reading)
@@ -93,8 +92,8 @@ pub fn fold(
   }
 
   // With a picked day, all of its readings are published, and no others.
-  claim before archive.add(_, whose, published, _, _) {
-    whose == station
+  claim before archive.add(station: whose, arrived: published) {
+    whose == job.station
       and if days is :only(day) {
         (every reading in published { reading.day() == day }) and every original in originals {
           every reading in original.readings {
@@ -104,15 +103,14 @@ pub fn fold(
       }
   }
 
-  may_borrow = is_worth_spares(workspace.out, station, days, originals, held)
   arrived = originals.flat_map(original => original.readings).filter(one => days.has(one.day()))
-  added = archive.add(workspace.out, station, arrived, max_supplements, may_borrow)
+  added = archive.add(job.saver(workspace), job.station, arrived, max_supplements)
 
   // Earlier runs may have published a file's other days, and then this is the last that it needs.
   var listed = Set<Reading>(), problems = List<LogLine>()
   if days is :only(day) {
     others = originals.flat_map(original => original.readings.filter(one => one.day() != day))
-    listed = archive.find_listed(workspace.out, station, others, edit problems)
+    listed = archive.find_listed(workspace.out, job.station, others, edit problems)
   }
 
   workspace.check_out()
@@ -121,7 +119,7 @@ pub fn fold(
   for original in originals {
     fates.push(
       if original.readings.all(one => days.has(one.day()) or listed.has(one)) {
-        remove(workspace.inbox, original, trust_settle)
+        remove(workspace.inbox, original, job.trust_settle)
       } else {
         :has_other_days
       }
@@ -132,13 +130,8 @@ pub fn fold(
   Outcome { added, fates, problems }
 }
 
-fn is_worth_spares(
-  out: io.Folder,
-  station: Str,
-  days: Days,
-  originals: [Original],
-  held: spares.Count,
-) -> Bool {
+// What folding these originals would do to the disk's slots.
+pub fn balance(out: io.Folder, station: Str, days: Days, originals: [Original]) -> spares.Balance {
   var published = Set<time.Date>(), staying = Set<Text>()
   for original in originals {
     for reading in original.readings {
@@ -147,7 +140,8 @@ fn is_worth_spares(
     }
   }
 
-  held.may_lend(archive.slots_needed(out, station, published), originals.size - staying.size)
+  needs = archive.slots_needed(out, station, published)
+  spares.Balance { needs, frees: originals.size - staying.size }
 }
 
 spec fn was_found_listed(station: Str, reading: Reading) -> Bool {

@@ -114,11 +114,13 @@ spec fn is_picked(command: Command, station: Str, day: time.Date) -> Bool {
 
 fn run(command: Command) -> u8 {
   // Nothing is published, and no lateness is learned, for a station or a day that wasn't picked.
-  claim before archive.add(_, station, published, _, _) {
+  claim before archive.add(station: station, arrived: published) {
     every reading in published { is_picked(command, station, reading.day()) }
   }
 
-  claim before lateness.History.learn(_, station, day, _, _) { is_picked(command, station, day) }
+  claim before lateness.History.learn(station: station, day: day) {
+    is_picked(command, station, day)
+  }
 
   // With --day, nothing is shelved.
   claim if command is :merge(_, _, merging, _) and merging.day is not none {

@@ -8,11 +8,13 @@ import ./backlog { Backlog, Batch, Known, State }
 import ./folders
 import ./folding { Original }
 import ./inbox { Stamp }
+import ./jobs { Job }
 import ./remembered_inboxes
 import ./lateness { History }
 import ./other_archives
 import ./pathnames
 import ./readings
+import ./saving { Saver }
 import ./schedule { Policy, Shelvable }
 import ./shelf { Refused }
 import ./shelving
@@ -277,8 +279,9 @@ fn Merger.merge_each(edit self, take batches: List<Batch>, is_short: Bool) {
 
   held = @reserve()
   if @history != earlier {
-    may_borrow = held.may_lend(spares.Count { files: 1 }, frees: 0)
-    archive.save_history(@workspace.out, @history, may_borrow) catch e { @report("{e}") }
+    loan = held.loan_for(spares.Balance { needs: spares.Count { files: 1 }, frees: 0 })
+    saver = Saver { out: @workspace.out, loan }
+    archive.save_history(saver, @history) catch e { @report("{e}") }
     _ = @reserve()
   }
 }
@@ -309,7 +312,7 @@ fn Merger.merge(edit self, batch: Batch) {
   }
 
   // Nothing is removed on trust unless --trust-settle was given.
-  claim before folding.fold(trust_settle: is_trusted) { is_trusted == (old @options).trust_settle }
+  claim before folding.fold(job: job) { job.trust_settle == (old @options).trust_settle }
 
   // Nor is anything published until OUT has accepted this inbox.
   claim before folding.fold(originals: _) { remembered_inboxes.remember returned _ }
@@ -336,11 +339,9 @@ fn Merger.merge(edit self, batch: Batch) {
   if originals.is_empty() { return }
   @workspace.remember_inbox()
   days = if @options.only_day is some(day) { folding.Days.only(day) } else { :through(batch.day) }
-  held = @reserve()
-  outcome = folding.fold(
-    @workspace, batch.station, days, originals, @options.max_supplements, @options.trust_settle,
-    held,
-  )
+  loan = @reserve().loan_for(folding.balance(@workspace.out, batch.station, days, originals))
+  job = Job { station: batch.station, loan, trust_settle: @options.trust_settle }
+  outcome = folding.fold(@workspace, job, days, originals, @options.max_supplements)
   for problem in outcome.problems { @report(problem) }
   now = Clock.now()
   for at, original in originals {
@@ -434,9 +435,7 @@ fn Merger.shelve(edit self, station: Str, batch: [Shelvable], edit damage: List<
     any due in batch { max_bytes == due.stamp.size }
   }
 
-  claim before shelving.shelve(trust_settle: is_trusted) {
-    is_trusted == (old @options).trust_settle
-  }
+  claim before shelving.shelve(job: job) { job.trust_settle == (old @options).trust_settle }
 
   claim before shelving.shelve(files: _) { remembered_inboxes.remember returned _ }
 
@@ -447,8 +446,9 @@ fn Merger.shelve(edit self, station: Str, batch: [Shelvable], edit damage: List<
   clear = @outside_archives(batch.map(due => due.path))
   if clear.is_empty() { return 0 }
   @workspace.remember_inbox()
-  may_borrow = @reserve().may_lend(shelf.slots_needed(@workspace.out), batch.size)
-  shelf.prepare(@workspace.out, may_borrow)
+  loan = @reserve().loan_for(shelving.balance(@workspace.out, batch.size))
+  job = Job { station, loan, trust_settle: @options.trust_settle }
+  shelf.prepare(job.saver(@workspace))
   turn = try shelf.take_turn(@workspace.out, wait_for_restore)
   var files = List<Refused>(), stamps = List<Stamp>()
   for due in batch {
@@ -468,15 +468,7 @@ fn Merger.shelve(edit self, station: Str, batch: [Shelvable], edit damage: List<
   }
 
   if files.is_empty() { return 0 }
-  fates = shelving.shelve(
-    @workspace,
-    turn,
-    station,
-    files,
-    @options.trust_settle,
-    may_borrow,
-    edit damage,
-  )
+  fates = shelving.shelve(@workspace, job, turn, files, edit damage)
   for at, file in files {
     match fates[at] {
       :removed => _ = @backlog.files.swap_remove(file.path)

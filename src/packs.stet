@@ -6,7 +6,7 @@
 import csv
 import io
 import ./integrity { Damaged }
-import ./saving
+import ./saving { Saver }
 
 // One line of the index. Of a station's entries, one with a lower `order` was shelved earlier.
 pub data Entry { path: Text, bytes: Size, sha256: Text, order: Size, reason: Text }
@@ -77,16 +77,9 @@ fn index_of(file: io.File, pack: Str) -> List<Place> {
 
 // Durably saves a pack of the kept entries and the new ones, with one file in memory at a time. A
 // new one is left out if the folder `from` no longer has its bytes at its path.
-pub fn save(
-  out: io.Folder,
-  pack: Str,
-  kept: [Place],
-  new: [Entry],
-  from: io.Folder,
-  may_borrow: Bool = false,
-) {
+pub fn save(saver: Saver, pack: Str, kept: [Place], new: [Entry], from: io.Folder) {
   claim if succeeds {
-    (any io.Folder.save_with(_, path, _, durable, _) returned _ { path == pack and durable })
+    (any io.Folder.save_with(path: path, durable: durable) returned _ { path == pack and durable })
       or saving.was_put_in_place(pack)
   }
 
@@ -94,9 +87,9 @@ pub fn save(
     any entry in new { max_bytes == entry.bytes }
   }
 
-  saving.save_with(out, pack, may_borrow, add => {
+  saver.save_with(pack, add => {
     var entries = kept.map(place => place.entry)
-    for place in kept { add(read(out, place)) }
+    for place in kept { add(read(saver.out, place)) }
     for entry in new {
       contents = from.read(entry.path, entry.bytes) catch e {
         if e.reason is :missing | :too_large | :changed { continue }

@@ -5,7 +5,7 @@ import json { Json }
 import system
 import ./integrity { Damaged }
 import ./pathnames
-import ./saving
+import ./saving { Saver }
 
 const file_name = "inboxes.json"
 
@@ -40,7 +40,10 @@ pub fn remember(out: io.Folder, inbox: Str) {
   var known = check(out, inbox)
   if known.has(inbox) { return }
   known.push(inbox)
-  saving.save(out, file_name, "{json.encode(Remembered { inboxes: known })}\n", may_borrow: true)
+
+  // Nothing is merged or shelved until this is saved, so it always gets a spare.
+  saver = Saver { out, loan: :granted }
+  saver.save(file_name, "{json.encode(Remembered { inboxes: known })}\n")
 }
 
 fn read(out: io.Folder) -> List<Text> {

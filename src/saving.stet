@@ -2,36 +2,39 @@
 import file_details
 import io
 import ./pathnames
-import ./spares { Spare }
+import ./spares { Loan, Spare }
+
+// A way to write in OUT. Whoever begins a job asks for the loan, and the code that does the job
+// just passes this on.
+pub data Saver { out: read io.Folder, loan: Loan }
+
+fn Saver.may_borrow_after(self, failure: io.Error) -> Bool {
+  @loan is :granted and failure.reason is :full
+}
 
 // Durably saves a file, in a spare if the disk is full and it may borrow one.
-pub fn save(out: io.Folder, path: Str, contents: [u8], may_borrow: Bool) {
+pub fn Saver.save(self, path: Str, contents: [u8]) {
   claim if succeeds {
-    (any io.Folder.save(_, saved, bytes, _, durable) returned _ {
-      saved == path and bytes == contents and durable
+    (any io.Folder.save(path: saved, data: bytes, durable: is_durable) returned _ {
+      saved == path and bytes == contents and is_durable
     }) or (was_put_in_place(path) and last io.File.add(_, added) returned _ and added == contents)
   }
 
-  out.save(path, contents) catch e {
-    if not (may_borrow and e.reason is :full) { fail e }
-    save_in_spare(out, path, file => file.add(contents))
+  @out.save(path, contents) catch e {
+    if not @may_borrow_after(e) { fail e }
+    save_in_spare(@out, path, file => file.add(contents))
   }
 }
 
 // Like `save`, for the bytes that `fill` adds. Once it has been called, the file had a slot.
-pub fn save_with<E>(
-  out: io.Folder,
-  path: Str,
-  may_borrow: Bool,
-  fill: fn(fn([u8]) fails io.Error) fails E | io.Error,
-) {
+pub fn Saver.save_with<E>(self, path: Str, fill: fn(fn([u8]) fails io.Error) fails E | io.Error) {
   var had_slot = false
-  out.save_with(path, add => {
+  @out.save_with(path, add => {
     had_slot = true
     fill(add)
   }) catch io.Error(e) {
-    if had_slot or not (may_borrow and e.reason is :full) { fail e }
-    save_in_spare(out, path, file => fill(bytes => file.add(bytes)))
+    if had_slot or not @may_borrow_after(e) { fail e }
+    save_in_spare(@out, path, file => fill(bytes => file.add(bytes)))
   }
 }
 
@@ -39,8 +42,8 @@ pub fn save_with<E>(
 pub spec fn was_put_in_place(path: Str) -> Bool {
   io.File.resize(_, 0) returned _
     and io.File.sync returned _
-    and last io.Folder.open_to_write(_, spare, _, _, _) returned _
-    and any io.Folder.rename(_, from, to, durable, _) returned _ {
+    and last io.Folder.open_to_write(path: spare) returned _
+    and any io.Folder.rename(from: from, to: to, durable: durable) returned _ {
       from == spare and to == path and durable
     }
 }
@@ -78,12 +81,12 @@ pub fn missing_folders(out: io.Folder, path: Str) -> List<Text> {
 }
 
 // Durably makes a folder and any above it, from spares if the disk is full and it may borrow them.
-pub fn make_folders(out: io.Folder, path: Str, may_borrow: Bool) {
-  out.make_folders(path) catch e {
-    if not (may_borrow and e.reason is :full) { fail e }
+pub fn Saver.make_folders(self, path: Str) {
+  @out.make_folders(path) catch e {
+    if not @may_borrow_after(e) { fail e }
     for folder in pathnames.down_to(path) {
-      if not out.exists(folder) { make_from_spare(out, folder) }
-      out.make_folders(folder)  // This syncs it.
+      if not @out.exists(folder) { make_from_spare(@out, folder) }
+      @out.make_folders(folder)  // This syncs it.
     }
   }
 }

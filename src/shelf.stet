@@ -7,7 +7,7 @@ import time
 import ./inbox
 import ./packs { Entry, Place }
 import ./pathnames
-import ./saving
+import ./saving { Saver }
 import ./spares
 
 const folder = "shelf"
@@ -26,7 +26,7 @@ pub fn slots_needed(out: io.Folder) -> spares.Count {
   spares.Count { files: 1, folders: saving.missing_folders(out, folder).size }
 }
 
-pub fn prepare(out: io.Folder, may_borrow: Bool) { saving.make_folders(out, folder, may_borrow) }
+pub fn prepare(saver: Saver) { saver.make_folders(folder) }
 
 fn pack_paths(out: io.Folder) -> List<Text> {
   names = out.list_names(folder) catch io.Error { reason: :missing, .. } { return [] }
@@ -117,28 +117,27 @@ fn keys_matching(entry: Entry) -> [Key; 2] {
 // Copies a station's files from the inbox, unless a sound pack has them already. Returns where each
 // one durably is, in order, or none if it has changed since it was read.
 pub fn add(
-  out: io.Folder,
+  saver: Saver,
   _turn: Turn,
   from: io.Folder,
   station: Str,
   files: [Refused],
   edit problems: List<LogLine>,
-  may_borrow: Bool = false,
 ) -> List<Place?> {
   claim if succeeds {
     last io.Folder.sync(_, synced) returned _ and synced == folder
   }
 
-  claim before packs.save(_, _, _, _, _, _) { io.Folder.sync never called }
+  claim before packs.save { io.Folder.sync never called }
 
   wanted = Set.of(files.map(file => file.key()))
   var found = Map<Key, Place>(), order: Size = 0
-  for pack in pack_paths(out).filter(path => path.starts_with(prefix_of(station))) {
+  for pack in pack_paths(saver.out).filter(path => path.starts_with(prefix_of(station))) {
     {
-      index = packs.read_index(out, pack)
+      index = packs.read_index(saver.out, pack)
       for place in index { order = max(order, place.entry.order + 1) }
       if index.any(place => keys_matching(place.entry).any(key => wanted.has(key))) {
-        note(edit found, wanted, packs.read_checked(out, pack))
+        note(edit found, wanted, packs.read_checked(saver.out, pack))
       }
     } catch e {
       problems.push("{e}")
@@ -150,12 +149,12 @@ pub fn add(
   })
 
   if not new.is_empty() {
-    pack = add_to_todays_pack(out, from, station, new, edit problems, may_borrow)
-    note(edit found, wanted, packs.read_index(out, pack))
+    pack = add_to_todays_pack(saver, from, station, new, edit problems)
+    note(edit found, wanted, packs.read_index(saver.out, pack))
   }
 
   // An earlier run may have been cut off after its pack became visible, but before it was durable.
-  out.sync(folder)
+  saver.out.sync(folder)
   files.map(file => found.get(file.key()))
 }
 
@@ -169,15 +168,14 @@ fn note(edit found: Map<Key, Place>, wanted: Set<Key>, places: [Place]) {
 
 // A damaged pack is left as it is, and the next number is used. Returns the pack's path.
 fn add_to_todays_pack(
-  out: io.Folder,
+  saver: Saver,
   from: io.Folder,
   station: Str,
   new: [Entry],
   edit problems: List<LogLine>,
-  may_borrow: Bool,
 ) -> Text {
   // Only a pack that was found to be sound is replaced, and it keeps all that it had.
-  claim before packs.save(_, saved, staying, _, _, _) {
+  claim before packs.save(pack: saved, kept: staying) {
     (last io.Folder.exists(_, asked) returned false and asked == saved)
       or (last packs.read_checked(_, checked) returned had and checked == saved and had == staying)
   }
@@ -188,14 +186,14 @@ fn add_to_todays_pack(
     number += 1
     pack = "{prefix_of(station)}{time.date(Clock.now())}.{size}-{number}.pack"
     var kept = List<Place>()
-    if out.exists(pack) {
-      kept = packs.read_checked(out, pack) catch e {
+    if saver.out.exists(pack) {
+      kept = packs.read_checked(saver.out, pack) catch e {
         problems.push("{e}")
         continue
       }
     }
 
-    packs.save(out, pack, kept, new, from, may_borrow)
+    packs.save(saver, pack, kept, new, from)
     return pack
   }
 }
@@ -203,7 +201,7 @@ fn add_to_todays_pack(
 // A pack that can't be changed is a problem, and keeps all its entries.
 pub fn take_off(out: io.Folder, _turn: Turn, restored: [Place], edit problems: List<LogLine>) {
   // Only a pack that was found to be sound is changed, and it loses just what was restored.
-  claim before packs.save(_, saved, staying, _, _, _) {
+  claim before packs.save(pack: saved, kept: staying) {
     last packs.read_checked(_, checked) returned had
       and checked == saved
       and every place in had { staying.has(place) or restored.has(place) }
@@ -215,11 +213,12 @@ pub fn take_off(out: io.Folder, _turn: Turn, restored: [Place], edit problems: L
       and every place in had { restored.has(place) }
   }
 
+  saver = Saver { out, loan: :denied }
   leaving = Set.of(restored)
   for pack in Set.of(restored.map(place => place.pack)) {
     {
       kept = packs.read_checked(out, pack).filter(place => not leaving.has(place))
-      if kept.is_empty() { out.remove(pack) } else { packs.save(out, pack, kept, [], out) }
+      if kept.is_empty() { out.remove(pack) } else { packs.save(saver, pack, kept, [], out) }
     } catch e {
       problems.push("can't take the restored files off the shelf: {e}")
     }

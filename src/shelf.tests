@@ -1,5 +1,6 @@
 import system { FakeDisk }
 import tasks
+import ./fixtures
 import ./integrity
 
 with Fs, Disk, FileInfo, FileControl = FakeDisk.new()
@@ -14,8 +15,14 @@ fn shelve(path: Str, contents: Str) -> List<LogLine> {
   file = Refused { path, bytes: contents.size, sha256: integrity.checksum(contents), reason: "why" }
   turn = take_turn(out(), 0s) else panic("nobody has it")
   var problems = List<LogLine>()
-  [some(place)] = add(out(), turn, from, inbox.station_of(path), [file], edit problems)
-    else panic("it hasn't changed")
+  [some(place)] = add(
+    fixtures.saver(out()),
+    turn,
+    from,
+    inbox.station_of(path),
+    [file],
+    edit problems,
+  ) else panic("it hasn't changed")
   expect packs.read(out(), place) == contents.bytes
   problems
 }

@@ -3,6 +3,7 @@ import io
 import ./folders
 import ./inbox
 import ./integrity
+import ./jobs { Job }
 import ./packs { Place }
 import ./readings
 import ./shelf { Refused, Turn }
@@ -31,6 +32,11 @@ pub fn read_refused(from: io.Folder, path: Str, max_bytes: Int) -> Refused? {
   none
 }
 
+// What shelving so many files would do to the disk's slots.
+pub fn balance(out: io.Folder, count: Size) -> spares.Balance {
+  spares.Balance { needs: shelf.slots_needed(out), frees: count }
+}
+
 pub type Fate =
   | removed
   | changed     // it was written to, replaced or taken away after it was read
@@ -40,11 +46,9 @@ pub type Fate =
 // Returns a fate for each of a station's files, in order.
 pub fn shelve(
   workspace: Workspace,
+  job: Job,
   turn: Turn,
-  station: Str,
   files: [Refused],
-  trust_settle: Bool,
-  may_borrow: Bool,
   edit problems: List<LogLine>,
 ) -> List<Fate> {
   // A file is only offered for removal as the very bytes that have just been read from the shelf.
@@ -56,16 +60,15 @@ pub fn shelve(
   claim before inbox.remove_if_unchanged(_, _, _, _) { folders.check_in_place returned _ }
   claim before folders.check_in_place(_, _) { shelf.add returned _ }
 
-  claim before inbox.remove_if_unchanged(_, _, _, is_trusted) { is_trusted == trust_settle }
+  claim before inbox.remove_if_unchanged(_, _, _, is_trusted) { is_trusted == job.trust_settle }
 
-  places =
-    shelf.add(workspace.out, turn, workspace.inbox, station, files, edit problems, may_borrow)
+  places = shelf.add(job.saver(workspace), turn, workspace.inbox, job.station, files, edit problems)
   workspace.check_out()
 
   var fates = List<Fate>(), is_restocking = true
   for at, file in files {
     fates.push(match places[at] {
-      some(place) => remove(workspace.inbox, workspace.out, file.path, place, trust_settle)
+      some(place) => remove(workspace.inbox, workspace.out, file.path, place, job.trust_settle)
       none => :changed
     })
 

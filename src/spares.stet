@@ -50,31 +50,36 @@ pub fn restock(out: io.Folder, edit problems: List<LogLine>) -> Bool {
   }
 }
 
+// The slots that a job needs, and how many it frees afterward.
+pub data Balance { needs: Count, frees: Size }
+
+// Whether a job may use the spares, if it finds the disk full.
+pub type Loan = granted | denied
+
 // A day takes the most slots if its station is new: files for its table and the list, and folders
 // for tables/, the station and the year. Where there's no spare folder, a spare file makes one.
-const new_day_files = 2
-const new_day_folders = 3
-const new_day_slots = new_day_files + new_day_folders
+const new_day = Count { files: 2, folders: 3 }
 
-// Whether these spares are lent to a job that needs some slots, and then frees some. A tower may
-// get a few of those, so only a job that frees twice as many is sure to pay them back.
-pub fn Count.may_lend(self, needs: Count, frees: Size) -> Bool {
+// Decides whether these spares are lent to a job. A tower may get a few of the slots that it frees,
+// so only a job that frees twice as many as it needs is sure to pay them back.
+pub fn Count.loan_for(self, job: Balance) -> Loan {
   // Any other job leaves enough for a new station's day.
-  claim if result and frees < 2 * (needs.files + needs.folders) {
-    @files - needs.files >= new_day_slots
+  claim if result is :granted and job.frees < 2 * (job.needs.files + job.needs.folders) {
+    @files - job.needs.files >= new_day.files + new_day.folders
   }
 
   // And such a day gets them, if it has ten files.
-  claim if @files >= new_day_slots
-      and needs.files <= new_day_files
-      and needs.folders <= new_day_folders {
-    if frees >= 10 { result }
+  claim if job.needs.files <= new_day.files and job.needs.folders <= new_day.folders {
+    if @files >= new_day.files + new_day.folders and job.frees >= 10 { result is :granted }
   }
 
-  if frees >= 2 * (needs.files + needs.folders) {
-    return needs.files + max(needs.folders - @folders, 0) <= @files
+  needs = job.needs
+  has_enough = if job.frees >= 2 * (needs.files + needs.folders) {
+    needs.files + max(needs.folders - @folders, 0) <= @files
+  } else {
+    @files - needs.files >= Spare.file.count / 2
+      and (needs.folders == 0 or @folders - needs.folders >= Spare.folder.count / 2)
   }
 
-  @files - needs.files >= Spare.file.count / 2
-    and (needs.folders == 0 or @folders - needs.folders >= Spare.folder.count / 2)
+  if has_enough { :granted } else { :denied }
 }

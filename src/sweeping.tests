@@ -1,12 +1,13 @@
 import system { FakeDisk }
 import tasks
-import ./fixtures { open_archive }
+import ./fixtures { open_archive, saver }
 import ./samples
 
 with Fs, Disk, FileInfo, FileControl = FakeDisk.new()
 
 fn add(out: io.Folder, minute: Int, value: Str = "20", station: Str = "oak") {
-  _ = archive.add(out, station, [samples.reading("2027-01-05T00:0{minute}:00Z", "temp", value)], 2)
+  reading = samples.reading("2027-01-05T00:0{minute}:00Z", "temp", value)
+  _ = archive.add(saver(out), station, [reading], 2)
 }
 
 fn can_open(out: io.Folder, list: Listing) -> List<Bool> {
