@@ -3,7 +3,7 @@ import io
 import time
 import ./archive
 import ./folders
-import ./inbox { Stamp }
+import ./inbox { Fate, Stamp }
 import ./jobs { Job }
 import ./listing { Entry }
 import ./readings { Reading }
@@ -30,13 +30,6 @@ pub fn Original.read(from: io.Folder, path: Str, stamp: Stamp, max_bytes: Int) -
   Original { path, stamp, readings: readings.parse(contents), contents }
 }
 
-pub type Fate =
-  | removed
-  | changed         // it was written to, replaced or taken away after it was read
-  | maybe_open      // Linux could no longer say that it has no writer
-  | has_other_days  // it stays until those are merged
-  | stuck(io.Error)
-
 // There's a fate for each original, in order.
 pub data Outcome { added: List<Entry>, fates: List<Fate>, problems: List<LogLine> }
 
@@ -61,7 +54,7 @@ pub fn fold(
 
   // A file is only offered for removal once all the readings in it have been published, as its own
   // station's. With a picked day, the other days' may be found in the list, once that's been saved.
-  claim before inbox.remove_if_unchanged(_, path, merged, _) {
+  claim before inbox.remove_if_unchanged(path: path, safe: merged) {
     any archive.add(station: whose, arrived: published) returned _ {
       any original in originals {
         original.path == path
@@ -74,13 +67,15 @@ pub fn fold(
     }
   }
 
-  claim before archive.find_listed(_, _, _, _) { archive.add returned _ }
+  claim before archive.find_listed { archive.add returned _ }
 
   // And once it's been seen, after that, that they went where readers look.
-  claim before inbox.remove_if_unchanged(_, _, _, _) { folders.check_in_place returned _ }
-  claim before folders.check_in_place(_, _) { archive.add returned _ }
+  claim before inbox.remove_if_unchanged { folders.check_in_place returned _ }
+  claim before folders.check_in_place { archive.add returned _ }
 
-  claim before inbox.remove_if_unchanged(_, _, _, is_trusted) { is_trusted == job.trust_settle }
+  claim before inbox.remove_if_unchanged(trust_settle: is_trusted) {
+    is_trusted == job.trust_settle
+  }
 
   // Nothing is published for a station unless one of its own files had it.
   claim before archive.add(station: whose, arrived: published) {
@@ -113,19 +108,14 @@ pub fn fold(
     listed = archive.find_listed(workspace.out, job.station, others, edit problems)
   }
 
-  workspace.check_out()
-
-  var fates = List<Fate>(), is_restocking = true
-  for original in originals {
-    fates.push(
-      if original.readings.all(one => days.has(one.day()) or listed.has(one)) {
-        remove(workspace.inbox, original, job.trust_settle)
-      } else {
-        :has_other_days
-      }
-    )
-    if is_restocking { is_restocking = spares.restock(workspace.out, edit problems) }
-  }
+  fates = jobs.remove_each(workspace, originals.size, edit problems, at => {
+    original = originals[at]
+    if original.readings.all(one => days.has(one.day()) or listed.has(one)) {
+      job.remove(workspace, original.path, original.contents)
+    } else {
+      :has_other_days
+    }
+  })
 
   Outcome { added, fates, problems }
 }
@@ -145,19 +135,5 @@ pub fn balance(out: io.Folder, station: Str, days: Days, originals: [Original]) 
 }
 
 spec fn was_found_listed(station: Str, reading: Reading) -> Bool {
-  any archive.find_listed(_, whose, _, _) returned found { whose == station and found.has(reading) }
-}
-
-fn remove(from: io.Folder, original: Original, trust_settle: Bool) -> Fate {
-  removal = inbox.remove_if_unchanged(
-    from, original.path, original.contents, trust_settle,
-  ) catch e {
-    return :stuck(e)
-  }
-
-  match removal {
-    :removed => :removed
-    :changed => :changed
-    :maybe_open => :maybe_open
-  }
+  any archive.find_listed(station: whose) returned found { whose == station and found.has(reading) }
 }

@@ -84,27 +84,31 @@ pub fn each_original(inbox: io.Folder, station: Text?, visit: fn(Str, Stamp)) ->
 
 const held_tag_bytes = 12
 
-pub type Removal = removed | changed | maybe_open
+// What became of a file that was merged or shelved.
+pub type Fate =
+  | removed
+  | changed         // it was written to, replaced or taken away after it was read
+  | maybe_open      // Linux could no longer say that it has no writer
+  | has_other_days  // it wasn't offered for removal, and stays until those are merged
+  | stuck(LogLine)  // the reason why it couldn't be removed
 
-// Removes an original if it still holds the bytes that were merged. Linux has to say that it has no
-// writer, though with `trust_settle` no answer will do too.
+// Removes an original if it still holds the bytes that are safe in OUT. Linux has to say that it
+// has no writer, though with `trust_settle` no answer will do too.
 //
 // A tower could write between a check and a removal, so the file is first moved to a name that no
 // tower knows. That name is an original's too, so after a kill the file is simply read again.
 pub fn remove_if_unchanged(
   inbox: io.Folder,
   path: Str,
-  merged: [u8],
+  safe: [u8],
   trust_settle: Bool = false,
-) -> Removal {
+) -> Fate {
   claim before io.Folder.remove(_, removed, _) {
     any io.Folder.rename(_, from, to, _, _) returned _ { from == path and to == removed }
   }
 
   claim before io.Folder.remove(_, removed, _) {
-    last io.Folder.read(_, checked, _) returned contents
-      and checked == removed
-      and contents == merged
+    last io.Folder.read(_, checked, _) returned contents and checked == removed and contents == safe
   }
 
   claim before io.Folder.read(_, checked, _) {
@@ -118,7 +122,7 @@ pub fn remove_if_unchanged(
   }
 
   // Whatever has taken its name since, no more is read than was merged.
-  claim before io.Folder.read(_, _, max_bytes) { max_bytes <= merged.size }
+  claim before io.Folder.read(_, _, max_bytes) { max_bytes <= safe.size }
 
   claim before io.Folder.is_open_for_writing(_, _) { io.Folder.rename returned _ }
 
@@ -127,11 +131,11 @@ pub fn remove_if_unchanged(
     return :changed
   }
 
-  var outcome = Removal.changed
+  var outcome = Fate.changed
   {
     // Once the last writer has closed it, its contents are final.
     is_open = inbox.is_open_for_writing(held)
-    if is_open != true and holds_just(inbox, held, merged) {
+    if is_open != true and holds_just(inbox, held, safe) {
       if is_open == false or trust_settle {
         // If a power cut comes before `sync_removals`, the file is merged again, which adds
         // nothing.

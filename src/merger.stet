@@ -7,7 +7,7 @@ import ./archive
 import ./backlog { Backlog, Batch, Known, State }
 import ./folders
 import ./folding { Original }
-import ./inbox { Stamp }
+import ./inbox { Fate, Stamp }
 import ./jobs { Job }
 import ./remembered_inboxes
 import ./lateness { History }
@@ -349,17 +349,10 @@ fn Merger.merge(edit self, batch: Batch) {
       @history.learn(batch.station, batch.day, original.stamp.arrived, now)
     }
 
-    match outcome.fates[at] {
-      :removed => {}
-      :changed =>
-        Log.line("{@workspace.inbox.name_of(original.path)} changed after it was read, so it stays")
-      :maybe_open => @backlog.set_aside(original.path, original.stamp)
-      :has_other_days if days is :only(_) => {}
-      :has_other_days => {
-        later = original.readings.filter(reading => reading.day() > batch.day)
-        @backlog.wait_for(original.path, original.stamp, later)
-      }
-      :stuck(e) => @report("can't remove {@workspace.inbox.name_of(original.path)}: {e.reason}")
+    @record_fate(original.path, original.stamp, outcome.fates[at])
+    if outcome.fates[at] is :has_other_days and days is :through(last) {
+      later = original.readings.filter(reading => reading.day() > last)
+      @backlog.wait_for(original.path, original.stamp, later)
     }
   }
 
@@ -469,18 +462,19 @@ fn Merger.shelve(edit self, station: Str, batch: [Shelvable], edit damage: List<
 
   if files.is_empty() { return 0 }
   fates = shelving.shelve(@workspace, job, turn, files, edit damage)
-  for at, file in files {
-    match fates[at] {
-      :removed => _ = @backlog.files.swap_remove(file.path)
-      :changed =>
-        Log.line("{@workspace.inbox.name_of(file.path)} changed after it was read, so it stays")
-      :maybe_open => @backlog.set_aside(file.path, stamps[at])
-      :stuck(why) => @report("can't remove {@workspace.inbox.name_of(file.path)}: {why}")
-    }
-  }
-
+  for at, file in files { @record_fate(file.path, stamps[at], fates[at]) }
   inbox.sync_removals(@workspace.inbox, files.map(file => file.path)) catch e { @report("{e}") }
   fates.count(fate => fate is :removed)
+}
+
+fn Merger.record_fate(edit self, path: Str, stamp: Stamp, fate: Fate) {
+  match fate {
+    :removed => _ = @backlog.files.swap_remove(path)
+    :changed => Log.line("{@workspace.inbox.name_of(path)} changed after it was read, so it stays")
+    :maybe_open => @backlog.set_aside(path, stamp)
+    :has_other_days => {}
+    :stuck(why) => @report("can't remove {@workspace.inbox.name_of(path)}: {why}")
+  }
 }
 
 pub fn Merger.sweep(edit self) {

@@ -1,10 +1,10 @@
 // One shelving: refused files are put on the shelf, and only then are they removed.
 import io
 import ./folders
-import ./inbox
+import ./inbox { Fate }
 import ./integrity
 import ./jobs { Job }
-import ./packs { Place }
+import ./packs
 import ./readings
 import ./shelf { Refused, Turn }
 import ./spares
@@ -37,12 +37,6 @@ pub fn balance(out: io.Folder, count: Size) -> spares.Balance {
   spares.Balance { needs: shelf.slots_needed(out), frees: count }
 }
 
-pub type Fate =
-  | removed
-  | changed     // it was written to, replaced or taken away after it was read
-  | maybe_open  // Linux could no longer say that it has no writer
-  | stuck(LogLine)
-
 // Returns a fate for each of a station's files, in order.
 pub fn shelve(
   workspace: Workspace,
@@ -52,41 +46,22 @@ pub fn shelve(
   edit problems: List<LogLine>,
 ) -> List<Fate> {
   // A file is only offered for removal as the very bytes that have just been read from the shelf.
-  claim before inbox.remove_if_unchanged(_, _, shelved, _) {
+  claim before inbox.remove_if_unchanged(safe: shelved) {
     last packs.read returned contents and contents == shelved
   }
 
   // That's after the shelf was synced, and OUT was then seen to be in its place.
-  claim before inbox.remove_if_unchanged(_, _, _, _) { folders.check_in_place returned _ }
-  claim before folders.check_in_place(_, _) { shelf.add returned _ }
+  claim before inbox.remove_if_unchanged { folders.check_in_place returned _ }
+  claim before folders.check_in_place { shelf.add returned _ }
 
-  claim before inbox.remove_if_unchanged(_, _, _, is_trusted) { is_trusted == job.trust_settle }
+  claim before inbox.remove_if_unchanged(trust_settle: is_trusted) {
+    is_trusted == job.trust_settle
+  }
 
   places = shelf.add(job.saver(workspace), turn, workspace.inbox, job.station, files, edit problems)
-  workspace.check_out()
-
-  var fates = List<Fate>(), is_restocking = true
-  for at, file in files {
-    fates.push(match places[at] {
-      some(place) => remove(workspace.inbox, workspace.out, file.path, place, job.trust_settle)
-      none => :changed
-    })
-
-    if is_restocking { is_restocking = spares.restock(workspace.out, edit problems) }
-  }
-
-  fates
-}
-
-fn remove(from: io.Folder, out: io.Folder, path: Str, place: Place, trust_settle: Bool) -> Fate {
-  shelved = packs.read(out, place) catch e { return :stuck("{e}") }
-  removal = inbox.remove_if_unchanged(from, path, shelved, trust_settle) catch e {
-    return :stuck("{e.reason}")
-  }
-
-  match removal {
-    :removed => :removed
-    :changed => :changed
-    :maybe_open => :maybe_open
-  }
+  jobs.remove_each(workspace, files.size, edit problems, at => {
+    place = places[at] else return :changed
+    shelved = packs.read(workspace.out, place) catch e { return :stuck("{e}") }
+    job.remove(workspace, files[at].path, shelved)
+  })
 }

@@ -42,12 +42,8 @@ fn fill_up(out: io.Folder, spare: Spare) -> Size {
   held.size
 }
 
-// This follows each removal, to get its slot before a tower does. Returns whether to do it again.
-pub fn restock(out: io.Folder, edit problems: List<LogLine>) -> Bool {
-  (reserve(out) != Count { files: Spare.file.count, folders: Spare.folder.count }) catch e {
-    problems.push("{e}")
-    false
-  }
+pub fn Count.is_complete(self) -> Bool {
+  @files == Spare.file.count and @folders == Spare.folder.count
 }
 
 // The slots that a job needs, and how many it frees afterward.
