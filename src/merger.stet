@@ -9,6 +9,7 @@ import ./folders
 import ./folding { Original }
 import ./inbox { Fate, Stamp }
 import ./jobs { Job }
+import ./listing { Entry }
 import ./remembered_inboxes
 import ./lateness { History }
 import ./other_archives
@@ -19,7 +20,7 @@ import ./schedule { Policy, Shelvable }
 import ./shelf { Refused }
 import ./shelving
 import ./shortage
-import ./spares
+import ./spares { Balance }
 import ./sweeping
 import ./workspace { Workspace }
 
@@ -159,7 +160,7 @@ fn Merger.take_in(edit self, path: Str) {
 fn Merger.is_maybe_open(edit self, path: Str) -> Bool {
   if @options.trust_settle { return false }
   (@workspace.inbox.is_open_for_writing(path) is none) catch e {
-    if e.reason is not :missing { @report("{e}") }
+    @report_unless_missing(e)
     false
   }
 }
@@ -190,7 +191,7 @@ fn Merger.read(edit self, path: Str) -> Original? {
       return none
     }
   } catch e {
-    if e.reason is not :missing { @report("{e}") }
+    @report_unless_missing(e)
     none
   }
 }
@@ -263,9 +264,7 @@ fn Merger.is_short_of_slots(edit self) -> Bool {
 fn Merger.run_round(edit self, take batches: List<Batch>, is_short: Bool) {
   shelved = @shelve_due(is_short)
   @merge_each(batches, is_short)
-  for (station, count) in shelved.map((name, count) => (name, count)).sorted() {
-    Console.line(system.unquoted_line("{station}: {count.with_noun("file", "files")} shelved"))
-  }
+  announce_shelved(shelved)
 }
 
 fn Merger.merge_each(edit self, take batches: List<Batch>, is_short: Bool) {
@@ -279,7 +278,7 @@ fn Merger.merge_each(edit self, take batches: List<Batch>, is_short: Bool) {
 
   held = @reserve()
   if @history != earlier {
-    loan = held.loan_for(spares.Balance { needs: spares.Count { files: 1 }, frees: 0 })
+    loan = held.loan_for(Balance { needs: spares.Count { files: 1 }, frees: 0 })
     saver = Saver { out: @workspace.out, loan }
     archive.save_history(saver, @history) catch e { @report("{e}") }
     _ = @reserve()
@@ -303,8 +302,6 @@ fn Merger.try_merge(edit self, batch: Batch) -> Bool {
   true
 }
 
-// The batch's files leave the backlog, so that any which can't be merged or removed wait for the
-// next survey, and aren't tried over and over.
 fn Merger.merge(edit self, batch: Batch) {
   // Nothing is published from a file that may be half written.
   claim before folding.fold(originals: published) {
@@ -315,7 +312,7 @@ fn Merger.merge(edit self, batch: Batch) {
   claim before folding.fold(job: job) { job.trust_settle == (old @options).trust_settle }
 
   // Nor is anything published until OUT has accepted this inbox.
-  claim before folding.fold(originals: _) { remembered_inboxes.remember returned _ }
+  claim before folding.fold { remembered_inboxes.remember returned _ }
 
   // Nothing is taken from an archive.
   claim before folding.fold(originals: published) {
@@ -324,25 +321,14 @@ fn Merger.merge(edit self, batch: Batch) {
 
   if not @options.picks(batch.station, batch.day) { return }
   clear = @outside_archives(batch.paths)
-  var originals = List<Original>()
-  for path in batch.paths {
-    _ = @backlog.files.swap_remove(path)
-    if not clear.has(pathnames.parent(path)) { continue }
-    original = @read(path) else continue
-    {
-      if @check_finished(path, original.stamp) { originals.push(original) }
-    } catch e {
-      if e.reason is not :missing { @report("{e}") }
-    }
-  }
-
+  originals = @read_finished_originals(batch, clear)
   if originals.is_empty() { return }
-  @workspace.remember_inbox()
+
   days = if @options.only_day is some(day) { folding.Days.only(day) } else { :through(batch.day) }
-  loan = @reserve().loan_for(folding.balance(@workspace.out, batch.station, days, originals))
-  job = Job { station: batch.station, loan, trust_settle: @options.trust_settle }
+  job = @begin_job(batch.station, out => folding.balance(out, batch.station, days, originals))
   outcome = folding.fold(@workspace, job, days, originals, @options.max_supplements)
   for problem in outcome.problems { @report(problem) }
+
   now = Clock.now()
   for at, original in originals {
     if not original.readings.is_empty() {
@@ -356,12 +342,26 @@ fn Merger.merge(edit self, batch: Batch) {
     }
   }
 
-  inbox.sync_removals(@workspace.inbox, batch.paths) catch e { @report("{e}") }
-  for entry in outcome.added {
-    rows = entry.rows.with_noun("row", "rows")
-    news = "{entry.station} {entry.day}: {entry.kind} table, {rows}, {entry.conflicts} flagged"
-    Console.line(system.unquoted_line(news))
+  @sync_removals(batch.paths)
+  for entry in outcome.added { announce_table(entry) }
+}
+
+// The batch's files leave the backlog, so that any which can't be merged or removed wait for the
+// next survey, and aren't tried over and over.
+fn Merger.read_finished_originals(edit self, batch: Batch, clear: Set<Text>) -> List<Original> {
+  var originals = List<Original>()
+  for path in batch.paths {
+    _ = @backlog.files.swap_remove(path)
+    if not clear.has(pathnames.parent(path)) { continue }
+    original = @read(path) else continue
+    {
+      if @check_finished(path, original.stamp) { originals.push(original) }
+    } catch e {
+      @report_unless_missing(e)
+    }
   }
+
+  originals
 }
 
 spec fn was_finished(original: Original) -> Bool {
@@ -379,34 +379,43 @@ fn Merger.shelve_due(edit self, is_short: Bool) -> Map<Text, Int> {
   for station, own in refused.group_by(file => copy inbox.station_of(file.path)) {
     due = @options.policy.due_for_shelf(own, is_short, Clock.now())
     for _, batch in due.group_by(file => shelf.is_large(file.stamp.size)) {
-      removed = @try_shelve(station, batch) else return counts
-      if removed > 0 { counts.get_or_insert(station, 0) += removed }
+      match @try_shelve(station, batch) {
+        :done(removed) => if removed > 0 { counts.get_or_insert(station, 0) += removed }
+        :failed => {}
+        :shelf_in_use => return counts
+      }
+
+      // Those that stay aren't tried over and over.
+      @put_off.extend(batch.map(file => file.path).filter(path => @backlog.files.has(path)))
     }
   }
 
   counts
 }
 
-// Returns how many files left the inbox, or none if a restore is using the shelf.
-fn Merger.try_shelve(edit self, station: Str, batch: [Shelvable]) -> Int? {
+type ShelfAttempt =
+  | done(removed: Int)  // how many files left the inbox
+  | failed              // which has been reported
+  | shelf_in_use        // by a restore, so the files wait for the next round
+
+fn Merger.try_shelve(edit self, station: Str, batch: [Shelvable]) -> ShelfAttempt {
   var damage = List<LogLine>()
-  removed = @shelve(station, batch, edit damage) catch e {
+  attempt = @shelve(station, batch, edit damage) catch e {
     if e is folders.Gone(gone) { fail gone }
     @report("can't shelve the refused files of {station}: {e}")
-    0
+    :failed
   }
 
   for problem in damage { @report_once(problem) }
-
-  // Those that stay aren't tried over and over.
-  if removed is not none {
-    @put_off.extend(batch.map(file => file.path).filter(path => @backlog.files.has(path)))
-  }
-
-  removed
+  attempt
 }
 
-fn Merger.shelve(edit self, station: Str, batch: [Shelvable], edit damage: List<LogLine>) -> Int? {
+fn Merger.shelve(
+  edit self,
+  station: Str,
+  batch: [Shelvable],
+  edit damage: List<LogLine>,
+) -> ShelfAttempt {
   // Nothing is shelved that may be half written, or that has changed since it came due.
   claim before shelving.shelve(files: shelved) {
     every file in shelved {
@@ -424,25 +433,40 @@ fn Merger.shelve(edit self, station: Str, batch: [Shelvable], edit damage: List<
   }
 
   // No more of a file is read than it had when it was refused.
-  claim before shelving.read_refused(_, _, max_bytes) {
+  claim before shelving.read_refused(max_bytes: max_bytes) {
     any due in batch { max_bytes == due.stamp.size }
   }
 
   claim before shelving.shelve(job: job) { job.trust_settle == (old @options).trust_settle }
 
-  claim before shelving.shelve(files: _) { remembered_inboxes.remember returned _ }
+  claim before shelving.shelve { remembered_inboxes.remember returned _ }
 
   claim before shelving.shelve(files: shelved) {
     every file in shelved { was_outside_archives(pathnames.parent(file.path)) }
   }
 
   clear = @outside_archives(batch.map(due => due.path))
-  if clear.is_empty() { return 0 }
-  @workspace.remember_inbox()
-  loan = @reserve().loan_for(shelving.balance(@workspace.out, batch.size))
-  job = Job { station, loan, trust_settle: @options.trust_settle }
+  if clear.is_empty() { return :done(removed: 0) }
+
+  job = @begin_job(station, out => shelving.balance(out, batch.size))
   shelf.prepare(job.saver(@workspace))
-  turn = try shelf.take_turn(@workspace.out, wait_for_restore)
+  turn = shelf.take_turn(@workspace.out, wait_for_restore) else return :shelf_in_use
+  (files, stamps) = @read_finished_refused(batch, clear)
+  if files.is_empty() { return :done(removed: 0) }
+
+  fates = shelving.shelve(@workspace, job, turn, files, edit damage)
+  for at, file in files { @record_fate(file.path, stamps[at], fates[at]) }
+  @sync_removals(files.map(file => file.path))
+  :done(removed: fates.count(fate => fate is :removed))
+}
+
+// Returns the files that are still refused, and each one's stamp. They stay in the backlog, so that
+// one which can't be shelved isn't reported as refused again.
+fn Merger.read_finished_refused(
+  edit self,
+  batch: [Shelvable],
+  clear: Set<Text>,
+) -> (List<Refused>, List<Stamp>) {
   var files = List<Refused>(), stamps = List<Stamp>()
   for due in batch {
     if not clear.has(pathnames.parent(due.path)) { continue }
@@ -456,15 +480,27 @@ fn Merger.shelve(edit self, station: Str, batch: [Shelvable], edit damage: List<
         _ = @backlog.files.swap_remove(due.path)
       }
     } catch e {
-      if e.reason is not (:missing | :too_large | :changed) { @report("{e}") }
+      if e.reason is not (:too_large | :changed) { @report_unless_missing(e) }
     }
   }
 
-  if files.is_empty() { return 0 }
-  fates = shelving.shelve(@workspace, job, turn, files, edit damage)
-  for at, file in files { @record_fate(file.path, stamps[at], fates[at]) }
-  inbox.sync_removals(@workspace.inbox, files.map(file => file.path)) catch e { @report("{e}") }
-  fates.count(fate => fate is :removed)
+  (files, stamps)
+}
+
+// A job changes nothing in OUT before this. `balance` is given OUT, and says what the job would do
+// to the disk's slots.
+fn Merger.begin_job(
+  edit self,
+  station: Str,
+  balance: fn(io.Folder) -> Balance fails io.Error,
+) -> Job {
+  @workspace.remember_inbox()
+  held = @reserve()
+  Job { station, loan: held.loan_for(balance(@workspace.out)), trust_settle: @options.trust_settle }
+}
+
+fn Merger.sync_removals(edit self, paths: [Text]) {
+  inbox.sync_removals(@workspace.inbox, paths) catch e { @report("{e}") }
 }
 
 fn Merger.record_fate(edit self, path: Str, stamp: Stamp, fate: Fate) {
@@ -486,12 +522,28 @@ pub fn Merger.sweep(edit self) {
   _ = @reserve()
 }
 
+fn announce_table(entry: Entry) {
+  rows = entry.rows.with_noun("row", "rows")
+  news = "{entry.station} {entry.day}: {entry.kind} table, {rows}, {entry.conflicts} flagged"
+  Console.line(system.unquoted_line(news))
+}
+
+fn announce_shelved(counts: Map<Text, Int>) {
+  for (station, count) in by_station(counts) {
+    Console.line(system.unquoted_line("{station}: {count.with_noun("file", "files")} shelved"))
+  }
+}
+
+fn by_station(counts: Map<Text, Int>) -> List<(Text, Int)> {
+  counts.map((station, count) => (station, count)).sorted()
+}
+
 // Reports the files that were set aside, in one line for each station that hasn't had one within
 // the interval.
 pub fn Merger.report_maybe_open(edit self, interval: Duration = 0s) {
   var counts = Map<Text, Int>()
   for path in @backlog.maybe_open() { counts.increment(inbox.station_of(path)) }
-  for (station, count) in counts.map((name, count) => (name, count)).sorted() {
+  for (station, count) in by_station(counts) {
     now = Clock.monotonic()
     if @last_reported.get(station) is some(last) and now - last < interval { continue }
     @last_reported[station] = now
@@ -500,6 +552,11 @@ pub fn Merger.report_maybe_open(edit self, interval: Duration = 0s) {
     remedies: LogLine = "Run as the owner or as root on a local disk, or pass --trust-settle."
     @report("station {station} has {files} left in the inbox, {why}. {remedies}")
   }
+}
+
+// A tower may take its file away at any time.
+fn Merger.report_unless_missing(edit self, failure: io.Error) {
+  if failure.reason is not :missing { @report("{failure}") }
 }
 
 fn Merger.report_once(edit self, problem: LogLine) {
