@@ -8,10 +8,10 @@ import json
 import system
 import time
 import ./coverage { Stored }
+import ./day_plan
 import ./integrity { Damaged }
 import ./lateness { History }
 import ./listing { Entry, Kind, Listing }
-import ./day_plan
 import ./readings { Reading }
 import ./saving { Saver }
 import ./spares

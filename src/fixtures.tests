@@ -5,10 +5,10 @@ import system { FakeDisk }
 import time
 import ./archive
 import ./listing { Entry }
-import ./merger { Merger, Options }
 import ./samples { line }
 import ./saving { Saver }
 import ./schedule { Policy }
+import ./session { Options, Session }
 import ./shelf
 
 with Fs, Disk, FileInfo, FileControl = FakeDisk.new()
@@ -63,9 +63,9 @@ pub fn options() -> Options {
   }
 }
 
-pub fn start(chosen: Options = options()) -> Merger { Merger.open("in", "out", chosen) }
+pub fn start(chosen: Options = options()) -> Session { Session.open("in", "out", chosen) }
 
-pub fn surveyed(chosen: Options = options()) -> Merger {
+pub fn surveyed(chosen: Options = options()) -> Session {
   var work = start(chosen)
   work.survey()
   work

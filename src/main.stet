@@ -3,15 +3,15 @@ import cli
 import io
 import time
 import ./archive
-import ./folding
 import ./inbox
-import ./remembered_inboxes
 import ./lateness
-import ./merger { Megabytes, Merger }
+import ./merging
 import ./packs
+import ./remembered_inboxes
 import ./reports
 import ./restoring
 import ./schedule { Policy, Wait }
+import ./session { Megabytes, Session }
 import ./shelf
 import ./shelving
 import ./shortage { Percent }
@@ -20,7 +20,7 @@ import ./sweeping
 import ./watcher { Interval }
 
 // There's no way around the claims of the functions that remove and publish.
-claim never uses inbox.remove_if_unchanged except [folding.fold, shelving.shelve]
+claim never uses inbox.remove_if_unchanged except [merging.merge, shelving.shelve]
 claim never uses packs.save except [shelf.add, shelf.take_off]
 claim never uses shelf.take_off except [restoring.restore]
 
@@ -92,8 +92,12 @@ Merging is cli.Cli { station as "--station NAME", day as "--day YYYY-MM-DD" }
 Selection is cli.Cli { station as "--station NAME", day as "--day YYYY-MM-DD" }
 Picking is cli.Cli { under as "--under PATH" }
 
-fn Tuning.options(self, only_station: Text? = none, only_day: time.Date? = none) -> merger.Options {
-  merger.Options {
+fn Tuning.options(
+  self,
+  only_station: Text? = none,
+  only_day: time.Date? = none,
+) -> session.Options {
+  session.Options {
     policy: Policy { settle: @settle, max_wait: @max_wait, shelve_after: @shelve_after },
     max_supplements: @max_supplements,
     linger: @linger,
@@ -106,9 +110,9 @@ fn Tuning.options(self, only_station: Text? = none, only_day: time.Date? = none)
 }
 
 spec fn is_picked(command: Command, station: Str, day: time.Date) -> Bool {
-  if command is :merge(_, _, merging, _) {
-    (if merging.station is some(name) { station == name })
-      and if merging.day is some(date) { day == date }
+  if command is :merge(_, _, asked, _) {
+    (if asked.station is some(name) { station == name })
+      and if asked.day is some(date) { day == date }
   }
 }
 
@@ -123,23 +127,23 @@ fn run(command: Command) -> u8 {
   }
 
   // With --day, nothing is shelved.
-  claim if command is :merge(_, _, merging, _) and merging.day is not none {
+  claim if command is :merge(_, _, asked, _) and asked.day is not none {
     shelving.shelve never called
   }
 
   match command {
     :watch(from, out, watching, tuning) => {
-      var work = Merger.open(from.path(), out.path(), tuning.options())
+      var work = Session.open(from.path(), out.path(), tuning.options())
 
       // This is how often it asks which days are due.
       tick = min(max(tuning.settle, 1s), min(watching.rescan, 1m))
       watcher.run(edit work, tick, watching.rescan)
       0
     }
-    :merge(from, out, merging, tuning) => {
-      var work = Merger.open(from.path(), out.path(), tuning.options(merging.station, merging.day))
+    :merge(from, out, asked, tuning) => {
+      var work = Session.open(from.path(), out.path(), tuning.options(asked.station, asked.day))
       work.survey()
-      if merging.now { work.merge_all() } else { work.merge_due() }
+      if asked.now { work.merge_all() } else { work.merge_due() }
       work.report_maybe_open()
       work.sweep()
       if work.has_met_problem { 1 } else { 0 }

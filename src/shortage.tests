@@ -8,8 +8,8 @@ import ./fixtures {
   count_shelved, entries, january, send, send_as_another_user, send_minutes, send_refused, surveyed,
   today, waiting,
 }
-import ./merger { Options }
 import ./samples { line }
+import ./session { Options }
 import ./small_disk { Room }
 
 with Fs, Disk, Disks, FileInfo, FileControl = FakeDisk.new(),

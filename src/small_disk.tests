@@ -3,7 +3,7 @@ import system { At, Disks, FakeDisk, FileAccess, FolderAccess, OpenFile, OpenMod
 import tasks
 import unix { DiskSpace, FileInfo }
 import ./fixtures
-import ./merger { Merger }
+import ./session { Session }
 import ./watcher
 
 with Fs, Disk, FileInfo, FileControl = FakeDisk.new()
@@ -20,8 +20,8 @@ pub fn full(tower_period: Int? = none) -> Room { Room { free: 0, tower_period } 
 
 pub type Job = merge_due | merge_all | watch_for_a_minute
 
-// Has a merger that's already open do a job on the small disk.
-pub fn Room.run(self, edit work: Merger, job: Job) {
+// Has a session that's already open do a job on the small disk.
+pub fn Room.run(self, edit work: Session, job: Job) {
   with Slots = @counter(), FileInfo, Disk, Fs = SmallDisk { room: self } {
     match job {
       :merge_due => work.merge_due()

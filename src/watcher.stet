@@ -6,11 +6,11 @@ import file_watch { TreeWatch }
 import system
 import tasks
 import ./folders { Gone }
-import ./merger { Merger }
+import ./session { Session }
 
 pub type Interval = Duration where 1s <= it <= 24h
 
-pub fn run(edit work: Merger, tick: Interval, rescan: Interval) {
+pub fn run(edit work: Session, tick: Interval, rescan: Interval) {
   var watch: TreeWatch? = none, next_survey = Clock.monotonic()
   while not tasks.is_canceled() {
     work.check_folders()
@@ -44,7 +44,7 @@ fn start_watch(inbox: Path) -> TreeWatch? {
 }
 
 // Passes on the changes that come in this much time. Returns false if some were missed.
-fn follow(edit work: Merger, edit tree: TreeWatch, time: Duration) -> Bool {
+fn follow(edit work: Session, edit tree: TreeWatch, time: Duration) -> Bool {
   deadline = Clock.monotonic() + time
   var is_complete = true
   while Clock.monotonic() < deadline {

@@ -6,15 +6,15 @@ import time
 import ./archive
 import ./backlog { Backlog, Batch, Known, State }
 import ./folders
-import ./folding { Original }
 import ./inbox { Fate, Stamp }
 import ./jobs { Job }
-import ./listing { Entry }
-import ./remembered_inboxes
 import ./lateness { History }
+import ./listing { Entry }
+import ./merging { Original }
 import ./other_archives
 import ./pathnames
 import ./readings
+import ./remembered_inboxes
 import ./saving { Saver }
 import ./schedule { Policy, Shelvable }
 import ./shelf { Refused }
@@ -41,7 +41,7 @@ fn Options.picks(self, station: Str, day: time.Date) -> Bool {
   (@only_station is none or @only_station == station) and (@only_day is none or @only_day == day)
 }
 
-pub type Merger {
+pub type Session {
   pub readonly workspace: Workspace,
   options: Options,
   history: History,
@@ -52,12 +52,12 @@ pub type Merger {
   pub readonly has_met_problem: Bool = false,
 }
 
-pub fn Merger.open(inbox_path: Path, out_path: Path, options: Options) -> Merger {
+pub fn Session.open(inbox_path: Path, out_path: Path, options: Options) -> Session {
   workspace = Workspace.open(inbox_path, out_path)
   archive.prepare(workspace.out)
   history = archive.read_history(workspace.out)
   _ = spares.reserve(workspace.out)
-  var work = Merger { workspace, options, history }
+  var work = Session { workspace, options, history }
 
   // A full disk doesn't stop the start, since each merge and each shelving tries this again.
   work.workspace.remember_inbox() catch io.Error(e) { work.report("{e}") }
@@ -65,13 +65,13 @@ pub fn Merger.open(inbox_path: Path, out_path: Path, options: Options) -> Merger
 }
 
 // Fails if the folders can no longer be used. A disk that merely doesn't answer may come back.
-pub fn Merger.check_folders(edit self) {
+pub fn Session.check_folders(edit self) {
   @workspace.check() catch io.Error(e) { @report("{e}") }
 }
 
 // Looks through the inbox, or the picked station, and reads the files that are new or have changed.
 // It also removes the dated folders that have stayed empty, since they take up file slots too.
-pub fn Merger.survey(edit self) {
+pub fn Session.survey(edit self) {
   earlier = replace(edit @backlog, Backlog {})
   @put_off.clear()
   @said.clear()
@@ -104,7 +104,7 @@ pub fn Merger.survey(edit self) {
 }
 
 // Brings the backlog up to date for one path, whatever has happened there.
-pub fn Merger.notice(edit self, path: Str) {
+pub fn Session.notice(edit self, path: Str) {
   if not inbox.is_original(path) { return }
   _ = @put_off.swap_remove(path)
   stamp = inbox.stamp(@workspace.inbox, path) catch e { return @report("{e}") }
@@ -114,7 +114,7 @@ pub fn Merger.notice(edit self, path: Str) {
 }
 
 // Returns those of the files' folders that are in no archive. One may have come since the survey.
-fn Merger.outside_archives(edit self, paths: [Text]) -> Set<Text> {
+fn Session.outside_archives(edit self, paths: [Text]) -> Set<Text> {
   claim every folder in result { was_outside_archives(folder) }
 
   var clear = Set<Text>()
@@ -129,7 +129,7 @@ spec fn was_outside_archives(folder: Str) -> Bool {
   other_archives.holding(_, folder) returned none
 }
 
-fn Merger.is_outside_archives(edit self, folder: Str) -> Bool {
+fn Session.is_outside_archives(edit self, folder: Str) -> Bool {
   found = other_archives.holding(@workspace.inbox, folder) catch e {
     @report("{e}")
     return false
@@ -139,11 +139,11 @@ fn Merger.is_outside_archives(edit self, folder: Str) -> Bool {
   found is none
 }
 
-fn Merger.report_archive(edit self, folder: Str) {
+fn Session.report_archive(edit self, folder: Str) {
   @report_once("{@workspace.inbox.name_of(folder)} is an archive, so it's left as it is")
 }
 
-fn Merger.take_in(edit self, path: Str) {
+fn Session.take_in(edit self, path: Str) {
   original = @read(path) else return
   if @is_maybe_open(path) {
     @backlog.set_aside(path, original.stamp)
@@ -157,7 +157,7 @@ fn Merger.take_in(edit self, path: Str) {
 }
 
 // This asks ahead of the merge, so that a file is reported whether or not its day is due.
-fn Merger.is_maybe_open(edit self, path: Str) -> Bool {
+fn Session.is_maybe_open(edit self, path: Str) -> Bool {
   if @options.trust_settle { return false }
   (@workspace.inbox.is_open_for_writing(path) is none) catch e {
     @report_unless_missing(e)
@@ -166,7 +166,7 @@ fn Merger.is_maybe_open(edit self, path: Str) -> Bool {
 }
 
 // Returns none for a file that's gone, unreadable or refused.
-fn Merger.read(edit self, path: Str) -> Original? {
+fn Session.read(edit self, path: Str) -> Original? {
   claim if result is some(original) { original.path == path }
 
   // Anyone may leave a file of any size in the inbox.
@@ -197,14 +197,14 @@ fn Merger.read(edit self, path: Str) -> Original? {
 }
 
 // The file is remembered, so that it's only reported again if it changes.
-fn Merger.refuse(edit self, path: Str, stamp: Stamp, why: LogLine, state: State) {
+fn Session.refuse(edit self, path: Str, stamp: Stamp, why: LogLine, state: State) {
   @backlog.files[path] = Known { stamp, state }
   @report("{@workspace.inbox.name_of(path)} is refused: {why}")
 }
 
 // Whether what was read since `stamp` was taken is a finished upload. The kernel won't say who is
 // writing another user's file, or one on a network disk, so such a file is set aside.
-fn Merger.check_finished(edit self, path: Str, stamp: Stamp) -> Bool {
+fn Session.check_finished(edit self, path: Str, stamp: Stamp) -> Bool {
   // Linux said that it has no writer, and after that it was still the file that had been read.
   // Only --trust-settle makes do with no answer.
   claim if succeeds and result {
@@ -236,12 +236,12 @@ fn Merger.check_finished(edit self, path: Str, stamp: Stamp) -> Bool {
   is_closed and inbox.stamp(@workspace.inbox, path) == stamp
 }
 
-pub fn Merger.merge_all(edit self) {
+pub fn Session.merge_all(edit self) {
   is_short = @is_short_of_slots()
   @run_round(@backlog.batches(), is_short)
 }
 
-pub fn Merger.merge_due(edit self) {
+pub fn Session.merge_due(edit self) {
   now = Clock.now()
   is_short = @is_short_of_slots()
   due = @backlog.batches().filter(batch => {
@@ -253,7 +253,7 @@ pub fn Merger.merge_due(edit self) {
   @run_round(due, is_short)
 }
 
-fn Merger.is_short_of_slots(edit self) -> Bool {
+fn Session.is_short_of_slots(edit self) -> Bool {
   shortage.is_short_at(@workspace.inbox_path, @options.min_free_slots) catch e {
     @report("can't count the free file slots: {e}")
     false
@@ -261,13 +261,13 @@ fn Merger.is_short_of_slots(edit self) -> Bool {
 }
 
 // Shelving goes first, since it frees slots that the tables may need.
-fn Merger.run_round(edit self, take batches: List<Batch>, is_short: Bool) {
+fn Session.run_round(edit self, take batches: List<Batch>, is_short: Bool) {
   shelved = @shelve_due(is_short)
   @merge_each(batches, is_short)
   announce_shelved(shelved)
 }
 
-fn Merger.merge_each(edit self, take batches: List<Batch>, is_short: Bool) {
+fn Session.merge_each(edit self, take batches: List<Batch>, is_short: Bool) {
   if batches.is_empty() { return }
   if is_short { batches = backlog.fullest_first(batches) }
   earlier = @history
@@ -285,14 +285,14 @@ fn Merger.merge_each(edit self, take batches: List<Batch>, is_short: Bool) {
   }
 }
 
-fn Merger.reserve(edit self) -> spares.Count {
+fn Session.reserve(edit self) -> spares.Count {
   spares.reserve(@workspace.out) catch e {
     @report("{e}")
     spares.Count {}
   }
 }
 
-fn Merger.try_merge(edit self, batch: Batch) -> Bool {
+fn Session.try_merge(edit self, batch: Batch) -> Bool {
   @merge(batch) catch e {
     if e is folders.Gone(gone) { fail gone }
     @report("can't merge {batch.station} {batch.day}: {e}")
@@ -302,20 +302,20 @@ fn Merger.try_merge(edit self, batch: Batch) -> Bool {
   true
 }
 
-fn Merger.merge(edit self, batch: Batch) {
+fn Session.merge(edit self, batch: Batch) {
   // Nothing is published from a file that may be half written.
-  claim before folding.fold(originals: published) {
+  claim before merging.merge(originals: published) {
     every original in published { was_finished(original) }
   }
 
   // Nothing is removed on trust unless --trust-settle was given.
-  claim before folding.fold(job: job) { job.trust_settle == (old @options).trust_settle }
+  claim before merging.merge(job: job) { job.trust_settle == (old @options).trust_settle }
 
   // Nor is anything published until OUT has accepted this inbox.
-  claim before folding.fold { remembered_inboxes.remember returned _ }
+  claim before merging.merge { remembered_inboxes.remember returned _ }
 
   // Nothing is taken from an archive.
-  claim before folding.fold(originals: published) {
+  claim before merging.merge(originals: published) {
     every original in published { was_outside_archives(pathnames.parent(original.path)) }
   }
 
@@ -324,9 +324,9 @@ fn Merger.merge(edit self, batch: Batch) {
   originals = @read_finished_originals(batch, clear)
   if originals.is_empty() { return }
 
-  days = if @options.only_day is some(day) { folding.Days.only(day) } else { :through(batch.day) }
-  job = @begin_job(batch.station, out => folding.balance(out, batch.station, days, originals))
-  outcome = folding.fold(@workspace, job, days, originals, @options.max_supplements)
+  days = if @options.only_day is some(day) { merging.Days.only(day) } else { :through(batch.day) }
+  job = @begin_job(batch.station, out => merging.balance(out, batch.station, days, originals))
+  outcome = merging.merge(@workspace, job, days, originals, @options.max_supplements)
   for problem in outcome.problems { @report(problem) }
 
   now = Clock.now()
@@ -348,7 +348,7 @@ fn Merger.merge(edit self, batch: Batch) {
 
 // The batch's files leave the backlog, so that any which can't be merged or removed wait for the
 // next survey, and aren't tried over and over.
-fn Merger.read_finished_originals(edit self, batch: Batch, clear: Set<Text>) -> List<Original> {
+fn Session.read_finished_originals(edit self, batch: Batch, clear: Set<Text>) -> List<Original> {
   var originals = List<Original>()
   for path in batch.paths {
     _ = @backlog.files.swap_remove(path)
@@ -365,14 +365,14 @@ fn Merger.read_finished_originals(edit self, batch: Batch, clear: Set<Text>) -> 
 }
 
 spec fn was_finished(original: Original) -> Bool {
-  Merger.check_finished(_, original.path, original.stamp) returned true
+  Session.check_finished(_, original.path, original.stamp) returned true
 }
 
 // A restore may be long, or suspended, and merging mustn't wait for it.
 const wait_for_restore = 2s
 
 // Returns how many files left the inbox, for each station that had any.
-fn Merger.shelve_due(edit self, is_short: Bool) -> Map<Text, Int> {
+fn Session.shelve_due(edit self, is_short: Bool) -> Map<Text, Int> {
   var counts = Map<Text, Int>()
   if @options.only_day is not none { return counts }  // A refused file has no day.
   refused = @backlog.shelvable().filter(file => not @put_off.has(file.path))
@@ -398,7 +398,7 @@ type ShelfAttempt =
   | failed              // which has been reported
   | shelf_in_use        // by a restore, so the files wait for the next round
 
-fn Merger.try_shelve(edit self, station: Str, batch: [Shelvable]) -> ShelfAttempt {
+fn Session.try_shelve(edit self, station: Str, batch: [Shelvable]) -> ShelfAttempt {
   var damage = List<LogLine>()
   attempt = @shelve(station, batch, edit damage) catch e {
     if e is folders.Gone(gone) { fail gone }
@@ -410,7 +410,7 @@ fn Merger.try_shelve(edit self, station: Str, batch: [Shelvable]) -> ShelfAttemp
   attempt
 }
 
-fn Merger.shelve(
+fn Session.shelve(
   edit self,
   station: Str,
   batch: [Shelvable],
@@ -420,7 +420,7 @@ fn Merger.shelve(
   claim before shelving.shelve(files: shelved) {
     every file in shelved {
       any due in batch {
-        due.path == file.path and Merger.check_finished(_, due.path, due.stamp) returned true
+        due.path == file.path and Session.check_finished(_, due.path, due.stamp) returned true
       }
     }
   }
@@ -462,7 +462,7 @@ fn Merger.shelve(
 
 // Returns the files that are still refused, and each one's stamp. They stay in the backlog, so that
 // one which can't be shelved isn't reported as refused again.
-fn Merger.read_finished_refused(
+fn Session.read_finished_refused(
   edit self,
   batch: [Shelvable],
   clear: Set<Text>,
@@ -489,7 +489,7 @@ fn Merger.read_finished_refused(
 
 // A job changes nothing in OUT before this. `balance` is given OUT, and says what the job would do
 // to the disk's slots.
-fn Merger.begin_job(
+fn Session.begin_job(
   edit self,
   station: Str,
   balance: fn(io.Folder) -> Balance fails io.Error,
@@ -499,11 +499,11 @@ fn Merger.begin_job(
   Job { station, loan: held.loan_for(balance(@workspace.out)), trust_settle: @options.trust_settle }
 }
 
-fn Merger.sync_removals(edit self, paths: [Text]) {
+fn Session.sync_removals(edit self, paths: [Text]) {
   inbox.sync_removals(@workspace.inbox, paths) catch e { @report("{e}") }
 }
 
-fn Merger.record_fate(edit self, path: Str, stamp: Stamp, fate: Fate) {
+fn Session.record_fate(edit self, path: Str, stamp: Stamp, fate: Fate) {
   match fate {
     :removed => _ = @backlog.files.swap_remove(path)
     :changed => Log.line("{@workspace.inbox.name_of(path)} changed after it was read, so it stays")
@@ -513,7 +513,7 @@ fn Merger.record_fate(edit self, path: Str, stamp: Stamp, fate: Fate) {
   }
 }
 
-pub fn Merger.sweep(edit self) {
+pub fn Session.sweep(edit self) {
   problems = sweeping.sweep(@workspace.out, @options.linger, Clock.now()) catch e {
     return @report("{e}")
   }
@@ -540,7 +540,7 @@ fn by_station(counts: Map<Text, Int>) -> List<(Text, Int)> {
 
 // Reports the files that were set aside, in one line for each station that hasn't had one within
 // the interval.
-pub fn Merger.report_maybe_open(edit self, interval: Duration = 0s) {
+pub fn Session.report_maybe_open(edit self, interval: Duration = 0s) {
   var counts = Map<Text, Int>()
   for path in @backlog.maybe_open() { counts.increment(inbox.station_of(path)) }
   for (station, count) in by_station(counts) {
@@ -555,15 +555,15 @@ pub fn Merger.report_maybe_open(edit self, interval: Duration = 0s) {
 }
 
 // A tower may take its file away at any time.
-fn Merger.report_unless_missing(edit self, failure: io.Error) {
+fn Session.report_unless_missing(edit self, failure: io.Error) {
   if failure.reason is not :missing { @report("{failure}") }
 }
 
-fn Merger.report_once(edit self, problem: LogLine) {
+fn Session.report_once(edit self, problem: LogLine) {
   if @said.add("{problem}") { @report(problem) }
 }
 
-fn Merger.report(edit self, problem: LogLine) {
+fn Session.report(edit self, problem: LogLine) {
   Log.line(problem)
   @has_met_problem = true
 }

@@ -43,7 +43,7 @@ fn Days.has(self, day: time.Date) -> Bool {
 }
 
 // Publishes the originals' readings of these days.
-pub fn fold(
+pub fn merge(
   workspace: Workspace,
   job: Job,
   days: Days,
@@ -120,7 +120,7 @@ pub fn fold(
   Outcome { added, fates, problems }
 }
 
-// What folding these originals would do to the disk's slots.
+// What merging these originals would do to the disk's slots.
 pub fn balance(out: io.Folder, station: Str, days: Days, originals: [Original]) -> spares.Balance {
   var published = Set<time.Date>(), staying = Set<Text>()
   for original in originals {
