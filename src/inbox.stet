@@ -104,7 +104,7 @@ pub fn remove_if_unchanged(
   trust_settle: Bool = false,
 ) -> Fate {
   claim before io.Folder.remove(_, removed, _) {
-    any io.Folder.rename(_, from, to, _, _) returned _ { from == path and to == removed }
+    any io.Folder.rename(from: from, to: to) returned _ { from == path and to == removed }
   }
 
   claim before io.Folder.remove(_, removed, _) {
@@ -117,14 +117,14 @@ pub fn remove_if_unchanged(
       and is_open != true
   }
 
-  claim before io.Folder.remove(_, _, _) {
-    every io.Folder.is_open_for_writing(_, _) returned is_open { is_open == false or trust_settle }
+  claim before io.Folder.remove {
+    every io.Folder.is_open_for_writing returned is_open { is_open == false or trust_settle }
   }
 
-  // Whatever has taken its name since, no more is read than was merged.
-  claim before io.Folder.read(_, _, max_bytes) { max_bytes <= safe.size }
+  // Whatever has taken its name since, no more is read than is safe in OUT.
+  claim before io.Folder.read(max_bytes: max_bytes) { max_bytes <= safe.size }
 
-  claim before io.Folder.is_open_for_writing(_, _) { io.Folder.rename returned _ }
+  claim before io.Folder.is_open_for_writing { io.Folder.rename returned _ }
 
   held = "{pathnames.parent(path)}/held-{codec.hex(Random.bytes(held_tag_bytes))}.csv"
   inbox.rename(path, held, durable: false) catch io.Error { reason: :missing, .. } {

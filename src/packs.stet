@@ -83,7 +83,7 @@ pub fn save(saver: Saver, pack: Str, kept: [Place], new: [Entry], from: io.Folde
       or saving.was_put_in_place(pack)
   }
 
-  claim before io.Folder.read(_, _, max_bytes) {
+  claim before io.Folder.read(max_bytes: max_bytes) {
     any entry in new { max_bytes == entry.bytes }
   }
 

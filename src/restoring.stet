@@ -23,7 +23,7 @@ pub data Outcome { count: Size = 0, problems: List<LogLine> = [] }
 pub fn restore(out_path: Path, dir_path: Path, under: Text?) -> Outcome {
   // An entry leaves the shelf only after it was written, and the folders on its way were synced.
   claim before sync_folders_above(_, synced) {
-    every place in synced { put(_, _, place) returned _ }
+    every place in synced { put(place: place) returned _ }
   }
 
   claim before shelf.take_off(restored: leaving) {
@@ -94,14 +94,14 @@ pub fn put(out: io.Folder, dir: io.Folder, place: Place) {
 
 fn write(dir: io.Folder, path: Str, contents: [u8]) {
   claim if succeeds {
-    (any io.Folder.save_new(_, saved, bytes, _, durable) returned _ {
+    (any io.Folder.save_new(path: saved, data: bytes, durable: durable) returned _ {
       saved == path and bytes == contents and durable
     })
       or ((any io.Folder.read(_, name, _) returned found { name == path and found == contents })
         and io.Folder.sync(_, path) returned _)
   }
 
-  claim before io.Folder.read(_, _, max_bytes) { max_bytes <= contents.size }
+  claim before io.Folder.read(max_bytes: max_bytes) { max_bytes <= contents.size }
 
   if not dir.exists(path) {
     dir.make_folders(pathnames.parent(path), durable: false)

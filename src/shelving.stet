@@ -21,7 +21,7 @@ pub fn read_refused(from: io.Folder, path: Str, max_bytes: Int) -> Refused? {
     }
   }
 
-  claim before io.Folder.read(_, _, limit) { limit == max_bytes }
+  claim before io.Folder.read(max_bytes: limit) { limit == max_bytes }
 
   contents = from.read(path, max_bytes)
   _ = readings.parse(contents) catch why {

@@ -29,7 +29,7 @@ pub fn sweep(out: io.Folder, linger: Duration, now: Moment) -> List<LogLine> {
 
   claim before archive.read_list(_) { archive.sync_list never called }
 
-  claim before remove_if_covered(_, judged_by, _, _, _) {
+  claim before remove_if_covered(list: judged_by) {
     last archive.read_list returned durable and judged_by == durable
   }
 
@@ -70,14 +70,14 @@ pub fn sweep(out: io.Folder, linger: Duration, now: Moment) -> List<LogLine> {
 fn remove_if_covered(out: io.Folder, list: Listing, station: Str, day: time.Date, path: Str) {
   claim before io.Folder.remove(_, removed, _) {
     removed == path
-      and last read_own_table(_, _, _, checked) returned some(table)
+      and last read_own_table(path: checked) returned some(table)
       and checked == path
       and last archive.read_together returned published
       and every reading in table.readings { published.readings.has(reading) }
   }
 
   // Each of its readings is in a table that this list has for the same station.
-  claim before io.Folder.remove(_, _, _) {
+  claim before io.Folder.remove {
     last read_own_table returned some(table) and every stored: Stored {
       if archive.agrees_with(stored) {
         every reading in table.readings { coverage.covers(stored, list, station, reading) }

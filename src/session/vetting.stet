@@ -32,7 +32,7 @@ fn Session.read(edit self, path: Str) -> Original? {
   claim if result is some(original) { original.path == path }
 
   // Anyone may leave a file of any size in the inbox.
-  claim before io.Folder.read(_, _, max_bytes) { max_bytes < system.no_limit }
+  claim before io.Folder.read(max_bytes: max_bytes) { max_bytes < system.no_limit }
 
   {
     stamp = try inbox.stamp(@workspace.inbox, path)
@@ -83,7 +83,7 @@ fn Session.check_finished(edit self, path: Str, stamp: Stamp) -> Bool {
     @backlog.files.get(path) is some(known) and known.state is :maybe_open
   }
 
-  claim before inbox.stamp(_, _) { io.Folder.is_open_for_writing returned _ }
+  claim before inbox.stamp { io.Folder.is_open_for_writing returned _ }
 
   is_closed = match @workspace.inbox.is_open_for_writing(path) {
     some(is_open) => not is_open
